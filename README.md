@@ -1,0 +1,3 @@
+# Open-Access Activation Service
+
+Retail providers that share one passive optical network queue their subscribers' activations here.
