@@ -4,7 +4,8 @@ import json { Json }
 import server/http { Request, Response, Staff }
 import server/verbs { Verbs }
 import ./names { Name }
-import ./network { Mbps, Profile }
+import ./network { Profile }
+import ./ports { Mbps }
 import ./state { database }
 
 pub fn add_routes(edit router: http.Router<Text>) {

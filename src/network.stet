@@ -1,7 +1,7 @@
 // What the operator's network has to offer.
 import server/store
+import ./ports { Mbps }
 
-pub type Mbps = Int where 1 <= it <= 1_000_000
 pub data Profile { mbps: Mbps }
 
 pub type Network { pub readonly profiles: store.Table<Text, Profile> = store.Table() }

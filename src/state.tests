@@ -1,6 +1,7 @@
 // These tests break each rule in `State.rules` on purpose. The routes never do, so nothing else
 // would notice if a rule were weakened or removed.
 import ./network { Profile }
+import ./ports { Mbps }
 
 fn broken_rule(before: State, after: State) -> Text? {
   var tx = saved_state.fake_tx("", Moment.epoch())
@@ -8,7 +9,7 @@ fn broken_rule(before: State, after: State) -> Text? {
   (tx.broken_rule?.text()).map(line => copy Str(line))
 }
 
-fn with_profile(mbps: network.Mbps) -> State {
+fn with_profile(mbps: Mbps) -> State {
   var state = State {}
   expect state.network.define_profile("home", Profile { mbps })
   state
