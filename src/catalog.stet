@@ -1,26 +1,65 @@
-// The routes for the service profiles, which the operator defines.
+// The routes for ports and service profiles, which the operator defines and providers choose from.
 import error
+import format
 import json { Json }
-import server/http { Request, Response, Staff }
+import server/http { Request, Response, SignedIn, Staff }
 import server/verbs { Verbs }
 import ./names { Name }
 import ./network { Profile }
-import ./ports { Mbps }
+import ./paging { Listing, Wanted, listing }
+import ./ports { Limits, Mbps }
 import ./state { database }
 
 pub fn add_routes(edit router: http.Router<Text>) {
-  router.write("PUT /profiles/:name", put_profile)
+  router.write("PUT /profiles/:name", define_profile)
+  router.write("PUT /ports/:name", define_port)
+  router.read("GET /profiles", list_profiles)
+  router.read("GET /ports", list_ports)
 }
 
 data NewProfile is Json { mbps: Mbps }
 data ProfileView is Json { name: Text, mbps: Int }
 
-fn put_profile(operator: Staff<Text>, request: Request, name: Name, new: NewProfile) -> Response {
+fn define_profile(
+  operator: Staff<Text>,
+  request: Request,
+  name: Name,
+  new: NewProfile,
+) -> Response {
   database.write(request, operator, (state, _) => {
     if not state.network.define_profile(name, Profile { mbps: new.mbps }) {
       fail error.conflict("A profile can't be changed. Add another.", code: "profile_exists")
     }
 
     http.json_of(200, ProfileView { name, mbps: new.mbps })
+  })
+}
+
+fn list_profiles(_: SignedIn<Text>, request: Request, wanted: Wanted) -> Listing<ProfileView> {
+  database.read(request, state => {
+    listing(state.network.profiles.all().page(wanted.from, wanted.limit, (name, profile) => {
+      ProfileView { name, mbps: profile.mbps }
+    }))
+  })
+}
+
+// Providers see this, so it says nothing of how much their competitors have sold.
+data PortView is Json { name: Text, limits: format.Flat<Limits> }
+
+fn define_port(operator: Staff<Text>, request: Request, name: Name, limits: Limits) -> Response {
+  database.write(request, operator, (state, _) => {
+    if not state.network.define_port(name, limits) {
+      fail error.conflict("The terminals on this port don't fit those limits.", code: "port_in_use")
+    }
+
+    http.json_of(200, PortView { name, limits: format.Flat(limits) })
+  })
+}
+
+fn list_ports(_: SignedIn<Text>, request: Request, wanted: Wanted) -> Listing<PortView> {
+  database.read(request, state => {
+    listing(state.network.ports.all().page(wanted.from, wanted.limit, (name, port) => {
+      PortView { name, limits: format.Flat(port.limits) }
+    }))
   })
 }

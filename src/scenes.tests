@@ -1,5 +1,6 @@
 // Helpers for the tests that run the real server on a simulated network, disk and clock.
-import server/scenarios { TestClient, anonymous, as_user }
+import json
+import server/scenarios { Reply, TestClient, anonymous, as_user }
 import ./main
 
 pub fn with_server(scene: fn()) {
@@ -10,4 +11,19 @@ pub fn with_server(scene: fn()) {
 pub fn log_in(name: Str) -> TestClient {
   as_user(name)
     .with_login(anonymous().post("/login", "name={name}&password={name}+password", :form))
+}
+
+pub fn put_port(
+  operator: TestClient,
+  name: Str,
+  last_onu_id: Int = 128,
+  splitter_ports: Int = 64,
+  capacity_mbps: Int = 1_000,
+) -> Reply {
+  limits = json.object()
+    .put("first_onu_id", 1)
+    .put("last_onu_id", last_onu_id)
+    .put("splitter_ports", splitter_ports)
+    .put("capacity_mbps", capacity_mbps)
+  operator.put("/ports/{name}", limits.finish())
 }
