@@ -1,4 +1,5 @@
-// Logging in and out. Nobody signs up by themselves.
+// Logging in and out, and changing a password. Nobody signs up by themselves.
+import server/account
 import server/http { Anyone, NoLimit, Request, Response, SignedIn }
 import server/members
 import server/verbs { Verbs }
@@ -8,7 +9,10 @@ pub fn add_routes(edit router: http.Router<Text>) {
   router.write("POST /logout", log_out)
 
   // Hashing a password needs a longer time limit.
-  router.with(members.slow, group => group.write("POST /login", log_in))
+  router.with(members.slow, group => {
+    group.write("POST /login", log_in)
+    group.write("POST /password", change_password)
+  })
 }
 
 // server/members limits the rate of logins itself.
@@ -18,4 +22,11 @@ fn log_in(_: Anyone<NoLimit>, request: Request) -> Response {
 
 fn log_out(caller: SignedIn<Text>, request: Request) -> Response {
   members.log_out(request, caller, database)
+}
+
+// This ends the caller's sessions, and the response has a new token.
+fn change_password(caller: SignedIn<Text>, request: Request) -> Response {
+  current = account.password_in(request)
+  new = account.password_in(request, "new_password")
+  members.new_password(request, caller, current, new, database, (_, member) => member.to_response())
 }

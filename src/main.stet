@@ -11,6 +11,7 @@ import server/members
 import server/saved_state
 import ./accounts
 import ./catalog
+import ./providers
 import ./state { database }
 
 // The library calls those who have this role `Staff`. Here they're the operator's people, and a
@@ -20,6 +21,7 @@ const operator_role = 1
 fn add_routes(edit router: http.Router<Text>) {
   accounts.add_routes(edit router)
   catalog.add_routes(edit router)
+  providers.add_routes(edit router)
   router.health("/healthz", () => true)
 }
 
@@ -31,7 +33,11 @@ fn main() {
   system.private_file_modes()  // so that this machine's other users can't read what it saves
   host = settings.host("HOST") else "127.0.0.1"
   port = settings.port("PORT") else 8080
-  http_config = http.Config { max_body: 65_536, staff_role: operator_role, logged_params: ["name"] }
+  http_config = http.Config {
+    max_body: 65_536,
+    staff_role: operator_role,
+    logged_params: ["name", "id"],
+  }
 
   // Check the settings first, since opening the data may upgrade it, and that can't be undone.
   http_config.validate(host)

@@ -27,3 +27,15 @@ pub fn put_port(
     .put("capacity_mbps", capacity_mbps)
   operator.put("/ports/{name}", limits.finish())
 }
+
+pub fn add_staff(operator: TestClient, provider: Str, name: Str) -> Reply {
+  login = json.object().put("name", name).put("password", "{name} password")
+  operator.post("/providers/{provider}/staff", login.finish())
+}
+
+// Adds a provider, and returns one of its staff, who has the same name.
+pub fn add_provider(operator: TestClient, name: Str) -> TestClient {
+  expect operator.post("/providers", json.object().put("name", name).finish()).status() == 201
+  expect add_staff(operator, name, name).status() == 201
+  log_in(name)
+}

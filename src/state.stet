@@ -3,7 +3,23 @@ import server/saved_state { Tx }
 import server/store
 import ./network { Network }
 
-pub type State { pub network: Network = Network() }
+pub data ProviderRow { added_at: Moment }
+
+// One of a provider's staff.
+pub data Employee { provider: Text, name: Text }
+pub data EmployeeIndexes { provider: store.Index<Text> }
+
+pub EmployeeIndexes is store.Indexes<Text, Employee> {
+  fn add_keys(edit self, _id: Text, employee: Employee) { @provider.add(employee.provider) }
+}
+
+pub type State {
+  pub providers: store.Table<Text, ProviderRow> = store.Table(),
+  // Keyed by the member's id.
+  pub staff: store.Table<Text, Employee, store.InMemory, EmployeeIndexes> = store.Table(),
+  pub network: Network = Network(),
+}
+
 pub State is store.Tables
 
 pub const database = saved_state.Database<State>.new()
