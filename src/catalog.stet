@@ -4,6 +4,7 @@ import format
 import json { Json }
 import server/http { Request, Response, SignedIn, Staff }
 import server/verbs { Verbs }
+import ./access
 import ./names { Name }
 import ./network { Profile }
 import ./paging { Listing, Wanted, listing }
@@ -13,8 +14,10 @@ import ./state { database }
 pub fn add_routes(edit router: http.Router<Text>) {
   router.write("PUT /profiles/:name", define_profile)
   router.write("PUT /ports/:name", define_port)
-  router.read("GET /profiles", list_profiles)
-  router.read("GET /ports", list_ports)
+  router.with(access.keys_too, group => {
+    group.read("GET /profiles", list_profiles)
+    group.read("GET /ports", list_ports)
+  })
 }
 
 data NewProfile is Json { mbps: Mbps }

@@ -5,6 +5,7 @@ import server/http { Created, Reply, Request, Response, Staff }
 import server/members
 import server/verbs { Verbs }
 import ./access { Provider }
+import ./keys
 import ./names { Name }
 import ./paging { Listing, Wanted, listing }
 import ./state { Employee, ProviderRow, database }
@@ -16,7 +17,9 @@ pub fn add_routes(edit router: http.Router<Text>) {
   router.write("DELETE /providers/:name/staff/:id", remove_staff)
   router.with(members.slow, group => { group.write("POST /providers/:name/staff", add_staff) })
 
-  router.read("GET /provider", (provider: Provider) => ProviderView { name: provider.name })
+  router.with(access.keys_too, group => {
+    group.read("GET /provider", (provider: Provider) => ProviderView { name: provider.name })
+  })
 }
 
 data NewProvider is Json { name: Name }
@@ -61,6 +64,7 @@ fn list_staff(_: Staff<Text>, request: Request, name: Name, wanted: Wanted) -> L
 fn remove_staff(operator: Staff<Text>, request: Request, name: Name, id: Str) -> Response {
   database.write(request, operator, (state, tx) => {
     if state.staff.get(id)?.provider != some(name) { fail error.new(404) }
+    keys.revoke_made_by(edit tx, name, id)
     members.remove_account(edit tx, id, members.as_staff(operator), database)
     state.staff.remove(id)
     http.empty(204)

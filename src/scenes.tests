@@ -39,3 +39,13 @@ pub fn add_provider(operator: TestClient, name: Str) -> TestClient {
   expect add_staff(operator, name, name).status() == 201
   log_in(name)
 }
+
+pub fn make_key(staff: TestClient) -> Reply {
+  body = json.object().put("label", "script").put("password", "{staff.name} password")
+  staff.post("/keys", body.finish())
+}
+
+// Returns a script that uses the key in this reply.
+pub fn script_with(key: Reply) -> TestClient {
+  as_user("script").with_header("authorization", "Bearer {key.text_at("key")}")
+}
