@@ -1,12 +1,31 @@
-// What the operator's network has to offer.
+// The operator's network, and who holds what on it. Only this module edits these tables.
+//
+// A terminal changes in two steps, with a call to the controller between them. `begin` reserves
+// what the change needs and saves it as pending. `take_pending` later turns that into a
+// `Reservation`, which the compiler won't let go of until it's committed or released.
 import server/store
-import ./ports { Limits, Mbps, Port }
+import ./names { Name }
+import ./orders { Action, Misfit, Target }
+import ./ports { Limits, Mbps, Port, Shortage, Slot }
 
 pub data Profile { mbps: Mbps }
 
+// A terminal's place on the network.
+pub data Service { port: Name, profile: Name, slot: Slot }
+
+fn Service.target(self) -> Target { Target { port: @port, profile: @profile } }
+
+pub data Terminal { provider: Text, service: Service }
+
+// `from` is none for an activation, and `to` is none for a removal.
+pub data Change { provider: Text, from: Service?, to: Service? }
+
+// `terminals` and `pending` are keyed by serial, so a serial has at most one of each.
 pub type Network {
   pub readonly profiles: store.Table<Text, Profile> = store.Table(),
   pub readonly ports: store.Table<Text, Port> = store.Table(),
+  pub readonly terminals: store.Table<Text, Terminal> = store.Table(),
+  pub readonly pending: store.Table<Text, Change> = store.Table(),
 }
 
 pub Network is store.Tables { may edit }
@@ -27,4 +46,98 @@ pub fn Network.define_port(edit self, name: Str, limits: Limits) -> Bool {
   if not port.resize(limits) { return false }
   @ports.put(name, port)
   true
+}
+
+// Returns false if the action names a port or a profile that doesn't exist. Neither is ever
+// removed.
+pub fn Network.offers(self, action: Action) -> Bool {
+  match action {
+    :activate(target) => @ports.has(target.port) and @profiles.has(target.profile)
+    :reconfigure(new) => @profiles.has(new.profile)
+    :move(new) => @ports.has(new.port)
+    :remove => true
+  }
+}
+
+// To a provider, another's terminal looks like none at all.
+pub fn Network.service_of(self, provider: Str, serial: Str) -> Service? {
+  claim if result is not none { @terminals.row(serial)?.provider == some(provider) }
+
+  terminal = try @terminals.get(serial)
+  if terminal.provider == provider { terminal.service } else { none }
+}
+
+pub type Refusal = misfit(Misfit) | shortage(Shortage) | serial_taken
+pub type Start = already_so(Service?) | refused(Refusal) | reserved(Change)
+
+// Reserves what the action needs. The terminal keeps what it has until the change is committed.
+pub fn Network.begin(edit self, provider: Str, serial: Str, action: Action) -> Start {
+  require @offers(action)
+
+  // A provider's jobs for one serial run one at a time.
+  require @pending.get(serial)?.provider != some(provider)
+
+  from = @service_of(provider, serial)
+  current = from?.target()
+  wanted = action.target(current) catch misfit { return :refused(:misfit(misfit)) }
+  if wanted == current { return :already_so(from) }
+  if @pending.has(serial) or (from is none and @terminals.has(serial)) {
+    return :refused(:serial_taken)
+  }
+
+  var change = Change { provider, from, to: none }
+  if wanted is some(target) {
+    change.to = @reserve(serial, target) catch shortage { return :refused(:shortage(shortage)) }
+  }
+
+  @pending.insert(serial, change)
+  :reserved(change)
+}
+
+fn Network.reserve(edit self, serial: Str, target: Target) -> Service {
+  profile = @profiles.get(target.profile) else panic("a profile is never removed")
+  var port = @ports.get(target.port) else panic("a port is never removed")
+  held = port.hold(serial, profile.mbps)
+  @ports.put(target.port, port)
+
+  // During a downgrade, the port still holds the old profile's larger share.
+  Service { port: target.port, profile: target.profile, slot: Slot { ..held, mbps: profile.mbps } }
+}
+
+// A change that's no longer pending, but whose ID, splitter port and capacity are still held.
+pub unique type Reservation { serial: Text, change: Change } must finish
+
+pub fn Network.take_pending(edit self, serial: Str) -> Reservation {
+  change = @pending.get(serial) else panic("a running job has a pending change")
+  @pending.remove(serial)
+  Reservation { serial, change }
+}
+
+// Gives the terminal what was reserved, frees what it had before, and returns its new service.
+pub fn Network.commit(edit self, take reservation: Reservation) -> Service? {
+  Reservation { serial, change } = take reservation
+  match change.to {
+    some(service) => @terminals.put(serial, Terminal { provider: change.provider, service })
+    none => @terminals.remove(serial)
+  }
+
+  @free_unused(serial, kept: change.to, dropped: change.from)
+  change.to
+}
+
+// Frees what was reserved, and leaves the terminal as it was.
+pub fn Network.release(edit self, take reservation: Reservation) {
+  Reservation { serial, change } = take reservation
+  @free_unused(serial, kept: change.from, dropped: change.to)
+}
+
+fn Network.free_unused(edit self, serial: Str, kept: Service?, dropped: Service?) {
+  name = dropped?.port else return
+  var port = @ports.get(name) else panic("a port is never removed")
+  port.shrink(serial, slot_on(name, kept)?.mbps)
+  @ports.put(name, port)
+}
+
+fn slot_on(port: Str, service: Service?) -> Slot? {
+  if service is some(placed) and placed.port == port { placed.slot } else { none }
 }
