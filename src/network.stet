@@ -4,6 +4,7 @@
 // what the change needs and saves it as pending. `take_pending` later turns that into a
 // `Reservation`, which the compiler won't let go of until it's committed or released.
 import server/store
+import ./audit { is_sound, is_sound_with }
 import ./names { Name }
 import ./orders { Action, Misfit, Target }
 import ./ports { Limits, Mbps, Port, Shortage, Slot }
@@ -30,11 +31,17 @@ pub type Network {
 
 pub Network is store.Tables { may edit }
 
-pub fn Network.new() -> Network { Network {} }
+pub fn Network.new() -> Network {
+  claim is_sound(result)
+
+  Network {}
+}
 
 // Returns false if the name belongs to a different profile. A profile never changes, since that
 // would change what's committed on every port that uses it.
 pub fn Network.define_profile(edit self, name: Str, profile: Profile) -> Bool {
+  claim if is_sound(old self) { is_sound(self) }
+
   if @profiles.get(name) is some(existing) { return existing == profile }
   @profiles.insert(name, profile)
   true
@@ -42,6 +49,8 @@ pub fn Network.define_profile(edit self, name: Str, profile: Profile) -> Bool {
 
 // Adds a port or changes its limits. Returns false if what's held on it doesn't fit them.
 pub fn Network.define_port(edit self, name: Str, limits: Limits) -> Bool {
+  claim if is_sound(old self) { is_sound(self) }
+
   var port = @ports.get(name) else Port(limits)
   if not port.resize(limits) { return false }
   @ports.put(name, port)
@@ -76,6 +85,14 @@ pub fn Network.begin(edit self, provider: Str, serial: Str, action: Action) -> S
 
   // A provider's jobs for one serial run one at a time.
   require @pending.get(serial)?.provider != some(provider)
+  claim if is_sound(old self) { is_sound(self) }
+  claim if result is not :reserved(_) { identical(self, old self) }
+  claim identical(@terminals, old @terminals)
+
+  // Nobody begins a change to another provider's terminal.
+  claim if result is :reserved(_) and @terminals.row(serial) is some(terminal) {
+    terminal.provider == provider
+  }
 
   from = @service_of(provider, serial)
   current = from?.target()
@@ -105,9 +122,12 @@ fn Network.reserve(edit self, serial: Str, target: Target) -> Service {
 }
 
 // A change that's no longer pending, but whose ID, splitter port and capacity are still held.
-pub unique type Reservation { serial: Text, change: Change } must finish
+pub unique type Reservation { pub readonly serial: Text, pub readonly change: Change } must finish
 
 pub fn Network.take_pending(edit self, serial: Str) -> Reservation {
+  claim result.serial == serial and not @pending.has(serial)
+  claim if is_sound(old self) { is_sound_with(self, result.serial, result.change) }
+
   change = @pending.get(serial) else panic("a running job has a pending change")
   @pending.remove(serial)
   Reservation { serial, change }
@@ -115,6 +135,10 @@ pub fn Network.take_pending(edit self, serial: Str) -> Reservation {
 
 // Gives the terminal what was reserved, frees what it had before, and returns its new service.
 pub fn Network.commit(edit self, take reservation: Reservation) -> Service? {
+  claim if is_sound_with(old self, reservation.serial, reservation.change) { is_sound(self) }
+  claim result == reservation.change.to and @terminals.row(reservation.serial)?.service == result
+  claim @terminals.differs_only_at(old @terminals, reservation.serial)
+
   Reservation { serial, change } = take reservation
   match change.to {
     some(service) => @terminals.put(serial, Terminal { provider: change.provider, service })
@@ -127,6 +151,9 @@ pub fn Network.commit(edit self, take reservation: Reservation) -> Service? {
 
 // Frees what was reserved, and leaves the terminal as it was.
 pub fn Network.release(edit self, take reservation: Reservation) {
+  claim if is_sound_with(old self, reservation.serial, reservation.change) { is_sound(self) }
+  claim identical(@terminals, old @terminals)
+
   Reservation { serial, change } = take reservation
   @free_unused(serial, kept: change.from, dropped: change.to)
 }

@@ -99,6 +99,7 @@ fn Start.word(self) -> Text {
 fn compare_with_model(steps: [Step]) {
   var network = small_network(), model = Model {}
   for step in steps {
+    before = copy network
     match step {
       :begin(who, serial, wish) => if model.busy.get(serial) != some(who) {
         start = network.begin(who.name, serial.name, wish.action())
@@ -114,6 +115,7 @@ fn compare_with_model(steps: [Step]) {
       }
     }
 
+    expect audit.holds_since(before, network)
     expect network.terminals.size() == model.live.size
     for line in model.live {
       target = network.service_of(line.who.name, line.serial.name)?.target()
@@ -139,4 +141,30 @@ test "it also agrees when a port starts out full" (port: TestPort, steps: List<S
     :commit(:b),
   ]
   compare_with_model(filling + steps)
+}
+
+// Returns whether the audit passes an edit that goes round this module's functions.
+fn passes_audit(make_edit: fn(edit Network, Terminal)) -> Bool {
+  var before = small_network()
+  _ = before.begin("acme", "a", Wish.activate(:ids, :slow).action())
+  service = before.commit(before.take_pending("a")) else panic("it's an activation")
+  var after = copy before
+  make_edit(edit after, Terminal { provider: "acme", service })
+  audit.holds_since(before, after)
+}
+
+test "the audit notices a port that disagrees with the terminals" {
+  expect passes_audit((_, _) => {})
+  expect not passes_audit((network, terminal) => network.terminals.put("twin", terminal))
+  expect not passes_audit((network, _) => network.terminals.remove("a"))
+  expect not passes_audit((network, _) => network.ports.put("ids", Port(TestPort.ids.limits)))
+
+  // The serial gets a second ID, on another port.
+  expect not passes_audit((network, _) => {
+    _ = network.reserve("a", Target { port: "legs", profile: "slow" })
+  })
+
+  expect not passes_audit((network, terminal) => {
+    network.pending.put("a", Change { provider: "bolt", from: terminal.service, to: none })
+  })
 }

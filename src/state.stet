@@ -1,6 +1,7 @@
 // The stored data, and the rules that every change to it has to pass.
 import server/saved_state { Tx }
 import server/store
+import ./audit
 import ./network { Network }
 
 pub data ProviderRow { added_at: Moment }
@@ -28,7 +29,8 @@ pub State is saved_state.Stored {
   keeps_members = true
 
   fn rules(before: State, after: State, edit tx: Tx) {
-    profiles_are_fixed = after.network.profiles.all_old_rows(before.network.profiles, _ => false)
-    tx.guard_rule("a profile never changes", profiles_are_fixed)
+    (was, now) = (before.network, after.network)
+    tx.guard_rule("a profile never changes", now.profiles.all_old_rows(was.profiles, _ => false))
+    tx.guard_rule("ports hold just what's in service or reserved", audit.holds_since(was, now))
   }
 }

@@ -1,7 +1,8 @@
 // These tests break each rule in `State.rules` on purpose. The routes never do, so nothing else
 // would notice if a rule were weakened or removed.
 import ./network { Profile }
-import ./ports { Mbps }
+import ./orders { Target }
+import ./ports { Limits, Mbps }
 
 fn broken_rule(before: State, after: State) -> Text? {
   var tx = saved_state.fake_tx("", Moment.epoch())
@@ -19,4 +20,18 @@ test "a profile never changes" {
   expect broken_rule(State {}, with_profile(100)) is none
   expect broken_rule(with_profile(100), with_profile(200)) == "a profile never changes"
   expect broken_rule(with_profile(100), State {}) == "a profile never changes"
+}
+
+const limits = Limits { first_onu_id: 1, last_onu_id: 8, splitter_ports: 8, capacity_mbps: 1_000 }
+
+test "a reservation can't be left half ended" {
+  var before = with_profile(100)
+  expect before.network.define_port("p", limits)
+  _ = before.network.begin("acme", "A", :activate(Target { port: "p", profile: "home" }))
+
+  var after = copy before
+  reservation = after.network.take_pending("A")
+  halfway = copy after
+  after.network.release(reservation)
+  expect broken_rule(before, halfway) == "ports hold just what's in service or reserved"
 }
