@@ -49,3 +49,30 @@ pub fn make_key(staff: TestClient) -> Reply {
 pub fn script_with(key: Reply) -> TestClient {
   as_user("script").with_header("authorization", "Bearer {key.text_at("key")}")
 }
+
+// Defines ports p1 and p2, of 1,000 Mbit/s each, and three profiles. Returns the operator.
+pub fn set_up_network() -> TestClient {
+  operator = log_in("operator")
+  for name in ["p1", "p2"] { expect put_port(operator, name).status() == 200 }
+  for (name, mbps) in [("home", 100), ("pro", 600), ("max", 1_000)] {
+    expect operator.put("/profiles/{name}", json.object().put("mbps", mbps).finish()).status()
+      == 200
+  }
+
+  operator
+}
+
+pub fn activate(serial: Str, port: Str = "p1", profile: Str = "home") -> Text {
+  order("activate", serial).put("port", port).put("profile", profile).finish()
+}
+
+pub fn reconfigure(serial: Str, profile: Str) -> Text {
+  order("reconfigure", serial).put("profile", profile).finish()
+}
+
+pub fn move(serial: Str, port: Str) -> Text { order("move", serial).put("port", port).finish() }
+pub fn remove(serial: Str) -> Text { order("remove", serial).finish() }
+
+fn order(action: Str, serial: Str) -> json.Writer {
+  json.object().put("action", action).put("serial", serial)
+}

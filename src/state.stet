@@ -2,6 +2,7 @@
 import server/saved_state { Tx }
 import server/store
 import ./audit
+import ./book { Book }
 import ./network { Network }
 
 pub data ProviderRow { added_at: Moment }
@@ -19,6 +20,7 @@ pub type State {
   // Keyed by the member's id.
   pub staff: store.Table<Text, Employee, store.InMemory, EmployeeIndexes> = store.Table(),
   pub network: Network = Network(),
+  pub book: Book = Book(),
 }
 
 pub State is store.Tables

@@ -1,0 +1,38 @@
+// The routes with which a provider submits jobs and polls them.
+import error
+import server/http { Request, Response }
+import server/verbs { Verbs }
+import ./access { Provider }
+import ./names { Name }
+import ./orders { Order }
+import ./state { database }
+import ./views { JobView, job_view }
+
+pub fn add_routes(edit router: http.Router<Text>) {
+  router.with(access.keys_too, group => {
+    group.write("PUT /jobs/:id", submit)
+    group.read("GET /jobs/:id", show)
+  })
+}
+
+// Whatever depends on the terminal is decided when the job runs, since earlier jobs may change it.
+fn submit(provider: Provider, request: Request, id: Name, order: Order) -> Response {
+  database.write(request, provider.caller, (state, tx) => {
+    if not state.network.offers(order.action.value) {
+      fail error.new(422, "There's no such port or profile.", code: "not_offered")
+    }
+
+    match state.book.submit(edit tx, (provider.name, id), order) {
+      :accepted(job) => http.json_of(202, job_view(id, job))
+      :repeat(job) => http.json_of(200, job_view(id, job))
+      :id_taken => fail error.conflict("A different job has this id.", code: "id_taken")
+      :too_many => fail error.new(429, "You have too many unfinished jobs.", code: "too_many_jobs")
+    }
+  })
+}
+
+fn show(provider: Provider, request: Request, id: Name) -> JobView {
+  database.read(request, state => {
+    job_view(id, error.found(state.book.jobs.get((provider.name, id))))
+  })
+}
