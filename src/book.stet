@@ -1,12 +1,32 @@
 // Every job that a provider has submitted, and the order in which the unfinished ones run.
+import json { Json }
+import system
+import server/jobs
 import server/saved_state { Tx }
 import server/store
+import ./audit { is_sound }
+import ./network { Change, Network, Refusal, Service }
 import ./orders { Order }
 
 // A provider chooses its jobs' ids, so two providers may use the same one.
 pub type JobKey = (Text, Text)
 
-pub type Status = queued
+// `service` is what the terminal had when the job ended.
+pub data Success { changed: Bool, service: Service? }
+pub type Failure = refused(Refusal) | rejected_by_controller(reason: Text)
+pub type Status = queued | running | succeeded(Success) | failed(Failure)
+
+// A status without its details.
+pub type Stage = queued | running | succeeded | failed
+
+pub table Status.stage(self) -> Stage {
+  :queued       => :queued
+  :running      => :running
+  :succeeded(_) => :succeeded
+  :failed(_)    => :failed
+}
+
+pub fn Status.is_final(self) -> Bool { self is :succeeded(_) | :failed(_) }
 
 // `turn` is the job's place in its serial's line.
 pub data Job { order: Order, turn: Int, status: Status, submitted_at: Moment, updated_at: Moment }
@@ -22,6 +42,18 @@ pub type Book {
 pub Book is store.Tables { may edit }
 
 pub fn Book.new() -> Book { Book {} }
+
+// The first job of each line has a run in this queue. Its owner is the provider, so providers take
+// turns.
+pub data Runs {}
+pub data Run { provider: Text, id: Text }
+pub Run is Json { is_saved = true }
+
+pub Runs is jobs.Queue {
+  name = "runs"
+  Value = Run
+  max_backlog_from_jobs = system.no_limit  // `max_unfinished_jobs` limits it.
+}
 
 pub const max_unfinished_jobs = 100_000
 
@@ -51,5 +83,84 @@ pub fn Book.submit(
   job = Job { order, turn, status: :queued, submitted_at: tx.now, updated_at: tx.now }
   @lines.insert((provider, serial, turn), id)
   @jobs.insert(key, job)
+  if last is none { Runs {}.add(edit tx, provider, Run { provider, id }) }
   :accepted(job)
+}
+
+// What the controller is to do for a job.
+pub data Command { order: Order, change: Change }
+pub type Answer = applied | rejected(reason: Text)
+
+// Returns the job's command, or none if it has ended without needing one. A run can be tried many
+// times, so for a job that's already running, this returns the same command again.
+pub fn Book.start(edit self, edit network: Network, edit tx: Tx, key: JobKey) -> Command? {
+  claim if is_sound(old network) { is_sound(network) }
+  claim identical(network.terminals, old network.terminals)
+  claim if result is none { identical(network, old network) }
+
+  // A job that has finished changes nothing and has nothing to send.
+  claim if (old @jobs).row(key) is some(job) and job.status is :succeeded(_) | :failed(_) {
+    result is none and identical(self, old self)
+  }
+
+  job = @jobs.get(key) else panic("a job is never removed")
+  (provider, serial) = (key.0, job.order.serial.text)
+  match job.status {
+    :succeeded(_) | :failed(_) => none
+    :running => {
+      change = network.pending.get(serial) else panic("a running job has a pending change")
+      Command { order: job.order, change }
+    }
+    :queued => match network.begin(provider, serial, job.order.action.value) {
+      :reserved(change) => {
+        @set_status(edit tx, key, job, :running)
+        Command { order: job.order, change }
+      }
+      :already_so(service) => {
+        @finish(edit tx, key, job, :succeeded(Success { changed: false, service }))
+        none
+      }
+      :refused(refusal) => {
+        @finish(edit tx, key, job, :failed(:refused(refusal)))
+        none
+      }
+    }
+  }
+}
+
+// Ends a running job as the controller answered. The status is saved in the same change as the
+// reservation ends, so nobody can see one without the other.
+pub fn Book.settle(edit self, edit network: Network, edit tx: Tx, key: JobKey, answer: Answer) {
+  claim if is_sound(old network) { is_sound(network) }
+  claim @jobs.row(key) is some(job) and network.pending.row(job.order.serial.text) is none
+  claim (@jobs.row(key)?.status is some(:succeeded(_))) == (answer is :applied)
+  claim if answer is :rejected(_) { identical(network.terminals, old network.terminals) }
+
+  job = @jobs.get(key) else panic("a job is never removed")
+  if job.status is not :running { panic("only a running job gets an answer") }
+
+  reservation = network.take_pending(job.order.serial.text)
+  status: Status = match answer {
+    :applied => :succeeded(Success { changed: true, service: network.commit(reservation) })
+    :rejected(reason) => {
+      network.release(reservation)
+      :failed(:rejected_by_controller(reason))
+    }
+  }
+
+  @finish(edit tx, key, job, status)
+}
+
+// Also lets the serial's next job run.
+fn Book.finish(edit self, edit tx: Tx, key: JobKey, job: Job, status: Status) {
+  @set_status(edit tx, key, job, status)
+  (provider, serial) = (key.0, job.order.serial.text)
+  @lines.remove((provider, serial, job.turn))
+  if @lines.get((provider, serial, job.turn + 1)) is some(id) {
+    Runs {}.add(edit tx, provider, Run { provider, id })
+  }
+}
+
+fn Book.set_status(edit self, edit tx: Tx, key: JobKey, job: Job, status: Status) {
+  @jobs.put(key, Job { ..job, status, updated_at: tx.now })
 }

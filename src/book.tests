@@ -1,4 +1,6 @@
 import json
+import ./network { Profile }
+import ./ports { Limits }
 
 fn removal() -> Order { json.decode<Order>(`{"action":"remove","serial":"A1"}`) }
 
@@ -11,4 +13,37 @@ test "each provider has its own quota, and a repeat doesn't count" {
   expect book.submit(edit tx, ("acme", "3"), removal(), 2) is :too_many
   expect book.submit(edit tx, ("acme", "2"), removal(), 2) is :repeat(_)
   expect book.submit(edit tx, ("bolt", "3"), removal(), 2) is :accepted(_)
+}
+
+fn activation() -> Order {
+  json.decode<Order>(`{"action":"activate","serial":"A1","port":"p","profile":"home"}`)
+}
+
+fn one_port() -> Network {
+  var network = Network()
+  limits = Limits { first_onu_id: 1, last_onu_id: 8, splitter_ports: 8, capacity_mbps: 100 }
+  expect network.define_port("p", limits) and network.define_profile("home", Profile { mbps: 100 })
+  network
+}
+
+test "a serial's next job is queued to run only when the one before has ended" {
+  var book = Book(), network = one_port(), tx = saved_state.fake_tx("", Moment.epoch())
+  _ = book.submit(edit tx, ("acme", "1"), activation())
+  _ = book.submit(edit tx, ("acme", "2"), removal())
+  command = book.start(edit network, edit tx, ("acme", "1"))
+  expect command is not none and book.start(edit network, edit tx, ("acme", "1")) == command
+  expect Runs {}.count_for(tx, "acme") == 1
+
+  book.settle(edit network, edit tx, ("acme", "1"), :applied)
+  expect Runs {}.count_for(tx, "acme") == 2  // Nothing here removes the first.
+  expect book.lines.all().values() == ["2"]
+}
+
+test "a job that asks for what's already so ends without a command" {
+  var book = Book(), network = one_port(), tx = saved_state.fake_tx("", Moment.epoch())
+  _ = book.submit(edit tx, ("acme", "1"), removal())
+  expect book.start(edit network, edit tx, ("acme", "1")) is none
+  expect book.jobs.get(("acme", "1"))?.status
+    == some(:succeeded(Success { changed: false, service: none }))
+  expect book.lines.size() == 0
 }

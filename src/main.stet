@@ -1,6 +1,7 @@
 // A service through which retail providers activate terminals on one operator's optical network.
 // NOTES.md lists what must always hold.
 
+import client
 import cores
 import settings
 import system
@@ -12,10 +13,12 @@ import server/saved_state
 import server/saved_state_disk
 import ./accounts
 import ./catalog
+import ./controller
 import ./job_routes
 import ./keys
 import ./providers
 import ./state { database }
+import ./worker
 
 // The library calls those who have this role `Staff`. Here they're the operator's people, and a
 // provider's staff have no role.
@@ -27,6 +30,7 @@ fn add_routes(edit router: http.Router<Text>) {
   providers.add_routes(edit router)
   keys.add_routes(edit router)
   job_routes.add_routes(edit router)
+  router.background(() => worker.run())
   router.health("/healthz", () => true)
 }
 
@@ -46,18 +50,22 @@ fn main() {
 
   // Check the settings first, since opening the data may upgrade it, and that can't be undone.
   http_config.validate(host)
+  _ = controller.from_settings()
   with saved_state.Store = saved_state_disk.open(database) {
     members.add_admin_from_env("OPERATOR_NAME", "OPERATOR_PASSWORD", database, operator_role)
     cores.each(config.core_count(port), _ => {
-      http.serve(
-        host,
-        port,
-        http_config,
-        sign_in,
-        http.coded_errors,
-        add_routes,
-        store: database.upkeep(),
-      )
+      // Each core has its own connections.
+      with settings.Given = settings.give(controller.from_settings()), Http = client.new_pool() {
+        http.serve(
+          host,
+          port,
+          http_config,
+          sign_in,
+          http.coded_errors,
+          add_routes,
+          store: database.upkeep(),
+        )
+      }
     })
   }
 }

@@ -40,6 +40,13 @@ pub data NewPort { port: Name }
 pub type Action = activate(Target) | reconfigure(NewProfile) | move(NewPort) | remove
 pub Action is Json { tag = :member("action") }
 
+pub table Action.name(self) -> Str {
+  :activate(_)    => "activate"
+  :reconfigure(_) => "reconfigure"
+  :move(_)        => "move"
+  :remove         => "remove"
+}
+
 pub data Order { serial: Serial, action: Flat<Action> }
 pub Order is Json
 

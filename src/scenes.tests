@@ -1,10 +1,16 @@
 // Helpers for the tests that run the real server on a simulated network, disk and clock.
 import json
-import server/scenarios { Reply, TestClient, anonymous, as_user }
+import server/scenarios { Reply, TestClient, anonymous, as_user, becomes_true, peer_address }
 import ./main
 
 pub fn with_server(scene: fn()) {
-  settings: [Str] = ["OPERATOR_NAME=operator", "OPERATOR_PASSWORD=operator password"]
+  url = peer_address("controller")
+  settings: [Str] = [
+    "OPERATOR_NAME=operator",
+    "OPERATOR_PASSWORD=operator password",
+    "CONTROLLER_URL={url}",
+    "CONTROLLER_TOKEN=controller-token",
+  ]
   scenarios.run(main.main, settings: settings, scene)
 }
 
@@ -75,4 +81,18 @@ pub fn remove(serial: Str) -> Text { order("remove", serial).finish() }
 
 fn order(action: Str, serial: Str) -> json.Writer {
   json.object().put("action", action).put("serial", serial)
+}
+
+// Waits for a job to end, and returns it.
+pub fn finished(provider: TestClient, id: Str) -> Reply {
+  expect becomes_true(
+    5m,
+    () => provider.get("/jobs/{id}").text_at("status") is "succeeded" | "failed",
+  )
+  provider.get("/jobs/{id}")
+}
+
+pub fn run_job(provider: TestClient, id: Str, body: Str) -> Reply {
+  expect provider.put("/jobs/{id}", body).status() == 202
+  finished(provider, id)
 }

@@ -29,10 +29,32 @@ pub const database = saved_state.Database<State>.new()
 
 pub State is saved_state.Stored {
   keeps_members = true
+  keeps_jobs = true
 
   fn rules(before: State, after: State, edit tx: Tx) {
     (was, now) = (before.network, after.network)
     tx.guard_rule("a profile never changes", now.profiles.all_old_rows(was.profiles, _ => false))
     tx.guard_rule("ports hold just what's in service or reserved", audit.holds_since(was, now))
+
+    jobs = after.book.jobs
+    finished_are_fixed = jobs.all_old_rows(before.book.jobs, job => not job.status.is_final())
+    tx.guard_rule("a finished job never changes", finished_are_fixed)
+
+    reserves_while_running = jobs.all_changes(before.book.jobs, (_, old_job, new_job) => {
+      job = new_job else return true
+      is_pending = now.pending.has(job.order.serial.text)
+      if job.status is :running {
+        is_pending
+      } else {
+        old_job?.status != some(:running) or not is_pending
+      }
+    })
+
+    tx.guard_rule("a job has a reservation just while it runs", reserves_while_running)
+
+    // No route or job makes a sound network unsound, and `Network.new` is sound.
+    if not tx.skips_proof {
+      proved require if audit.is_sound(was) { audit.is_sound(now) }
+    }
   }
 }

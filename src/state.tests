@@ -1,7 +1,8 @@
 // These tests break each rule in `State.rules` on purpose. The routes never do, so nothing else
 // would notice if a rule were weakened or removed.
+import json
 import ./network { Profile }
-import ./orders { Target }
+import ./orders { Order, Target }
 import ./ports { Limits, Mbps }
 
 fn broken_rule(before: State, after: State) -> Text? {
@@ -34,4 +35,27 @@ test "a reservation can't be left half ended" {
   halfway = copy after
   after.network.release(reservation)
   expect broken_rule(before, halfway) == "ports hold just what's in service or reserved"
+}
+
+const key = ("acme", "j1")
+
+// Returns a State in which one job is running.
+fn with_running_job() -> State {
+  var state = with_profile(100), tx = saved_state.fake_tx("", Moment.epoch())
+  expect state.network.define_port("p", limits)
+  order = json.decode<Order>(`{"action":"activate","serial":"A","port":"p","profile":"home"}`)
+  _ = state.book.submit(edit tx, key, order)
+  expect state.book.start(edit state.network, edit tx, key) is not none
+  state
+}
+
+test "a job can't be reported as failed while its reservation stands, or run again afterward" {
+  running = with_running_job()
+  var failed = copy running, tx = saved_state.fake_tx("", Moment.epoch())
+  failed.book.settle(edit failed.network, edit tx, key, :rejected("no light"))
+
+  expect broken_rule(running, failed) is none
+  unreleased = State { book: copy failed.book, network: copy running.network }
+  expect broken_rule(running, unreleased) == "a job has a reservation just while it runs"
+  expect broken_rule(failed, running) == "a finished job never changes"
 }

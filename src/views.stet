@@ -19,7 +19,7 @@ pub fn job_view(id: Str, job: Job) -> JobView {
   JobView {
     id,
     order: Flat(job.order),
-    status: job.status.name,
+    status: job.status.stage().name,
     submitted_at: job.submitted_at,
     updated_at: job.updated_at,
   }

@@ -1,0 +1,58 @@
+// The client for the operator's line-terminal controller. README.md describes its protocol.
+import json { Json }
+import web
+import ./book { Answer, Command }
+import ./network { Service }
+
+pub type Controller { api: web.Client }
+
+pub fn from_settings() -> Controller {
+  Controller { api: web.from_env(url: "CONTROLLER_URL", bearer: "CONTROLLER_TOKEN") }
+}
+
+// A command may be sent again by a later release, so these types have to keep their shape.
+data Message is Json {
+  id: Text,
+  action: Text,
+  provider: Text,
+  serial: Text,
+  from: Line?,
+  to: Line?,
+}
+
+data Line is Json { port: Text, onu_id: Int, splitter_port: Int, profile: Text, mbps: Int }
+
+type Result = applied | rejected
+data Reply is Json { result: Result, reason: Text = "" }
+
+const max_reason_bytes = 1_000
+
+// Fails unless the controller says what it did. After a timeout or an error it may have applied the
+// command, so neither counts as a rejection.
+pub fn Controller.send(self, id: Str, command: Command) -> Answer {
+  message = Message {
+    id,
+    action: command.order.action.value.name(),
+    provider: command.change.provider,
+    serial: command.order.serial.text,
+    from: command.change.from.map(service => line(service)),
+    to: command.change.to.map(service => line(service)),
+  }
+
+  request = web.Request { method: "POST", body: :json(json.encode(message)), effect: :repeatable }
+  reply = @api.request("/commands", request).parse_json<Reply>()
+  match reply.result {
+    :applied => :applied
+    :rejected => :rejected(reply.reason.first_bytes(max_reason_bytes))
+  }
+}
+
+fn line(service: Service) -> Line {
+  Line {
+    port: service.port,
+    onu_id: service.slot.onu_id,
+    splitter_port: service.slot.splitter_port,
+    profile: service.profile,
+    mbps: service.slot.mbps,
+  }
+}

@@ -1,0 +1,61 @@
+// A controller as README.md describes it. It keeps its own record of the network, and fails the
+// test at any command that would do harm there.
+import json { Json }
+import server/scenarios { FakeResponse, PeerRequest, Peers }
+
+pub data Line is Json { port: Text, onu_id: Int, splitter_port: Int, profile: Text, mbps: Int }
+
+data Message is Json {
+  id: Text,
+  action: Text,
+  provider: Text,
+  serial: Text,
+  from: Line?,
+  to: Line?,
+}
+
+// It rejects the serials that start with "BAD", and every command for a port called "dark".
+pub shared type FakeController {
+  pub lines: Map<Text, Line> = Map(),  // by serial
+  pub log: List<Text> = [],            // each command, once
+  bodies: Map<Text, Text> = Map(),     // by the command's id
+}
+
+pub fn FakeController.new() -> FakeController { FakeController {} }
+
+pub FakeController is Peers {
+  fn respond(edit self, request: PeerRequest) -> FakeResponse {
+    expect request.route == ["POST", "commands"]
+    expect request.header("authorization") == "Bearer [REDACTED]"
+    message = json.decode_strict<Message>(request.body) catch e { panic("bad command: {e}") }
+    is_rejected = message.serial.starts_with("BAD") or message.to?.port == "dark"
+
+    if @bodies.get(message.id) is some(earlier) {
+      expect earlier == request.body
+    } else {
+      @bodies[message.id] = request.body
+      @log.push("{message.action} {message.serial}")
+      expect @lines.get(message.serial) == message.from and message.to != message.from
+      if not is_rejected { apply(edit @lines, message) }
+    }
+
+    body = if is_rejected {
+      `{"result":"rejected","reason":"no light"}`
+    } else {
+      `{"result":"applied"}`
+    }
+
+    FakeResponse { body }
+  }
+}
+
+fn apply(edit lines: Map<Text, Line>, message: Message) {
+  _ = lines.swap_remove(message.serial)
+  line = message.to else return
+  neighbors = lines.values().filter(other => other.port == line.port)
+  expect neighbors.all(
+    other => other.onu_id != line.onu_id and other.splitter_port != line.splitter_port
+  )
+  expect neighbors.sum(other => other.mbps) + line.mbps <= 1_000  // as every scene's ports have
+  lines[message.serial] = line
+}

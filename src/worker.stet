@@ -1,0 +1,40 @@
+// Runs the jobs: reserve, tell the controller, and then commit or release.
+//
+// The queue is server/jobs, which saves each run in the change that causes it. server/work_queue
+// gives providers turns too, but would lose accepted jobs at a restart.
+import settings
+import server/jobs { Queue }
+import server/rules
+import server/saved_state { Tx }
+import ./book { Answer, Run, Runs }
+import ./controller { Controller }
+import ./state { State, database }
+
+const options = jobs.Options {
+  waits: jobs.doubling(1s, 30s),
+  // Until the controller answers, it's neither safe to commit nor to release.
+  give_up: :not_ever,
+  // One provider's slow commands leave room for another's.
+  max_concurrent: 8,
+  max_concurrent_per_owner: 4,
+}
+
+pub fn run() {
+  Runs {}.run(database, :one_peer, try_run, save_answer, options)
+}
+
+// Returns none if the job has ended without the controller. The reservation is on disk before the
+// command leaves, so a try after a crash sends the same command, under the same id.
+fn try_run(run: jobs.Job<Run>) -> Answer? {
+  command = try database.change(rules.no_caller(), (state, tx) => {
+    state.book.start(edit state.network, edit tx, (run.value.provider, run.value.id))
+  })
+
+  settings.Given<Controller>.get().send(run.idempotency_key, command)
+}
+
+fn save_answer(edit state: State, edit tx: Tx, run: Run, answer: Answer?) {
+  if answer is some(given) {
+    state.book.settle(edit state.network, edit tx, (run.provider, run.id), given)
+  }
+}
