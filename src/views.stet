@@ -2,25 +2,74 @@
 // sent by accident.
 import format { Flat }
 import json { Json }
-import ./book { Job }
+import ./book { Failure, Job }
+import ./network { Service }
 import ./orders { Order }
 
-pub data JobView {
+pub data ServiceView is Json {
+  port: Text,
+  onu_id: Int,
+  splitter_port: Int,
+  profile: Text,
+  mbps: Int,
+}
+
+pub fn service_view(service: Service) -> ServiceView {
+  ServiceView {
+    port: service.port,
+    onu_id: service.slot.onu_id,
+    splitter_port: service.slot.splitter_port,
+    profile: service.profile,
+    mbps: service.slot.mbps,
+  }
+}
+
+pub data JobView is Json {
   id: Text,
   order: Flat<Order>,
   status: Text,
   submitted_at: Moment,
   updated_at: Moment,
+  changed: Bool? = none,
+  service: ServiceView? = none,
+  failure: FailureView? = none,
 }
 
-pub JobView is Json
+pub data FailureView is Json { code: Text, message: Text }
 
 pub fn job_view(id: Str, job: Job) -> JobView {
-  JobView {
+  var view = JobView {
     id,
     order: Flat(job.order),
     status: job.status.stage().name,
     submitted_at: job.submitted_at,
     updated_at: job.updated_at,
+  }
+
+  match job.status {
+    :queued | :running => {}
+    :succeeded(success) => {
+      view.changed = success.changed
+      view.service = success.service.map(service => service_view(service))
+    }
+    :failed(failure) => {
+      (code, message) = explain(failure)
+      view.failure = FailureView { code, message }
+    }
+  }
+
+  view
+}
+
+fn explain(failure: Failure) -> (Str, Str) {
+  match failure {
+    :refused(:misfit(:already_active)) =>
+      ("already_active", "It's in service with another port or profile.")
+    :refused(:misfit(:not_active)) => ("not_active", "You have no terminal with this serial.")
+    :refused(:serial_taken) => ("serial_taken", "Another provider has this serial.")
+    :refused(:shortage(:no_capacity)) => ("no_capacity", "The port has too little capacity left.")
+    :refused(:shortage(:no_onu_id)) => ("no_onu_id", "The port has no free terminal ID.")
+    :refused(:shortage(:no_splitter_port)) => ("no_splitter_port", "The splitter is full.")
+    :rejected_by_controller(reason) => ("rejected", reason)
   }
 }

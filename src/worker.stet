@@ -6,7 +6,7 @@ import settings
 import server/jobs { Queue }
 import server/rules
 import server/saved_state { Tx }
-import ./book { Answer, Run, Runs }
+import ./book { Answer, Book, Run, Runs }
 import ./controller { Controller }
 import ./state { State, database }
 
@@ -26,6 +26,9 @@ pub fn run() {
 // Returns none if the job has ended without the controller. The reservation is on disk before the
 // command leaves, so a try after a crash sends the same command, under the same id.
 fn try_run(run: jobs.Job<Run>) -> Answer? {
+  claim Controller.send.calls.size <= 1
+  claim before Controller.send(_, _, sent) { Book.start returned some(sent) }
+
   command = try database.change(rules.no_caller(), (state, tx) => {
     state.book.start(edit state.network, edit tx, (run.value.provider, run.value.id))
   })
