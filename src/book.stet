@@ -31,9 +31,16 @@ pub fn Status.is_final(self) -> Bool { self is :succeeded(_) | :failed(_) }
 // `turn` is the job's place in its serial's line.
 pub data Job { order: Order, turn: Int, status: Status, submitted_at: Moment, updated_at: Moment }
 
+// `stage` has the provider and the name of the job's stage.
+pub data JobIndexes { stage: store.Index<(Text, Text)> }
+
+pub JobIndexes is store.Indexes<JobKey, Job> {
+  fn add_keys(edit self, key: JobKey, job: Job) { @stage.add((key.0, job.status.stage().name)) }
+}
+
 pub type Book {
   // Jobs are kept for good, since that's how a repeat is recognized.
-  pub readonly jobs: store.Table<JobKey, Job, store.OnDisk> = store.Table(),
+  pub readonly jobs: store.Table<JobKey, Job, store.OnDisk, JobIndexes> = store.Table(),
   // The ids of the unfinished jobs, by provider, serial and turn. Each provider has its own line
   // for a serial, so that none can hold up another by naming its serials.
   pub readonly lines: store.Table<(Text, Text, Int), Text> = store.Table(),

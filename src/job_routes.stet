@@ -3,8 +3,10 @@ import error
 import server/http { Request, Response }
 import server/verbs { Verbs }
 import ./access { Provider }
+import ./book { Stage }
 import ./names { Name }
 import ./orders { Order }
+import ./paging { Listing, PageSize, listing }
 import ./state { database }
 import ./views { JobView, job_view }
 
@@ -12,6 +14,7 @@ pub fn add_routes(edit router: http.Router<Text>) {
   router.with(access.keys_too, group => {
     group.write("PUT /jobs/:id", submit)
     group.read("GET /jobs/:id", show)
+    group.read("GET /jobs", list)
   })
 }
 
@@ -34,5 +37,20 @@ fn submit(provider: Provider, request: Request, id: Name, order: Order) -> Respo
 fn show(provider: Provider, request: Request, id: Name) -> JobView {
   database.read(request, state => {
     job_view(id, error.found(state.book.jobs.get((provider.name, id))))
+  })
+}
+
+data Search is http.Query { status: Stage?, from: Text = "", limit: PageSize = 100 }
+
+fn list(provider: Provider, request: Request, search: Search) -> Listing<JobView> {
+  database.read(request, state => {
+    jobs = state.book.jobs
+    if search.status is some(stage) {
+      rows = jobs.all_with_key(it => it.stage, (provider.name, stage.name))
+      listing(rows.page(search.from, search.limit, ((_, id), job) => job_view(id, job)))
+    } else {
+      rows = jobs.all().under(provider.name)
+      listing(rows.page(search.from, search.limit, ((_, id), job) => job_view(id, job)))
+    }
   })
 }

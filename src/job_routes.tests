@@ -1,10 +1,11 @@
-import server/scenarios { power_loss, start }
+import server/scenarios { Peers, power_loss, start }
+import ./fake_controller { FakeController }
 import ./scenes {
-  activate, add_provider, make_key, move, reconfigure, remove, script_with, set_up_network,
+  activate, add_provider, make_key, move, reconfigure, remove, run_job, script_with, set_up_network,
   with_server,
 }
 
-with scenarios
+with scenarios, Peers = FakeController()
 
 test "a script submits a job, which outlasts a power failure, and its staff can poll it" {
   with_server(() => {
@@ -50,5 +51,21 @@ test "a job that could never run is refused, and doesn't use up its id" {
     }
 
     expect acme.get("/jobs/j1").status() == 404
+  })
+}
+
+test "a provider lists its own jobs, or those that have one status" {
+  with_server(() => {
+    operator = set_up_network()
+    (acme, bolt) = (add_provider(operator, "acme"), add_provider(operator, "acme2"))
+    _ = run_job(acme, "good", activate("A1"))
+    _ = run_job(acme, "bad", activate("BAD1"))
+    _ = run_job(bolt, "other", activate("BAD2"))
+
+    expect acme.get("/jobs").int_at("items.size") == 2
+    failed = acme.get("/jobs?status=failed")
+    expect failed.int_at("items.size") == 1 and failed.text_at("items.0.id") == "bad"
+    expect acme.get("/jobs?status=queued").int_at("items.size") == 0
+    expect acme.get("/jobs?status=lost").status() == 400
   })
 }

@@ -18,6 +18,7 @@ import ./job_routes
 import ./keys
 import ./providers
 import ./state { database }
+import ./terminals
 import ./worker
 
 // The library calls those who have this role `Staff`. Here they're the operator's people, and a
@@ -30,6 +31,7 @@ fn add_routes(edit router: http.Router<Text>) {
   providers.add_routes(edit router)
   keys.add_routes(edit router)
   job_routes.add_routes(edit router)
+  terminals.add_routes(edit router)
   router.background(() => worker.run())
   router.health("/healthz", () => true)
 }

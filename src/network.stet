@@ -17,6 +17,11 @@ pub data Service { port: Name, profile: Name, slot: Slot }
 fn Service.target(self) -> Target { Target { port: @port, profile: @profile } }
 
 pub data Terminal { provider: Text, service: Service }
+pub data TerminalIndexes { provider: store.Index<Text> }
+
+pub TerminalIndexes is store.Indexes<Text, Terminal> {
+  fn add_keys(edit self, _serial: Text, terminal: Terminal) { @provider.add(terminal.provider) }
+}
 
 // `from` is none for an activation, and `to` is none for a removal.
 pub data Change { provider: Text, from: Service?, to: Service? }
@@ -25,7 +30,8 @@ pub data Change { provider: Text, from: Service?, to: Service? }
 pub type Network {
   pub readonly profiles: store.Table<Text, Profile> = store.Table(),
   pub readonly ports: store.Table<Text, Port> = store.Table(),
-  pub readonly terminals: store.Table<Text, Terminal> = store.Table(),
+  pub readonly terminals: store.Table<Text, Terminal, store.InMemory, TerminalIndexes> =
+    store.Table(),
   pub readonly pending: store.Table<Text, Change> = store.Table(),
 }
 
@@ -165,6 +171,6 @@ fn Network.free_unused(edit self, serial: Str, kept: Service?, dropped: Service?
   @ports.put(name, port)
 }
 
-fn slot_on(port: Str, service: Service?) -> Slot? {
+pub fn slot_on(port: Str, service: Service?) -> Slot? {
   if service is some(placed) and placed.port == port { placed.slot } else { none }
 }

@@ -1,0 +1,81 @@
+// The routes that show what's in service: a provider's own terminals, and for the operator, a port.
+import error
+import format { Flat }
+import json { Json }
+import server/http { Request, Staff }
+import server/verbs { Verbs }
+import ./access { Provider }
+import ./names { Name }
+import ./network
+import ./orders { Serial }
+import ./paging { Listing, Wanted, listing }
+import ./state { database }
+import ./views { ServiceView, service_view }
+
+pub fn add_routes(edit router: http.Router<Text>) {
+  router.read("GET /ports/:name/usage", show_usage)
+  router.with(access.keys_too, group => {
+    group.read("GET /terminals", list)
+    group.read("GET /terminals/:serial", show)
+  })
+}
+
+data TerminalView is Json { serial: Text, service: Flat<ServiceView> }
+
+fn show(provider: Provider, request: Request, serial: Serial) -> TerminalView {
+  database.read(request, state => {
+    service = error.found(state.network.service_of(provider.name, serial.text))
+    TerminalView { serial: serial.text, service: Flat(service_view(service)) }
+  })
+}
+
+fn list(provider: Provider, request: Request, wanted: Wanted) -> Listing<TerminalView> {
+  database.read(request, state => {
+    rows = state.network.terminals.all_with_key(it => it.provider, provider.name)
+    listing(rows.page(wanted.from, wanted.limit, (serial, terminal) => {
+      TerminalView { serial, service: Flat(service_view(terminal.service)) }
+    }))
+  })
+}
+
+data SlotView is Json {
+  serial: Text,
+  provider: Text,
+  onu_id: Int,
+  splitter_port: Int,
+  committed_mbps: Int,
+  reserved_mbps: Int,
+}
+
+data Usage is Json {
+  capacity_mbps: Int,
+  committed_mbps: Int,
+  reserved_mbps: Int,
+  slots: List<SlotView>,
+}
+
+fn show_usage(_: Staff<Text>, request: Request, name: Name) -> Usage {
+  database.read(request, state => {
+    port = error.found(state.network.ports.get(name))
+    slots = port.slots.map((serial, slot) => {
+      terminal = state.network.terminals.get(serial)
+      provider = terminal?.provider else state.network.pending.get(serial)?.provider
+      committed_mbps = network.slot_on(name, terminal?.service)?.mbps else 0
+      SlotView {
+        serial,
+        provider: provider else panic("a slot is in service or reserved"),
+        onu_id: slot.onu_id,
+        splitter_port: slot.splitter_port,
+        committed_mbps,
+        reserved_mbps: slot.mbps - committed_mbps,
+      }
+    })
+
+    Usage {
+      capacity_mbps: port.limits.capacity_mbps,
+      committed_mbps: slots.sum(slot => slot.committed_mbps),
+      reserved_mbps: slots.sum(slot => slot.reserved_mbps),
+      slots: slots.sorted_by(slot => slot.onu_id),
+    }
+  })
+}

@@ -1,0 +1,73 @@
+import server/scenarios { Peers, TestClient, set_peer, wait }
+import ./fake_controller { FakeController }
+import ./scenes {
+  activate, add_provider, finished, move, put_port, reconfigure, remove, run_job, set_up_network,
+  with_server,
+}
+
+with scenarios, Peers = FakeController()
+
+// Returns a port's committed and reserved capacity.
+fn usage(operator: TestClient, port: Str) -> (Int, Int) {
+  reply = operator.get("/ports/{port}/usage")
+  (reply.int_at("committed_mbps"), reply.int_at("reserved_mbps"))
+}
+
+test "a provider sees its own terminals, and can take one that another has removed" {
+  with_server(() => {
+    operator = set_up_network()
+    (acme, bolt) = (add_provider(operator, "acme"), add_provider(operator, "bolt"))
+    _ = run_job(acme, "j1", activate("A1"))
+    expect acme.get("/terminals/a1").body
+      == `{"serial":"A1","port":"p1","onu_id":1,"splitter_port":1,"profile":"home","mbps":100}`
+    expect bolt.get("/terminals/A1").status() == 404
+    expect bolt.get("/terminals").int_at("items.size") == 0
+    expect bolt.get("/ports/p1/usage").status() == 403
+
+    _ = run_job(acme, "j2", remove("A1"))
+    _ = run_job(bolt, "j1", activate("A1"))
+    expect acme.get("/terminals").int_at("items.size") == 0
+    expect bolt.get("/terminals").text_at("items.0.serial") == "A1"
+  })
+}
+
+test "a terminal stays where it is until its move is applied" {
+  with_server(() => {
+    operator = set_up_network()
+    acme = add_provider(operator, "acme")
+    _ = put_port(operator, "dark")
+    _ = run_job(acme, "j1", activate("A1"))
+
+    expect run_job(acme, "j2", move("A1", "dark")).text_at("status") == "failed"
+    expect usage(operator, "p1") == (100, 0) and usage(operator, "dark") == (0, 0)
+
+    set_peer("controller", :slow(2s))
+    _ = acme.put("/jobs/j3", move("A1", "p2"))
+    wait(1s)
+    expect acme.get("/terminals/A1").text_at("port") == "p1"
+    expect usage(operator, "p1") == (100, 0) and usage(operator, "p2") == (0, 100)
+    expect put_port(operator, "p2", capacity_mbps: 99).text_at("error") == "port_in_use"
+
+    _ = finished(acme, "j3")
+    expect acme.get("/terminals/A1").text_at("port") == "p2"
+    expect usage(operator, "p1") == (0, 0) and usage(operator, "p2") == (100, 0)
+  })
+}
+
+test "an upgrade takes its capacity first, and a downgrade frees it last" {
+  with_server(() => {
+    operator = set_up_network()
+    acme = add_provider(operator, "acme")
+    _ = run_job(acme, "j1", activate("A1", "p1", "pro"))
+    set_peer("controller", :slow(2s))
+
+    _ = acme.put("/jobs/up", reconfigure("A1", "max"))
+    _ = acme.put("/jobs/down", reconfigure("A1", "home"))
+    wait(1s)
+    expect usage(operator, "p1") == (600, 400)
+    wait(2s)
+    expect usage(operator, "p1") == (1_000, 0)
+    _ = finished(acme, "down")
+    expect usage(operator, "p1") == (100, 0)
+  })
+}
