@@ -38,12 +38,17 @@ pub JobIndexes is store.Indexes<JobKey, Job> {
   fn add_keys(edit self, key: JobKey, job: Job) { @stage.add((key.0, job.status.stage().name)) }
 }
 
+// A job as it was just after its status changed.
+pub data Event { id: Text, job: Job }
+
 pub type Book {
   // Jobs are kept for good, since that's how a repeat is recognized.
   pub readonly jobs: store.Table<JobKey, Job, store.OnDisk, JobIndexes> = store.Table(),
   // The ids of the unfinished jobs, by provider, serial and turn. Each provider has its own line
   // for a serial, so that none can hold up another by naming its serials.
   pub readonly lines: store.Table<(Text, Text, Int), Text> = store.Table(),
+  // Each provider's events are numbered from 1.
+  pub readonly events: store.Table<(Text, Int), Event, store.OnDisk> = store.Table(),
 }
 
 pub Book is store.Tables { may edit }
@@ -89,7 +94,7 @@ pub fn Book.submit(
   turn = if last is some((_, _, last_turn)) { last_turn + 1 } else { 0 }
   job = Job { order, turn, status: :queued, submitted_at: tx.now, updated_at: tx.now }
   @lines.insert((provider, serial, turn), id)
-  @jobs.insert(key, job)
+  @save(key, job)
   if last is none { Runs {}.add(edit tx, provider, Run { provider, id }) }
   :accepted(job)
 }
@@ -169,5 +174,16 @@ fn Book.finish(edit self, edit tx: Tx, key: JobKey, job: Job, status: Status) {
 }
 
 fn Book.set_status(edit self, edit tx: Tx, key: JobKey, job: Job, status: Status) {
-  @jobs.put(key, Job { ..job, status, updated_at: tx.now })
+  @save(key, Job { ..job, status, updated_at: tx.now })
+}
+
+fn Book.save(edit self, key: JobKey, job: Job) {
+  (provider, id) = key
+  @jobs.put(key, job)
+  @events.insert((provider, @last_event(provider) + 1), Event { id, job })
+}
+
+// Returns 0 if the provider has had no events.
+pub fn Book.last_event(self, provider: Str) -> Int {
+  @events.all().under(provider).reversed().limit(1).keys().pop()?.1 else 0
 }

@@ -14,6 +14,7 @@ import server/saved_state_disk
 import ./accounts
 import ./catalog
 import ./controller
+import ./events
 import ./job_routes
 import ./keys
 import ./providers
@@ -32,6 +33,7 @@ fn add_routes(edit router: http.Router<Text>) {
   keys.add_routes(edit router)
   job_routes.add_routes(edit router)
   terminals.add_routes(edit router)
+  events.add_routes(edit router)
   router.background(() => worker.run())
   router.health("/healthz", () => true)
 }
