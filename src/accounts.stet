@@ -1,4 +1,5 @@
 // Logging in and out, and changing a password. Nobody signs up by themselves.
+import json { Json }
 import server/account
 import server/http { Anyone, NoLimit, Request, Response, SignedIn }
 import server/members
@@ -24,9 +25,10 @@ fn log_out(caller: SignedIn<Text>, request: Request) -> Response {
   members.log_out(request, caller, database)
 }
 
+data PasswordChange is Json { password: account.Password, new_password: account.Password }
+
 // This ends the caller's sessions, and the response has a new token.
-fn change_password(caller: SignedIn<Text>, request: Request) -> Response {
-  current = account.password_in(request)
-  new = account.password_in(request, "new_password")
+fn change_password(caller: SignedIn<Text>, request: Request, change: PasswordChange) -> Response {
+  (current, new) = (change.password, change.new_password)
   members.new_password(request, caller, current, new, database, (_, member) => member.to_response())
 }

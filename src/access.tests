@@ -1,0 +1,66 @@
+// These tests find every route by themselves, including any that's added later.
+import json
+import server/access_test { Customer }
+import server/request_search
+import server/scenarios { FakeResponse, PeerRequest, Peers }
+import ./scenes {
+  activate, add_provider, add_staff, log_in, make_key, move, reconfigure, remove, run_job,
+  script_with, set_up_network, with_server,
+}
+
+// Each test starts many servers, so this controller remembers nothing.
+shared type Forgetful {}
+
+Forgetful is Peers {
+  fn respond(edit self, request: PeerRequest) -> FakeResponse {
+    result = if request.text_at("serial").starts_with("BAD") { "rejected" } else { "applied" }
+    FakeResponse { body: "\{\"result\":\"{result}\"\}" }
+  }
+}
+
+with scenarios, Peers = Forgetful {}
+
+fn set_up_provider(name: Str) -> Customer {
+  operator = set_up_network()
+  same_again =
+    json.object().put("password", "{name} password").put("new_password", "{name} password")
+  _ = add_provider(operator, name).post("/password", same_again.finish())
+  staff = log_in(name)
+  script = script_with(make_key(staff))
+  serial = "{name}1"
+  bodies = [
+    activate(serial),
+    reconfigure(serial, "pro"),
+    move(serial, "p2"),
+    activate("BAD{name}"),
+    activate("{name}2"),
+    remove("{name}2"),
+  ]
+  for i, body in bodies { _ = run_job(script, "{name}-job-{i}", body) }
+
+  spare_id = add_staff(operator, name, "{name}-spare").text_at("id")
+  spare_key = make_key(staff)
+  Customer {
+    people: [staff, script],
+    staff: [operator],
+    staff_only: ["/providers/*", "PUT /ports/:name", "PUT /profiles/:name", "/ports/:name/usage"],
+    refused: [(script, "/keys/*")],
+    leavers: [
+      (
+        log_in("{name}-spare"),
+        operator.new_request("DELETE", "/providers/{name}/staff/{spare_id}", ""),
+      ),
+      (script_with(spare_key), staff.new_request("DELETE", "/keys/{spare_key.text_at("id")}", "")),
+    ],
+  }
+}
+
+test "each route keeps providers apart" {
+  set_time_limit(5m)
+  access_test.run(with_server, set_up_provider)
+}
+
+test "no sequence of requests breaks a rule" (seed: request_search.Seed) {
+  set_time_limit(5m)
+  request_search.run(with_server, seed, set_up_provider)
+}
