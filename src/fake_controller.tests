@@ -14,7 +14,8 @@ data Message is Json {
   to: Line?,
 }
 
-// It rejects the serials that start with "BAD", and every command for a port called "dark".
+// It rejects the serials that start with "BAD", and every command for a port called "dark". It
+// responds with an error for those that start with "STUCK".
 pub shared type FakeController {
   pub lines: Map<Text, Line> = Map(),  // by serial
   pub log: List<Text> = [],            // each command, once
@@ -28,6 +29,7 @@ pub FakeController is Peers {
     expect request.route == ["POST", "commands"]
     expect request.header("authorization") == "Bearer [REDACTED]"
     message = json.decode_strict<Message>(request.body) catch e { panic("bad command: {e}") }
+    if message.serial.starts_with("STUCK") { return FakeResponse { status: 500 } }
     is_rejected = message.serial.starts_with("BAD") or message.to?.port == "dark"
 
     if @bodies.get(message.id) is some(earlier) {
