@@ -1,0 +1,130 @@
+// Fills several of the largest ports through the built server, over real sockets and files, and
+// kills it while jobs are still waiting.
+import exec
+import json { Json }
+import net
+import settings
+import tasks
+import web
+import ../demo/controller
+
+const port_count = 4
+const splitter_ports = 256
+
+data Token is Json { token: Text }
+data Key is Json { key: Text }
+data Slot is Json { onu_id: Int, splitter_port: Int }
+data Usage is Json { committed_mbps: Int, reserved_mbps: Int, slots: List<Slot> }
+data Failure is Json { code: Text }
+data Job is Json { failure: Failure? }
+data Jobs is Json { items: List<Job> }
+
+fn check(holds: Bool, what: Str) {
+  if not holds { panic("expected that {what}") }
+}
+
+fn start(controller_port: net.Port) -> exec.Child {
+  program = settings.program("PROGRAM") else panic("PROGRAM isn't set")
+  options = exec.Start {
+    output: :pipe,
+    error: :inherit,
+    overrides: exec.any_environment(),
+    env: [
+      exec.Variable { name: "OPERATOR_NAME", value: "operator" },
+      exec.Variable { name: "OPERATOR_PASSWORD", value: "a long password" },
+      exec.Variable { name: "CONTROLLER_URL", value: "http://127.0.0.1:{controller_port}" },
+      exec.Variable { name: "CONTROLLER_TOKEN", value: "anything" },
+    ],
+  }
+
+  :started(server) = exec.start(program, options) else panic("the server didn't start")
+  if Exec.stream(server, :output)?.next() is none { panic("the server didn't start") }
+  server
+}
+
+fn login(name: Str) -> Text {
+  json.object().put("name", name).put("password", "a long password").finish()
+}
+
+fn client_with(url: Url, token: Str) -> web.Client {
+  web.Client { site: web.site(url), auth: web.bearer_from_secret(token, url) }
+}
+
+fn log_in(url: Url, name: Str) -> web.Client {
+  client_with(url, web.Client { site: web.site(url) }.post_json<Token>("/login", login(name)).token)
+}
+
+fn put(api: web.Client, path: Url, body: Str) {
+  _ = api.request(path, web.Request { method: "PUT", body: :json(body) })
+}
+
+// Returns a provider's script.
+fn set_up(url: Url, operator: web.Client) -> web.Client {
+  put(operator, "/profiles/home", `{"mbps":100}`)
+  limits = json.object()
+    .put("first_onu_id", 0)
+    .put("last_onu_id", 65_535)
+    .put("splitter_ports", splitter_ports)
+    .put("capacity_mbps", 1_000_000)
+    .finish()
+  for i in 0..port_count { put(operator, "/ports/p{i}", limits) }
+
+  _ = operator.post_json<json.RawJson>("/providers", `{"name":"acme"}`)
+  _ = operator.post_json<json.RawJson>("/providers/acme/staff", login("ann"))
+  key = log_in(url, "ann").post_json<Key>("/keys", `{"label":"a","password":"a long password"}`).key
+  client_with(url, key)
+}
+
+// Asks for one more terminal than each port has room for, with the longest serials.
+fn submit_installs(script: web.Client) {
+  numbers = List.filled_by(port_count * (splitter_ports + 1), i => i)
+  _ = tasks.map(numbers, max_tasks: 32, i => {
+    order = json.object()
+      .put("action", "activate")
+      .put("serial", i.zero_pad(64))
+      .put("port", "p{i % port_count}")
+      .put("profile", "home")
+    put(script, "/jobs/j{i}", order.finish())
+  })
+}
+
+fn jobs(script: web.Client, status: Str) -> List<Job> {
+  script.get_json<Jobs>("/jobs?status={status}").items
+}
+
+fn check_ports_fill(operator: web.Client, script: web.Client) {
+  deadline = Clock.monotonic() + 2m
+  while not (jobs(script, "queued").is_empty() and jobs(script, "running").is_empty()) {
+    check(Clock.monotonic() < deadline, "every job ends")
+    _ = tasks.sleep(100ms)
+  }
+
+  failures = jobs(script, "failed").filter_map(job => job.failure?.code)
+  check(failures == List.filled(port_count, "no_splitter_port"), "one job fails on each port")
+  for i in 0..port_count {
+    usage = operator.get_json<Usage>("/ports/p{i}/usage")
+    check(usage.committed_mbps == 100 * splitter_ports and usage.reserved_mbps == 0, "it's full")
+    check(Set.of(usage.slots.map(slot => slot.onu_id)).size == splitter_ports, "IDs differ")
+    check(Set.of(usage.slots.map(slot => slot.splitter_port)).size == splitter_ports, "legs differ")
+  }
+}
+
+fn main() {
+  url = settings.url("URL") else panic("URL isn't set")
+  controller_port = net.Port((settings.port("PORT") else panic("PORT isn't set")) + 1)
+  var server = start(controller_port)
+  operator = log_in(url, "operator")
+  script = set_up(url, operator)
+
+  // The controller isn't up yet, so these are all unfinished when the server is killed.
+  submit_installs(script)
+  _ = exec.stop(server, :kill, 0s)
+  server = start(controller_port)
+
+  _ = tasks.race(
+    () => check_ports_fill(operator, script) catch e { panic("a request failed: {e}") },
+    () => controller.serve(controller_port) catch e { panic("the controller failed: {e}") },
+  )
+
+  check(exec.stop(server, :term, 10s) is :exited(0), "the server stops cleanly")
+}
