@@ -23,7 +23,7 @@ data Message is Json {
 data Line is Json { port: Text, onu_id: Int, splitter_port: Int, profile: Text, mbps: Int }
 
 type Result = applied | rejected
-data Reply is Json { result: Result, reason: Text = "" }
+data Reply is Json { result: Result, reason: Text? }
 
 const max_reason_bytes = 1_000
 
@@ -43,7 +43,7 @@ pub fn Controller.send(self, id: Str, command: Command) -> Answer {
   reply = @api.request("/commands", request).parse_json<Reply>()
   match reply.result {
     :applied => :applied
-    :rejected => :rejected(reply.reason.first_bytes(max_reason_bytes))
+    :rejected => :rejected((reply.reason else "").first_bytes(max_reason_bytes))
   }
 }
 
