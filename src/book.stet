@@ -145,8 +145,17 @@ pub fn Book.start(edit self, edit network: Network, edit tx: Tx, key: JobKey) ->
 pub fn Book.settle(edit self, edit network: Network, edit tx: Tx, key: JobKey, answer: Answer) {
   claim if is_sound(old network) { is_sound(network) }
   claim @jobs.row(key) is some(job) and network.pending.row(job.order.serial.text) is none
-  claim (@jobs.row(key)?.status is some(:succeeded(_))) == (answer is :applied)
-  claim if answer is :rejected(_) { identical(network.terminals, old network.terminals) }
+  claim if answer is :applied {
+    @jobs.row(key) is some(job)
+      and job.status is :succeeded(_)
+      and (old network.pending).row(job.order.serial.text) is some(change)
+      and network.terminals.row(job.order.serial.text)?.service == change.to
+  }
+
+  claim if answer is :rejected(_) {
+    @jobs.row(key)?.status is some(:failed(_))
+      and identical(network.terminals, old network.terminals)
+  }
 
   job = @jobs.get(key) else panic("a job is never removed")
   if job.status is not :running { panic("only a running job gets an answer") }

@@ -1,5 +1,13 @@
 // A service through which retail providers activate terminals on one operator's optical network.
-// NOTES.md lists what must always hold.
+// NOTES.md lists what must always hold, and this is where each of its rules is kept:
+// - One ID and splitter port for each serial, in range and not shared, and no port oversold: the
+//   claims on `ports.Port`, which audit.stet carries over to the terminals.
+// - A repeated job does nothing: `Book.submit`, `Book.start` and the rule that a finished job never
+//   changes.
+// - A failed job's reservation is released: `network.Reservation` has to be finished, and
+//   `Book.settle` saves that with the status.
+// - Providers are kept apart, and take turns: `access.Provider` and worker.stet.
+// - No accepted job is lost: its run is saved with it, and retried until the controller answers.
 
 import client
 import cores
