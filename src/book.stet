@@ -110,6 +110,11 @@ pub fn Book.start(edit self, edit network: Network, edit tx: Tx, key: JobKey) ->
   claim identical(network.terminals, old network.terminals)
   claim if result is none { identical(network, old network) }
 
+  // A job only ever starts on its own provider's terminal.
+  claim if (old @jobs).row(key) is some(job) and job.status is :queued and result is not none {
+    network.terminals.row(job.order.serial.text) is not some(terminal) or terminal.provider == key.0
+  }
+
   // A job that has finished changes nothing and has nothing to send.
   claim if (old @jobs).row(key) is some(job) and job.status is :succeeded(_) | :failed(_) {
     result is none and identical(self, old self)
