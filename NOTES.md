@@ -21,3 +21,32 @@
 5. By the time I'm told that my job failed, what it reserved is free again.
 6. No other provider can see or change my jobs and terminals, or stall my install with a backlog.
 7. A job that was accepted is never lost, and ends as the controller says that it did.
+
+## Other rules that a user would notice
+- One provider's jobs for one serial run in the order that they were accepted, even after one fails.
+  Jobs for different serials may run in any order, so wait for a removal before using what it frees.
+- Eight commands are with the controller at once, at most four of them one provider's. One that gets
+  no answer is sent again after 1 s, doubling up to 30 s.
+- A job gets the lowest free ID and splitter port. A reconfiguration keeps both.
+- What's reserved counts as used. A job that finds no room fails at once, and doesn't wait for a
+  reservation that might be released. A downgrade frees its capacity only once it's applied.
+- Activating a terminal that's in service with another port or profile fails. Use a move or a
+  reconfiguration.
+- Another provider's terminal looks like none at all, except that activating it fails with
+  `serial_taken`. So removing it succeeds, with nothing changed. To switch providers, the old one
+  removes it first.
+- A serial is 1 to 64 letters and digits, in either case. Sixteen hex digits whose first eight spell
+  four capital letters are the same serial as those letters and the last eight.
+- The name of a job, a port, a profile or a provider is 1 to 100 letters, digits, dots, hyphens and
+  underscores, and starts with a letter or a digit. Case matters.
+- A port has up to 256 splitter ports, numbered from 1, and IDs within 0 to 65,535. A capacity or a
+  profile is 1 to 1,000,000 Mbit/s.
+- A port's limits can change if all that's on it still fits. A profile can't change. No port, profile
+  or provider is ever deleted.
+- A provider may have 100,000 unfinished jobs, and then gets 429. Finished jobs and their events are
+  kept on disk for good.
+- A key belongs to its provider, which may have 100. It ends when it's revoked, or when the person
+  who made it is removed.
+- The operator chooses a staff member's first password, and so can act for any provider. Someone
+  who forgets theirs is removed and added again.
+- The controller's reason for a rejection is cut to 1,000 bytes.

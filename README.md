@@ -1,3 +1,115 @@
 # Open-Access Activation Service
 
-Retail providers that share one passive optical network queue their subscribers' activations here.
+Retail providers that share one passive optical network queue their subscribers' activations,
+reconfigurations, moves and removals here. Each job reserves a terminal ID (ONU-ID), a splitter port
+and capacity, sends one command to the operator's line-terminal controller, and then commits or
+releases what it reserved. Providers take turns, so one's migration doesn't stall another's install.
+
+## Running it
+
+Build the service and a stand-in for the controller:
+
+    stet build
+    stet build demo/controller.stet -o tmp/controller
+
+Start them, on ports 8080 and 8081:
+
+    tmp/controller &
+    OPERATOR_NAME=operator OPERATOR_PASSWORD='a long password' \
+      CONTROLLER_URL=http://127.0.0.1:8081 CONTROLLER_TOKEN=anything tmp/main &
+
+The operator's account is made at the first start. `HOST` and `PORT` say where the service listens,
+and `DATA` where it saves (data/ by default). Now set up a port, a profile and a provider:
+
+    api() { curl -s -w '\n' -H "Authorization: Bearer $1" -X "$2" "127.0.0.1:8080$3" ${4:+--json "$4"}; }
+    field() { sed "s/.*\"$1\":\"\([^\"]*\)\".*/\1/"; }
+    login() { curl -s 127.0.0.1:8080/login --json "{\"name\":\"$1\",\"password\":\"$2\"}" | field token; }
+
+    OPERATOR=$(login operator 'a long password')
+    api $OPERATOR PUT /ports/olt1-1 '{"first_onu_id":0,"last_onu_id":127,"splitter_ports":64,"capacity_mbps":2488}'
+    api $OPERATOR PUT /profiles/home-100 '{"mbps":100}'
+    api $OPERATOR POST /providers '{"name":"acme"}'
+    api $OPERATOR POST /providers/acme/staff '{"name":"ann","password":"another password"}'
+
+Ann makes a key, her script activates a terminal, and she watches:
+
+    ANN=$(login ann 'another password')
+    KEY=$(api $ANN POST /keys '{"label":"installs","password":"another password"}' | field key)
+    api $KEY PUT /jobs/order-1 '{"action":"activate","serial":"ALCL1234ABCD","port":"olt1-1","profile":"home-100"}'
+    curl -sN -m 2 -H "Authorization: Bearer $ANN" -H 'Last-Event-ID: 0' 127.0.0.1:8080/events
+    api $KEY GET /jobs/order-1
+
+## Jobs
+
+A provider chooses each job's id, and sends one of these to `PUT /jobs/:id`:
+
+| `action` | Other fields |
+|-|-|
+| `activate` | `serial`, `port`, `profile` |
+| `reconfigure` | `serial`, `profile` |
+| `move` | `serial`, `port` |
+| `remove` | `serial` |
+
+A new job gets 202. The same job sent again gets 200 with its status now, and doesn't run again. A
+different job under that id gets 409, and one that names an unknown port or profile gets 422.
+
+`status` is `queued`, `running`, `succeeded` or `failed`. A job that succeeded has `changed`, which
+is false if there was nothing to do, and unless it's a removal, the terminal's `service`. One that
+failed has a `failure` with a `message` and a `code`: `already_active`, `not_active`, `serial_taken`,
+`no_capacity`, `no_onu_id`, `no_splitter_port`, or `rejected` by the controller. To try it again, use
+a new id.
+
+## Routes
+
+| Who | Route | |
+|-|-|-|
+| A provider's staff or key | `PUT /jobs/:id`, `GET /jobs/:id`, `GET /jobs?status=` | Submit and poll |
+| | `GET /events` | Server-sent events: `ready`, then a `job` at each change of status. `Last-Event-ID` resumes |
+| | `GET /terminals`, `GET /terminals/:serial` | Its terminals in service |
+| | `GET /provider` | Its name |
+| A provider's staff | `POST /keys`, `GET /keys`, `DELETE /keys/:id` | Its scripts' keys |
+| The operator | `PUT /ports/:name`, `PUT /profiles/:name` | Define them |
+| | `GET /ports/:name/usage` | What's committed and reserved |
+| | `POST /providers`, `GET /providers` | |
+| | `POST` and `GET /providers/:name/staff`, `DELETE /providers/:name/staff/:id` | |
+| All of those | `GET /ports`, `GET /profiles` | What's on offer |
+| Anyone logged in | `POST /password` (`password`, `new_password`), `POST /logout` | |
+| Anyone | `POST /login`, `GET /healthz` | |
+
+A list is `{"items": […], "next": …}`. Pass `next` as `?from=` for the following page, and `?limit=`
+for up to 1,000 items. An error is `{"error": CODE, "message": …}`.
+
+## The controller's protocol
+
+Each command is a `POST` to `/commands` under `CONTROLLER_URL`, with `CONTROLLER_TOKEN` as its
+bearer token. An activation has no `from`, and a removal has no `to`.
+
+    {"id": "5f0c…", "action": "move", "provider": "acme", "serial": "ALCL1234ABCD",
+     "from": {"port": "olt1-1", "onu_id": 0, "splitter_port": 1, "profile": "home-100", "mbps": 100},
+     "to": {"port": "olt1-2", "onu_id": 4, "splitter_port": 5, "profile": "home-100", "mbps": 100}}
+
+The controller applies all of it or none, and responds within 10 s with a 200 and either
+`{"result": "applied"}` or `{"result": "rejected", "reason": "…"}`. The provider is shown the reason.
+After anything else, the service sends the same command again, for as long as it takes. **So the
+controller has to remember each `id`, and answer a repeat as it first did, without acting on it.**
+
+## What's proved and what's tested
+
+Proved of the service's own records, given that the store works as its library says:
+- No two terminals on a port share an ID or a splitter port, and each is within the port's range.
+- A serial with no change under way holds only its terminal's one ID and splitter port.
+- The profiles committed and reserved on a port never add up to more than its capacity, and a port
+  turns a serial away only for something that it really lacks.
+- A finished job that's submitted or started again changes no job, terminal or port, and yields no
+  command. The worker sends only the commands that starting a job yields.
+- A job that fails leaves every terminal as it was, and has nothing reserved once it's marked failed.
+- No job begins a change to another provider's terminal.
+
+Checked at every save: finished jobs and profiles never change, and a job becomes `running` with a
+reservation and stops running without one.
+
+Only tested: that a job reserves the port and profile that it names, or does nothing if they're
+already so (against a plain model); the order of one serial's jobs; fair turns; who may call and see
+what; the event stream; the commands' format; and that through crashes, power failures, a bad disk
+and lost calls, accepted jobs are kept and end as the controller says. The tests use a fake
+controller, and nothing compares the service's records with a real one's.
