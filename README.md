@@ -36,7 +36,8 @@ Ann makes a key, her script activates a terminal, and she watches:
     ANN=$(login ann 'another password')
     KEY=$(api $ANN POST /keys '{"label":"installs","password":"another password"}' | field key)
     api $KEY PUT /jobs/order-1 '{"action":"activate","serial":"ALCL1234ABCD","port":"olt1-1","profile":"home-100"}'
-    curl -sN -m 2 -H "Authorization: Bearer $ANN" -H 'Last-Event-ID: 0' 127.0.0.1:8080/events
+    curl -sN -m 2 -H "Authorization: Bearer $ANN" 127.0.0.1:8080/events/live
+    api $ANN GET '/events?after=0'
     api $KEY GET /jobs/order-1
 
 ## Jobs
@@ -64,7 +65,8 @@ a new id.
 | Who | Route | |
 |-|-|-|
 | A provider's staff or key | `PUT /jobs/:id`, `GET /jobs/:id`, `GET /jobs?status=` | Submit and poll |
-| | `GET /events` | Server-sent events: `ready`, then a `job` at each change of status. `Last-Event-ID` resumes |
+| | `GET /events?after=` | Each change of a job's status after that `number`, as `items`, and the `latest` number |
+| | `GET /events/live` | A server-sent `changed` at once, and whenever there's more to read from /events |
 | | `GET /terminals`, `GET /terminals/:serial` | Its terminals in service |
 | | `GET /provider` | Its name |
 | A provider's staff | `POST /keys`, `GET /keys`, `DELETE /keys/:id` | Its scripts' keys |
@@ -76,7 +78,7 @@ a new id.
 | Anyone logged in | `POST /password` (`password`, `new_password`), `POST /logout` | |
 | Anyone | `POST /login`, `GET /healthz` | |
 
-A list is `{"items": […], "next": …}`. Pass `next` as `?from=` for the following page, and `?limit=`
+Any other list is `{"items": […], "next": …}`. Pass `next` as `?from=` for the following page, and `?limit=`
 for up to 1,000 items. An error is `{"error": CODE, "message": …}`.
 
 ## The controller's protocol
@@ -110,6 +112,6 @@ reservation and stops running without one.
 
 Only tested: that a job reserves the port and profile that it names, or does nothing if they're
 already so (against a plain model); the order of one serial's jobs; fair turns; who may call and see
-what; the event stream; the commands' format; and that through crashes, power failures, a bad disk
+what; the events; the commands' format; and that through crashes, power failures, a bad disk
 and lost calls, accepted jobs are kept and end as the controller says. The tests use a fake
 controller, and nothing compares the service's records with a real one's.

@@ -16,7 +16,14 @@ pub Provider is verbs.Caller<Text> {
   checks = ["provider"]
 
   fn admit(take by: SignedIn<Text>, _given: (), edit _tx: verbs.NoDatabase) -> Provider {
-    name = api_keys.team_of(database.members(), by) else database.state().staff.get(by.id)?.provider
-    Provider { name: name else fail error.forbidden(code: "not_a_provider"), caller: by }
+    name = provider_of(by) else fail error.forbidden(code: "not_a_provider")
+    Provider { name, caller: by }
   }
+}
+
+// A stream outlasts `admit`, so it asks this before it tells of anything.
+pub fn Provider.still_has_access(self) -> Bool { provider_of(@caller) is not none }
+
+fn provider_of(caller: SignedIn<Text>) -> Text? {
+  api_keys.team_of(database.members(), caller) else database.state().staff.get(caller.id)?.provider
 }

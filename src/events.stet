@@ -1,60 +1,44 @@
-// The stream on which a provider's staff watch its jobs.
+// How a provider's staff watch its jobs. A stream tells them as soon as there are new events, and
+// they then read those from a feed, which misses no status however long they've been away.
 import error
-import json
-import sse
+import json { Json }
 import server/http { Request }
-import server/rules
+import server/store
 import server/updates
 import server/verbs { Verbs }
 import ./access { Provider }
-import ./book { Book }
+import ./paging { PageSize }
 import ./state { database }
-import ./views { job_view }
+import ./views { JobView, job_view }
 
 pub fn add_routes(edit router: http.Router<Text>) {
-  router.with(access.keys_too, group => group.stream("GET /events", watch))
+  router.with(access.keys_too, group => {
+    group.read("GET /events", list)
+    group.stream("GET /events/live", watch)
+  })
 }
 
-const batch_size = 100
+data Wanted is http.Query { after: Int = 0, limit: PageSize = 100 }
+data EventView is Json { number: Int, job: JobView }
+data Feed is Json { items: List<EventView>, latest: Int }
 
-data Resume is http.Header { last_event_id: Int? }
-data Position { last_sent: Int, has_sent_ready: Bool = false }
+fn list(provider: Provider, request: Request, wanted: Wanted) -> Feed {
+  database.read(request, state => {
+    latest = state.book.last_event(provider.name)
+    error.check(0 <= wanted.after <= latest, "No event has that number.", code: "unknown_event")
 
-fn watch(provider: Provider, edit out: http.Stream, request: Request, resume: Resume) {
-  latest = database.read(request, state => state.book.last_event(provider.name))
-  last_sent = resume.last_event_id else latest
-  error.check(0 <= last_sent <= latest, "No event has that id.", code: "unknown_event")
+    rows = state.book.events.all().under(provider.name).after((provider.name, wanted.after))
+    items = rows.limit(wanted.limit)
+      .to_list()
+      .map((((_, number), event)) => { EventView { number, job: job_view(event.id, event.job) } })
 
-  updates.stream(
-    request,
-    rules.caller(provider.caller),
-    updates.Options {},
-    edit out,
-    Position { last_sent },
-    () => (database.state(), database.members()),
-    (state, position, events) => next_events(state.book, provider.name, edit position, edit events),
-  )
+    Feed { items, latest }
+  })
 }
 
-fn next_events(
-  book: Book,
-  provider: Str,
-  edit position: Position,
-  edit events: List<sse.Event>,
-) -> updates.Next {
-  // This gives a client an id to resume from, even if it's cut off before any job changes.
-  if not position.has_sent_ready {
-    events.push(sse.Event { name: "ready", id: "{position.last_sent}", data: "\{\}" })
-    position.has_sent_ready = true
-  }
-
-  rows = book.events.all().under(provider).after((provider, position.last_sent)).limit(batch_size)
-  batch = rows.to_list()
-  for ((_, number), event) in batch {
-    data = json.encode(job_view(event.id, event.job))
-    events.push(sse.Event { name: "job", id: "{number}", data })
-    position.last_sent = number
-  }
-
-  if batch.size == batch_size { :more } else { :wait }
+fn watch(provider: Provider, edit out: http.Stream, request: Request) {
+  updates.notify_on_change(request, provider.caller.id, edit out, () => {
+    latest = store.read_state(database.state(), state => state.book.last_event(provider.name))
+    if provider.still_has_access() { some(latest) } else { none }
+  })
 }

@@ -1,33 +1,40 @@
-import server/scenarios { OpenStream, Peers, kill, start }
+import server/scenarios { Peers, TestClient, kill, set_peer, start }
 import ./fake_controller { FakeController }
 import ./scenes { activate, add_provider, finished, remove, run_job, set_up_network, with_server }
 
 with scenarios, Peers = FakeController()
 
-// Returns the id and the status of each job that the stream tells of in the next few seconds.
-fn news(live: OpenStream) -> List<Text> {
-  changes = live.read_for(5s).filter(event => event.contains("status"))
-  changes.map(event => "{event.text_at("id")} {event.text_at("status")}")
-}
-
-test "staff see each status of each of their own jobs, from when they begin to watch" {
-  with_server(() => {
-    operator = set_up_network()
-    (acme, bolt) = (add_provider(operator, "acme"), add_provider(operator, "bolt"))
-    _ = run_job(acme, "earlier", activate("A1"))
-    (live, other) = (acme.stream("/events"), bolt.stream("/events"))
-
-    _ = run_job(acme, "good", activate("A2"))
-    expect news(live) == ["good queued", "good running", "good succeeded"]
-    _ = run_job(acme, "bad", activate("BAD1"))
-    expect news(live) == ["bad queued", "bad running", "bad failed"]
-
-    expect acme.put("/jobs/good", activate("A2")).status() == 200
-    expect news(live).is_empty() and news(other).is_empty()
+// Returns the job's id and status in each of a page of events.
+fn news(staff: TestClient, after: Int) -> List<Text> {
+  feed = staff.get("/events?after={after}")
+  List.filled_by(feed.int_at("items.size"), i => {
+    "{feed.text_at("items.{i}.job.id")} {feed.text_at("items.{i}.job.status")}"
   })
 }
 
-test "a watcher resumes after a restart, however much it has missed" {
+test "staff are told of each status of each of their own jobs, as it comes" {
+  with_server(() => {
+    operator = set_up_network()
+    (acme, bolt) = (add_provider(operator, "acme"), add_provider(operator, "bolt"))
+    (live, other) = (acme.stream("/events/live"), bolt.stream("/events/live"))
+    expect live.read_for(1s).size == 1 and other.read_for(1s).size == 1
+
+    set_peer("controller", :slow(2s))
+    _ = acme.put("/jobs/good", activate("A2"))
+    expect not live.read_for(1s).is_empty() and news(acme, 0) == ["good queued", "good running"]
+    expect live.read_for(1.2s).size == 1 and news(acme, 2) == ["good succeeded"]
+
+    _ = run_job(acme, "bad", activate("BAD1"))
+    expect not live.read_for(1s).is_empty()
+    expect news(acme, 3) == ["bad queued", "bad running", "bad failed"]
+
+    expect acme.put("/jobs/good", activate("A2")).status() == 200
+    expect live.read_for(5s).is_empty() and news(acme, 6).is_empty()
+    expect other.read_for(5s).is_empty() and news(bolt, 0).is_empty()
+  })
+}
+
+test "a watcher catches up after a restart, however much it has missed" {
   with_server(() => {
     acme = add_provider(set_up_network(), "acme")
     for i in 0..60 { _ = acme.put("/jobs/j{i}", remove("A1")) }
@@ -35,11 +42,10 @@ test "a watcher resumes after a restart, however much it has missed" {
     kill()
     start([])
 
-    missed = news(acme.with_header("last-event-id", "1").stream("/events"))
+    missed = news(acme, 1) + news(acme, 101)
     expect missed.size == 119 and not missed.has("j0 queued") and missed[118] == "j59 succeeded"
-    for id in ["121", "-1", "x"] {
-      expect acme.with_header("last-event-id", id).get("/events").status() == 400
-    }
+    expect acme.get("/events").int_at("latest") == 120
+    for after in ["121", "-1", "x"] { expect acme.get("/events?after={after}").status() == 400 }
   })
 }
 
@@ -48,11 +54,13 @@ test "someone who's removed sees no more" {
     operator = set_up_network()
     acme = add_provider(operator, "acme")
     ann_id = scenes.add_staff(operator, "acme", "ann").text_at("id")
-    live = scenes.log_in("ann").stream("/events")
-    expect live.next(1s).body == "\{\}"
+    ann = scenes.log_in("ann")
+    live = ann.stream("/events/live")
+    expect live.read_for(1s).size == 1
 
     _ = operator.delete("/providers/acme/staff/{ann_id}")
     _ = run_job(acme, "j1", activate("A1"))
+    expect ann.get("/events").status() == 401
     expect live.next(1m).is_closed()
   })
 }
