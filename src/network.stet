@@ -8,6 +8,7 @@ import ./audit { is_sound, is_sound_with }
 import ./names { Name }
 import ./orders { Action, Misfit, Target }
 import ./ports { Limits, Mbps, Port, Shortage, Slot }
+import ./promises { carries_out, is_already_so, is_true_reason, own_service }
 
 pub data Profile { mbps: Mbps }
 
@@ -100,6 +101,21 @@ pub fn Network.begin(edit self, provider: Str, serial: Str, action: Action) -> S
     terminal.provider == provider
   }
 
+  // An action is refused only for a reason that's true, so one that fits is always reserved.
+  spec own = own_service(old self, provider, serial)
+  claim (result is :already_so(_)) == is_already_so(action, own)
+  claim match result {
+    :already_so(service) => service == own
+    :refused(refusal) => if is_sound(old self) {
+      is_true_reason(refusal, old self, provider, serial, action)
+    }
+    :reserved(change) => carries_out(change, action)
+      and change.provider == provider
+      and change.from == own
+      and (old @pending).row(serial) is none
+      and @pending.row(serial) == some(change)
+  }
+
   from = @service_of(provider, serial)
   current = from?.target()
   wanted = action.target(current) catch misfit { return :refused(:misfit(misfit)) }
@@ -132,6 +148,7 @@ pub unique type Reservation { pub readonly serial: Text, pub readonly change: Ch
 
 pub fn Network.take_pending(edit self, serial: Str) -> Reservation {
   claim result.serial == serial and not @pending.has(serial)
+  claim (old @pending).row(serial) == some(result.change)
   claim if is_sound(old self) { is_sound_with(self, result.serial, result.change) }
 
   change = @pending.get(serial) else panic("a running job has a pending change")
@@ -143,6 +160,10 @@ pub fn Network.take_pending(edit self, serial: Str) -> Reservation {
 pub fn Network.commit(edit self, take reservation: Reservation) -> Service? {
   claim if is_sound_with(old self, reservation.serial, reservation.change) { is_sound(self) }
   claim result == reservation.change.to and @terminals.row(reservation.serial)?.service == result
+  claim if @terminals.row(reservation.serial) is some(terminal) {
+    terminal.provider == reservation.change.provider
+  }
+
   claim @terminals.differs_only_at(old @terminals, reservation.serial)
 
   Reservation { serial, change } = take reservation

@@ -60,22 +60,7 @@ pub fn Port.hold(edit self, serial: Str, mbps: Mbps) -> Slot {
   }
 
   // A serial is only turned away for what the port really lacks.
-  claim if fails Shortage.no_capacity {
-    @slots.values().sum(slot => slot.mbps) - (@slots.get(serial)?.mbps else 0) + mbps
-      > @limits.capacity_mbps
-  }
-
-  claim if fails Shortage.no_onu_id {
-    not @slots.has(serial) and every id in @limits.first_onu_id..=@limits.last_onu_id {
-      any _, slot in @slots { slot.onu_id == id }
-    }
-  }
-
-  claim if fails Shortage.no_splitter_port {
-    not @slots.has(serial) and every number in 1..=@limits.splitter_ports {
-      any _, slot in @slots { slot.splitter_port == number }
-    }
-  }
+  claim if fails shortage { lacks(self, shortage, serial, mbps) }
 
   free_mbps = @limits.capacity_mbps - @used_mbps()
   slot = if @slots.get(serial) is some(held) {
@@ -136,6 +121,21 @@ pub fn Port.resize(edit self, limits: Limits) -> Bool {
 
   if fits { @limits = limits }
   fits
+}
+
+// Whether the port has too little of something to give the serial a slot of `mbps`.
+pub spec fn lacks(port: Port, shortage: Shortage, serial: Str, mbps: Mbps) -> Bool {
+  (slots, limits) = (port.slots, port.limits)
+  match shortage {
+    :no_capacity => slots.values().sum(slot => slot.mbps) - (slots.get(serial)?.mbps else 0) + mbps
+      > limits.capacity_mbps
+    :no_onu_id => not slots.has(serial) and every id in limits.first_onu_id..=limits.last_onu_id {
+      any _, slot in slots { slot.onu_id == id }
+    }
+    :no_splitter_port => not slots.has(serial) and every number in 1..=limits.splitter_ports {
+      any _, slot in slots { slot.splitter_port == number }
+    }
+  }
 }
 
 spec fn others_are_kept(before: Port, after: Port, serial: Str) -> Bool {
