@@ -7,6 +7,7 @@ import server/store
 import ./audit { is_sound }
 import ./network { Change, Network, Refusal, Service }
 import ./orders { Order }
+import ./promises { carries_out, is_already_so, is_true_reason, own_service }
 
 // A provider chooses its jobs' ids, so two providers may use the same one.
 pub type JobKey = (Text, Text)
@@ -82,6 +83,21 @@ pub fn Book.submit(
     identical(self, old self) and identical(tx, old tx) and result is not :accepted(_)
   }
 
+  // Only the provider's own jobs decide whether this one is accepted, and no other job changes.
+  spec earlier = (old @jobs).row(key)
+  spec is_full = (old @lines).count_in(:under(key.0)) >= max_unfinished
+  claim @jobs.differs_only_at(old @jobs, key)
+  claim match result {
+    :accepted(job) => earlier is none
+      and not is_full
+      and @jobs.row(key) == some(job)
+      and job.order == order
+      and job.status is :queued
+    :repeat(job) => earlier == some(job) and job.order == order
+    :id_taken => earlier is some(job) and job.order != order
+    :too_many => earlier is none and is_full and identical(self, old self)
+  }
+
   if @jobs.get(key) is some(job) {
     return if job.order == order { :repeat(job) } else { :id_taken }
   }
@@ -120,6 +136,36 @@ pub fn Book.start(edit self, edit network: Network, edit tx: Tx, key: JobKey) ->
     result is none and identical(self, old self)
   }
 
+  // A job's first start ends it or reserves for it, as its order and the network call for.
+  claim @jobs.differs_only_at(old @jobs, key)
+  claim if (old @jobs).row(key) is some(job) and job.status is :queued and is_sound(old network) {
+    (serial, action) = (job.order.serial.text, job.order.action.value)
+    own = own_service(old network, key.0, serial)
+    match @jobs.row(key)?.status {
+      some(:succeeded(success)) => result is none
+        and is_already_so(action, own)
+        and success == Success { changed: false, service: own }
+      some(:failed(:refused(refusal))) => result is none
+        and not is_already_so(action, own)
+        and is_true_reason(refusal, old network, key.0, serial, action)
+      some(:running) => result is some(command)
+        and carries_out(command.change, action)
+        and command.change.from == own
+        and command.change.provider == key.0
+      else => false
+    }
+  }
+
+  // A command is the job's order and the change that's pending, which is what `settle` commits.
+  claim if result is some(command) {
+    (old @jobs).row(key)?.order == some(command.order)
+      and network.pending.row(command.order.serial.text) == some(command.change)
+  }
+
+  claim if (old @jobs).row(key)?.status is some(:running) {
+    result is not none and identical(self, old self) and identical(network, old network)
+  }
+
   job = @jobs.get(key) else panic("a job is never removed")
   (provider, serial) = (key.0, job.order.serial.text)
   match job.status {
@@ -149,12 +195,18 @@ pub fn Book.start(edit self, edit network: Network, edit tx: Tx, key: JobKey) ->
 // reservation ends, so nobody can see one without the other.
 pub fn Book.settle(edit self, edit network: Network, edit tx: Tx, key: JobKey, answer: Answer) {
   claim if is_sound(old network) { is_sound(network) }
+  claim @jobs.differs_only_at(old @jobs, key)
   claim @jobs.row(key) is some(job) and network.pending.row(job.order.serial.text) is none
   claim if answer is :applied {
     @jobs.row(key) is some(job)
-      and job.status is :succeeded(_)
       and (old network.pending).row(job.order.serial.text) is some(change)
-      and network.terminals.row(job.order.serial.text)?.service == change.to
+      and job.status == :succeeded(Success { changed: true, service: change.to })
+      and network.terminals.differs_only_at(old network.terminals, job.order.serial.text)
+      and match network.terminals.row(job.order.serial.text) {
+        some(terminal) =>
+          change.to == some(terminal.service) and terminal.provider == change.provider
+        none => change.to is none
+      }
   }
 
   claim if answer is :rejected(_) {

@@ -27,7 +27,18 @@ pub fn run() {
 // command leaves, so a try after a crash sends the same command, under the same id.
 fn try_run(run: jobs.Job<Run>) -> Answer? {
   claim Controller.send.calls.size <= 1
-  claim before Controller.send(_, _, sent) { Book.start returned some(sent) }
+  claim before Book.start(_, _, _, key) { key == (run.value.provider, run.value.id) }
+  claim before Controller.send(_, id, sent) {
+    id == run.idempotency_key and Book.start returned some(sent)
+  }
+
+  // The answer is the controller's own, and none is thrown away.
+  claim if succeeds {
+    match result {
+      some(answer) => last Controller.send returned given and given == answer
+      none => Controller.send never called
+    }
+  }
 
   command = try database.change(rules.no_caller(), (state, tx) => {
     state.book.start(edit state.network, edit tx, (run.value.provider, run.value.id))
@@ -37,6 +48,11 @@ fn try_run(run: jobs.Job<Run>) -> Answer? {
 }
 
 fn save_answer(edit state: State, edit tx: Tx, run: Run, answer: Answer?) {
+  claim (Book.settle called) == (answer is not none)
+  claim before Book.settle(_, _, _, key, given) {
+    key == (run.provider, run.id) and answer == some(given)
+  }
+
   if answer is some(given) {
     state.book.settle(edit state.network, edit tx, (run.provider, run.id), given)
   }

@@ -1,5 +1,5 @@
 import server/scenarios {
-  Peers, TestClient, checkpoint, consistently, day, kill, set_peer, start, wait,
+  Peers, TestClient, checkpoint, consistently, day, kill, last_as_reply, set_peer, start, wait,
 }
 import ./fake_controller { FakeController, Line }
 import ./scenes {
@@ -22,6 +22,26 @@ test "one serial's jobs reach the controller in the order that they were submitt
 
     expect run_job(acme, "j3", remove("A1")).text_at("status") == "succeeded"
     expect Peers.log == ["activate A1", "reconfigure A1", "move A1", "remove A1"]
+  })
+}
+
+test "a command says whose terminal it is, where that was and where it goes" {
+  with_server(() => {
+    operator = set_up_network()
+    (acme, bolt) = (add_provider(operator, "acme"), add_provider(operator, "bolt"))
+    _ = run_job(acme, "j1", activate("A1", "p2"))
+    _ = run_job(bolt, "j1", activate("b1", "p1", "pro"))
+
+    since = checkpoint()
+    job = run_job(bolt, "j2", move("b1", "p2"))
+    command = last_as_reply(since.outgoing_calls("POST"))
+    expect command.text_at("action") == "move" and command.text_at("serial") == "B1"
+    expect command.text_at("provider") == "bolt"
+    expect command.json_at("from")
+      == `{"port":"p1","onu_id":1,"splitter_port":1,"profile":"pro","mbps":600}`
+    expect command.json_at("to")
+      == `{"port":"p2","onu_id":2,"splitter_port":2,"profile":"pro","mbps":600}`
+    expect job.json_at("service") == command.json_at("to")
   })
 }
 
