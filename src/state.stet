@@ -3,6 +3,7 @@ import server/saved_state { Tx }
 import server/store
 import ./audit
 import ./book { Book }
+import ./job_audit
 import ./network { Network }
 
 pub data ProviderRow { added_at: Moment }
@@ -40,17 +41,8 @@ pub State is saved_state.Stored {
     finished_are_fixed = jobs.all_old_rows(before.book.jobs, job => not job.status.is_final())
     tx.guard_rule("a finished job never changes", finished_are_fixed)
 
-    reserves_while_running = jobs.all_changes(before.book.jobs, (_, old_job, new_job) => {
-      job = new_job else return true
-      is_pending = now.pending.has(job.order.serial.text)
-      if job.status is :running {
-        is_pending
-      } else {
-        old_job?.status != some(:running) or not is_pending
-      }
-    })
-
-    tx.guard_rule("a job has a reservation just while it runs", reserves_while_running)
+    are_paired = job_audit.reservations_hold_since(before.book, was, after.book, now)
+    tx.guard_rule("a job has a reservation just while it runs", are_paired)
 
     // No route or job makes a sound network unsound, and `Network.new` is sound.
     if not tx.skips_proof {

@@ -1,6 +1,7 @@
 // These tests break each rule in `State.rules` on purpose. The routes never do, so nothing else
 // would notice if a rule were weakened or removed.
 import json
+import ./book { Answer, JobKey }
 import ./network { Profile }
 import ./orders { Order, Target }
 import ./ports { Limits, Mbps }
@@ -39,23 +40,62 @@ test "a reservation can't be left half ended" {
 
 const key = ("acme", "j1")
 
-// Returns a State in which one job is running.
-fn with_running_job() -> State {
+// Returns a State in which each of these jobs is queued to activate serial A.
+fn with_queued(keys: [JobKey]) -> State {
   var state = with_profile(100), tx = saved_state.fake_tx("", Moment.epoch())
   expect state.network.define_port("p", limits)
   order = json.decode<Order>(`{"action":"activate","serial":"A","port":"p","profile":"home"}`)
-  _ = state.book.submit(edit tx, key, order)
-  expect state.book.start(edit state.network, edit tx, key) is not none
+  for queued in keys {
+    expect state.book.submit(edit tx, queued, order) is :accepted(_)
+  }
+
   state
 }
 
-test "a job can't be reported as failed while its reservation stands, or run again afterward" {
-  running = with_running_job()
-  var failed = copy running, tx = saved_state.fake_tx("", Moment.epoch())
-  failed.book.settle(edit failed.network, edit tx, key, :rejected("no light"))
+fn started(before: State, job: JobKey) -> State {
+  var state = copy before, tx = saved_state.fake_tx("", Moment.epoch())
+  expect state.book.start(edit state.network, edit tx, job) is not none
+  state
+}
 
+fn settled(before: State, job: JobKey, answer: Answer) -> State {
+  var state = copy before, tx = saved_state.fake_tx("", Moment.epoch())
+  state.book.settle(edit state.network, edit tx, job, answer)
+  state
+}
+
+// Returns a State that has one's jobs and the other's network.
+fn mixed(jobs_of: State, network_of: State) -> State {
+  State { book: copy jobs_of.book, network: copy network_of.network }
+}
+
+const unpaired = "a job has a reservation just while it runs"
+
+test "a job can't be reported as failed while its reservation stands, or run again afterward" {
+  running = started(with_queued([key]), key)
+  failed = settled(running, key, :rejected("no light"))
   expect broken_rule(running, failed) is none
-  unreleased = State { book: copy failed.book, network: copy running.network }
-  expect broken_rule(running, unreleased) == "a job has a reservation just while it runs"
+  expect broken_rule(running, mixed(failed, running)) == unpaired
   expect broken_rule(failed, running) == "a finished job never changes"
+}
+
+test "a reservation can't begin or end without its job, nor a job run without one" {
+  queued = with_queued([key])
+  running = started(queued, key)
+  expect broken_rule(queued, running) is none
+  expect broken_rule(queued, mixed(queued, running)) == unpaired
+  expect broken_rule(queued, mixed(running, queued)) == unpaired
+
+  ended = settled(running, key, each(:applied, :rejected("no light")))
+  expect broken_rule(running, mixed(running, ended)) == unpaired
+}
+
+test "a job can't run on another provider's reservation" {
+  rival = ("bolt", "j1")
+  queued = with_queued([key, rival])
+  (ours, theirs) = (started(queued, key), started(queued, rival))
+  expect broken_rule(queued, mixed(ours, theirs)) == unpaired
+
+  // Nor can it join one that's already there.
+  expect broken_rule(theirs, mixed(started(mixed(theirs, queued), key), theirs)) == unpaired
 }
