@@ -5,6 +5,7 @@ import server/jobs
 import server/saved_state { Tx }
 import server/store
 import ./audit { is_sound }
+import ./job_audit { is_first, jobs_are_sound }
 import ./network { Change, Network, Refusal, Service }
 import ./orders { Order }
 import ./promises { carries_out, is_already_so, is_true_reason, own_service }
@@ -54,7 +55,12 @@ pub type Book {
 
 pub Book is store.Tables { may edit }
 
-pub fn Book.new() -> Book { Book {} }
+pub fn Book.new() -> Book {
+  claim every key: JobKey { result.jobs.row(key) is none }
+  claim every place: (Text, Text, Int) { result.lines.row(place) is none }
+
+  Book {}
+}
 
 // The first job of each line has a run in this queue. Its owner is the provider, so providers take
 // turns.
@@ -98,6 +104,19 @@ pub fn Book.submit(
     :too_many => earlier is none and is_full and identical(self, old self)
   }
 
+  // A job joins the back of its line.
+  claim if result is :accepted(job) {
+    every turn: Int {
+      if (old @lines).row((key.0, order.serial.text, turn)) is not none { turn < job.turn }
+    }
+  }
+
+  claim every network: Network {
+    if jobs_are_sound(old self, network) and network.offers(order.action.value) {
+      jobs_are_sound(self, network)
+    }
+  }
+
   if @jobs.get(key) is some(job) {
     return if job.order == order { :repeat(job) } else { :id_taken }
   }
@@ -108,6 +127,12 @@ pub fn Book.submit(
   serial = order.serial.text
   last = @lines.all().under((provider, serial)).reversed().limit(1).keys().pop()
   turn = if last is some((_, _, last_turn)) { last_turn + 1 } else { 0 }
+  prove if last is some(found) { found.0 == provider and found.1 == serial }
+  prove if last is some(found) { @lines.row((provider, serial, found.2)) is not none }
+  prove if last is none {
+    every any_turn: Int { @lines.row((provider, serial, any_turn)) is none }
+  }
+
   job = Job { order, turn, status: :queued, submitted_at: tx.now, updated_at: tx.now }
   @lines.insert((provider, serial, turn), id)
   @save(key, job)
@@ -123,8 +148,19 @@ pub type Answer = applied | rejected(reason: Text)
 // times, so for a job that's already running, this returns the same command again.
 pub fn Book.start(edit self, edit network: Network, edit tx: Tx, key: JobKey) -> Command? {
   claim if is_sound(old network) { is_sound(network) }
+  claim if jobs_are_sound(old self, old network) { jobs_are_sound(self, network) }
   claim identical(network.terminals, old network.terminals)
   claim if result is none { identical(network, old network) }
+
+  // What `begin` requires is always so, and no job overtakes another in its line.
+  claim before Network.begin(current, provider, serial, action) {
+    if jobs_are_sound(old self, old network) {
+      current.offers(action)
+        and current.pending.row(serial)?.provider != some(provider)
+        and (old @jobs).row(key) is some(job)
+        and is_first(old self, key.0, job)
+    }
+  }
 
   // A job only ever starts on its own provider's terminal.
   claim if (old @jobs).row(key) is some(job) and job.status is :queued and result is not none {
@@ -168,12 +204,17 @@ pub fn Book.start(edit self, edit network: Network, edit tx: Tx, key: JobKey) ->
 
   job = @jobs.get(key) else panic("a job is never removed")
   (provider, serial) = (key.0, job.order.serial.text)
+  if job.status is :queued and @lines.has((provider, serial, job.turn - 1)) {
+    panic("only the first job of a line has a run")
+  }
+
   match job.status {
     :succeeded(_) | :failed(_) => none
     :running => {
       change = network.pending.get(serial) else panic("a running job has a pending change")
       Command { order: job.order, change }
     }
+    // allow(slow-guard): it's three lookups, and only rows that were damaged could fail it.
     :queued => match network.begin(provider, serial, job.order.action.value) {
       :reserved(change) => {
         @set_status(edit tx, key, job, :running)
@@ -195,6 +236,7 @@ pub fn Book.start(edit self, edit network: Network, edit tx: Tx, key: JobKey) ->
 // reservation ends, so nobody can see one without the other.
 pub fn Book.settle(edit self, edit network: Network, edit tx: Tx, key: JobKey, answer: Answer) {
   claim if is_sound(old network) { is_sound(network) }
+  claim if jobs_are_sound(old self, old network) { jobs_are_sound(self, network) }
   claim @jobs.differs_only_at(old @jobs, key)
   claim @jobs.row(key) is some(job) and network.pending.row(job.order.serial.text) is none
   claim if answer is :applied {

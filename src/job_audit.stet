@@ -1,7 +1,65 @@
 // What it means for the jobs to agree with the pending changes. Like audit.stet, it shares no code
 // with the modules that edit them.
-import ./book { Book, Job }
+import ./book { Book, Job, JobKey }
 import ./network { Network }
+import ./promises { carries_out }
+
+pub spec fn jobs_are_sound(book: Book, network: Network) -> Bool {
+  lines_are_sound(book)
+    and every key: JobKey {
+      if book.jobs.row(key) is some(job) { job_is_sound(book, network, key, job) }
+    }
+    and every serial: Text {
+      if network.pending.row(serial) is some(change) {
+        any id: Text { runs_for(book.jobs.row((change.provider, id)), serial) }
+      }
+    }
+}
+
+// A line has only its own provider's unfinished jobs for its serial, and its turns have no gaps.
+spec fn lines_are_sound(book: Book) -> Bool {
+  every provider: Text, serial: Text, turn: Int {
+    if book.lines.row((provider, serial, turn)) is some(id) {
+      book.jobs.row((provider, id)) is some(job)
+        and job.status is :queued | :running
+        and job.order.serial.text == serial
+        and job.turn == turn
+        and turn >= 0
+        and every earlier: Int {
+          if earlier < turn and book.lines.row((provider, serial, earlier)) is not none {
+            book.lines.row((provider, serial, turn - 1)) is not none
+          }
+        }
+    }
+  }
+}
+
+// An unfinished job is in its line, and a running one is at the front with its change pending.
+spec fn job_is_sound(book: Book, network: Network, key: JobKey, job: Job) -> Bool {
+  (serial, action) = (job.order.serial.text, job.order.action.value)
+  is_waiting = book.lines.row((key.0, serial, job.turn)) == some(key.1) and network.offers(action)
+  match job.status {
+    :succeeded(_) | :failed(_) => true
+    :queued => is_waiting
+    :running => is_waiting
+      and is_first(book, key.0, job)
+      and network.pending.row(serial) is some(change)
+      and change.provider == key.0
+      and carries_out(change, action)
+  }
+}
+
+pub spec fn is_first(book: Book, provider: Text, job: Job) -> Bool {
+  every turn: Int {
+    if turn < job.turn {
+      book.lines.row((provider, job.order.serial.text, turn)) is none
+    }
+  }
+}
+
+spec fn runs_for(job: Job?, serial: Str) -> Bool {
+  job is some(found) and found.status is :running and found.order.serial.text == serial
+}
 
 // Tests, as the server runs, that each job and pending change that was edited has its counterpart.
 pub fn reservations_hold_since(
@@ -33,4 +91,27 @@ fn is_running(book: Book, provider: Str, serial: Str) -> Bool {
 
 fn first_in_line(book: Book, provider: Str, serial: Str) -> Text? {
   book.lines.all().under((provider, serial)).limit(1).values().pop()
+}
+
+// Every reservation belongs to one running job, which is its provider's and asked for that change.
+pub proof fn reservation_has_one_job(book: Book, network: Network, serial: Text) {
+  require jobs_are_sound(book, network)
+
+  claim (network.pending.row(serial) is not none)
+    == any key: JobKey { runs_for(book.jobs.row(key), serial) }
+
+  claim every key: JobKey, other: JobKey {
+    if runs_for(book.jobs.row(key), serial) and runs_for(book.jobs.row(other), serial) {
+      key == other
+    }
+  }
+
+  claim every key: JobKey {
+    if runs_for(book.jobs.row(key), serial) {
+      book.jobs.row(key) is some(job)
+        and network.pending.row(serial) is some(change)
+        and change.provider == key.0
+        and carries_out(change, job.order.action.value)
+    }
+  }
 }

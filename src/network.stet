@@ -40,6 +40,7 @@ pub Network is store.Tables { may edit }
 
 pub fn Network.new() -> Network {
   claim is_sound(result)
+  claim every serial: Text { result.pending.row(serial) is none }
 
   Network {}
 }
@@ -48,6 +49,7 @@ pub fn Network.new() -> Network {
 // would change what's committed on every port that uses it.
 pub fn Network.define_profile(edit self, name: Str, profile: Profile) -> Bool {
   claim if is_sound(old self) { is_sound(self) }
+  claim identical(@pending, old @pending) and offers_as_much(self, old self)
 
   if @profiles.get(name) is some(existing) { return existing == profile }
   @profiles.insert(name, profile)
@@ -57,6 +59,7 @@ pub fn Network.define_profile(edit self, name: Str, profile: Profile) -> Bool {
 // Adds a port or changes its limits. Returns false if what's held on it doesn't fit them.
 pub fn Network.define_port(edit self, name: Str, limits: Limits) -> Bool {
   claim if is_sound(old self) { is_sound(self) }
+  claim identical(@pending, old @pending) and offers_as_much(self, old self)
 
   var port = @ports.get(name) else Port(limits)
   if not port.resize(limits) { return false }
@@ -72,6 +75,13 @@ pub fn Network.offers(self, action: Action) -> Bool {
     :reconfigure(new) => @profiles.has(new.profile)
     :move(new) => @ports.has(new.port)
     :remove => true
+  }
+}
+
+pub spec fn offers_as_much(now: Network, before: Network) -> Bool {
+  every name: Text {
+    (before.ports.row(name) is none or now.ports.row(name) is not none)
+      and (before.profiles.row(name) is none or now.profiles.row(name) is not none)
   }
 }
 
@@ -95,6 +105,7 @@ pub fn Network.begin(edit self, provider: Str, serial: Str, action: Action) -> S
   claim if is_sound(old self) { is_sound(self) }
   claim if result is not :reserved(_) { identical(self, old self) }
   claim identical(@terminals, old @terminals)
+  claim @pending.differs_only_at(old @pending, serial) and offers_as_much(self, old self)
 
   // Nobody begins a change to another provider's terminal.
   claim if result is :reserved(_) and @terminals.row(serial) is some(terminal) {
@@ -149,6 +160,7 @@ pub unique type Reservation { pub readonly serial: Text, pub readonly change: Ch
 pub fn Network.take_pending(edit self, serial: Str) -> Reservation {
   claim result.serial == serial and not @pending.has(serial)
   claim (old @pending).row(serial) == some(result.change)
+  claim @pending.differs_only_at(old @pending, serial) and offers_as_much(self, old self)
   claim if is_sound(old self) { is_sound_with(self, result.serial, result.change) }
 
   change = @pending.get(serial) else panic("a running job has a pending change")
@@ -165,6 +177,7 @@ pub fn Network.commit(edit self, take reservation: Reservation) -> Service? {
   }
 
   claim @terminals.differs_only_at(old @terminals, reservation.serial)
+  claim identical(@pending, old @pending) and offers_as_much(self, old self)
 
   Reservation { serial, change } = take reservation
   match change.to {
@@ -180,6 +193,7 @@ pub fn Network.commit(edit self, take reservation: Reservation) -> Service? {
 pub fn Network.release(edit self, take reservation: Reservation) {
   claim if is_sound_with(old self, reservation.serial, reservation.change) { is_sound(self) }
   claim identical(@terminals, old @terminals)
+  claim identical(@pending, old @pending) and offers_as_much(self, old self)
 
   Reservation { serial, change } = take reservation
   @free_unused(serial, kept: change.from, dropped: change.to)

@@ -3,7 +3,7 @@ import server/saved_state { Tx }
 import server/store
 import ./audit
 import ./book { Book }
-import ./job_audit
+import ./job_audit { jobs_are_sound }
 import ./network { Network }
 
 pub data ProviderRow { added_at: Moment }
@@ -44,9 +44,14 @@ pub State is saved_state.Stored {
     are_paired = job_audit.reservations_hold_since(before.book, was, after.book, now)
     tx.guard_rule("a job has a reservation just while it runs", are_paired)
 
-    // No route or job makes a sound network unsound, and `Network.new` is sound.
+    // No route or job makes a sound state unsound.
     if not tx.skips_proof {
       proved require if audit.is_sound(was) { audit.is_sound(now) }
+      proved require if jobs_are_sound(before.book, was) { jobs_are_sound(after.book, now) }
     }
   }
+}
+
+pub proof fn new_state_is_sound() {
+  claim audit.is_sound(State {}.network) and jobs_are_sound(State {}.book, State {}.network)
 }
