@@ -34,12 +34,44 @@ pub State is saved_state.Stored {
 
   fn rules(before: State, after: State, edit tx: Tx) {
     (was, now) = (before.network, after.network)
-    tx.guard_rule("a profile never changes", now.profiles.all_old_rows(was.profiles, _ => false))
+    profiles_are_fixed = now.profiles.all_old_rows(was.profiles, _ => false)
+    kept_profiles_are_fixed = tx.keeps_rule("a profile never changes", profiles_are_fixed)
+    proved require kept_profiles_are_fixed
+
     tx.guard_rule("ports hold just what's in service or reserved", audit.holds_since(was, now))
 
     jobs = after.book.jobs
     finished_are_fixed = jobs.all_old_rows(before.book.jobs, job => not job.status.is_final())
-    tx.guard_rule("a finished job never changes", finished_are_fixed)
+    kept_finished_are_fixed = tx.keeps_rule("a finished job never changes", finished_are_fixed)
+    proved require kept_finished_are_fixed
+
+    jobs_go_on = jobs.all_changes(before.book.jobs, (_, old_job, new_job) => {
+      earlier = old_job else return true
+      new_job is some(job)
+        and job.order == earlier.order
+        and (earlier.status is :queued or job.status is not :queued)
+    })
+
+    kept_jobs_go_on = tx.keeps_rule("a job is never lost, rewritten or put back", jobs_go_on)
+    proved require kept_jobs_go_on
+
+    // So the change that a job commits is the one that each of its tries sent.
+    pending_are_fixed = now.pending.all_changes(was.pending, (_, old_change, new_change) => {
+      old_change is none or new_change is none
+    })
+
+    kept_pending_are_fixed = tx.keeps_rule("a pending change is never edited", pending_are_fixed)
+    proved require kept_pending_are_fixed
+
+    only_by_commit = now.terminals.all_changes(was.terminals, (serial, _, terminal) => {
+      was.pending.get(serial) is some(change)
+        and not now.pending.has(serial)
+        and terminal?.service == change.to
+        and (terminal is not some(owned) or owned.provider == change.provider)
+    })
+
+    kept_only_by_commit = tx.keeps_rule("a terminal only gets what was pending", only_by_commit)
+    proved require kept_only_by_commit
 
     are_paired = job_audit.reservations_hold_since(before.book, was, after.book, now)
     tx.guard_rule("a job has a reservation just while it runs", are_paired)

@@ -5,6 +5,7 @@ import ./book { Answer, JobKey }
 import ./network { Profile }
 import ./orders { Order, Target }
 import ./ports { Limits, Mbps }
+import ./scenes
 
 fn broken_rule(before: State, after: State) -> Text? {
   var tx = saved_state.fake_tx("", Moment.epoch())
@@ -39,12 +40,13 @@ test "a reservation can't be left half ended" {
 }
 
 const key = ("acme", "j1")
+const rival = ("bolt", "j1")
 
-// Returns a State in which each of these jobs is queued to activate serial A.
-fn with_queued(keys: [JobKey]) -> State {
+// Returns a State in which each of these jobs is queued to activate the serial.
+fn with_queued(keys: [JobKey], serial: Str = "A") -> State {
   var state = with_profile(100), tx = saved_state.fake_tx("", Moment.epoch())
   expect state.network.define_port("p", limits)
-  order = json.decode<Order>(`{"action":"activate","serial":"A","port":"p","profile":"home"}`)
+  order = json.decode<Order>(scenes.activate(serial, "p"))
   for queued in keys {
     expect state.book.submit(edit tx, queued, order) is :accepted(_)
   }
@@ -91,11 +93,37 @@ test "a reservation can't begin or end without its job, nor a job run without on
 }
 
 test "a job can't run on another provider's reservation" {
-  rival = ("bolt", "j1")
   queued = with_queued([key, rival])
   (ours, theirs) = (started(queued, key), started(queued, rival))
   expect broken_rule(queued, mixed(ours, theirs)) == unpaired
 
   // Nor can it join one that's already there.
   expect broken_rule(theirs, mixed(started(mixed(theirs, queued), key), theirs)) == unpaired
+}
+
+test "a job can't be dropped, given another order or queued again" {
+  queued = with_queued([key])
+  rule = "a job is never lost, rewritten or put back"
+  expect broken_rule(with_queued([]), queued) is none
+  expect broken_rule(queued, with_queued([])) == rule
+  expect broken_rule(queued, with_queued([key], "B")) == rule
+  expect broken_rule(started(queued, key), queued) == rule
+}
+
+test "a pending change can't be swapped for another" {
+  queued = with_queued([key, rival])
+  (ours, theirs) = (started(queued, key), started(queued, rival))
+  expect broken_rule(ours, mixed(ours, theirs)) == "a pending change is never edited"
+}
+
+test "a terminal can't come, go or pass to another provider, except as its pending change says" {
+  queued = with_queued([key, rival])
+  running = started(queued, key)
+  ours = settled(running, key, :applied)
+  theirs = settled(started(queued, rival), rival, :applied)
+  rule = "a terminal only gets what was pending"
+  expect broken_rule(running, ours) is none
+  expect broken_rule(queued, ours) == rule
+  expect broken_rule(ours, mixed(ours, queued)) == rule
+  expect broken_rule(running, mixed(ours, theirs)) == rule
 }
