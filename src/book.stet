@@ -111,6 +111,11 @@ pub fn Book.submit(
     }
   }
 
+  // It gets a run at once, in its provider's turn, just if nothing is ahead of it.
+  claim before add_run(_, queued) { queued == key }
+  claim add_run.calls.size <= 1
+  claim (add_run called) == (result is :accepted(job) and is_first(self, key.0, job))
+
   claim every network: Network {
     if jobs_are_sound(old self, network) and network.offers(order.action.value) {
       jobs_are_sound(self, network)
@@ -136,7 +141,11 @@ pub fn Book.submit(
   job = Job { order, turn, status: :queued, submitted_at: tx.now, updated_at: tx.now }
   @lines.insert((provider, serial, turn), id)
   @save(key, job)
-  if last is none { Runs {}.add(edit tx, provider, Run { provider, id }) }
+  prove if last is some(found) {
+    found.2 < turn and @lines.row((provider, serial, found.2)) is not none
+  }
+
+  if last is none { add_run(edit tx, key) }
   :accepted(job)
 }
 
@@ -191,6 +200,12 @@ pub fn Book.start(edit self, edit network: Network, edit tx: Tx, key: JobKey) ->
       else => false
     }
   }
+
+  // A job that ends here hands its place to the next in line.
+  spec next = next_after(old self, key)
+  claim before add_run(_, queued) { next == some(queued) }
+  claim (add_run called)
+    == (next is not none and result is none and (old @jobs).row(key)?.status is some(:queued))
 
   // A command is the job's order and the change that's pending, which is what `settle` commits.
   claim if result is some(command) {
@@ -256,6 +271,11 @@ pub fn Book.settle(edit self, edit network: Network, edit tx: Tx, key: JobKey, a
       and identical(network.terminals, old network.terminals)
   }
 
+  // However it ends, it hands its place to the next in line.
+  spec next = next_after(old self, key)
+  claim before add_run(_, queued) { next == some(queued) }
+  claim (add_run called) == (next is not none)
+
   job = @jobs.get(key) else panic("a job is never removed")
   if job.status is not :running { panic("only a running job gets an answer") }
 
@@ -276,9 +296,20 @@ fn Book.finish(edit self, edit tx: Tx, key: JobKey, job: Job, status: Status) {
   @set_status(edit tx, key, job, status)
   (provider, serial) = (key.0, job.order.serial.text)
   @lines.remove((provider, serial, job.turn))
-  if @lines.get((provider, serial, job.turn + 1)) is some(id) {
-    Runs {}.add(edit tx, provider, Run { provider, id })
-  }
+  if @lines.get((provider, serial, job.turn + 1)) is some(id) { add_run(edit tx, (provider, id)) }
+}
+
+fn add_run(edit tx: Tx, key: JobKey) {
+  claim jobs.Queue.add(owner: key.0) called
+
+  (provider, id) = key
+  Runs {}.add(edit tx, provider, Run { provider, id })
+}
+
+// The job that's next in line after this one.
+spec fn next_after(book: Book, key: JobKey) -> JobKey? {
+  job = try book.jobs.row(key)
+  (key.0, try book.lines.row((key.0, job.order.serial.text, try job.turn.checked_add(1))))
 }
 
 fn Book.set_status(edit self, edit tx: Tx, key: JobKey, job: Job, status: Status) {
