@@ -7,7 +7,7 @@ import ./book { Stage }
 import ./names { Name }
 import ./orders { Order }
 import ./paging { Listing, PageSize, listing }
-import ./state { database }
+import ./state { State, database }
 import ./views { JobView, job_view }
 
 pub fn add_routes(edit router: http.Router<Text>) {
@@ -35,9 +35,11 @@ fn submit(provider: Provider, request: Request, id: Name, order: Order) -> Respo
 }
 
 fn show(provider: Provider, request: Request, id: Name) -> JobView {
-  database.read(request, state => {
-    job_view(id, error.found(state.book.jobs.get((provider.name, id))))
-  })
+  database.read(request, state => own_job(state, provider.name, id))
+}
+
+pub fn own_job(state: State, provider: Str, id: Str) -> JobView {
+  job_view(id, error.found(state.book.jobs.get((provider, id))))
 }
 
 data Search is http.Query { status: Stage?, from: Text = "", limit: PageSize = 100 }

@@ -25,6 +25,7 @@ import ./controller
 import ./events
 import ./job_routes
 import ./keys
+import ./privacy
 import ./providers
 import ./state { database }
 import ./terminals

@@ -88,6 +88,7 @@ pub spec fn offers_as_much(now: Network, before: Network) -> Bool {
 // To a provider, another's terminal looks like none at all.
 pub fn Network.service_of(self, provider: Str, serial: Str) -> Service? {
   claim if result is not none { @terminals.row(serial)?.provider == some(provider) }
+  claim result == own_service(self, provider, serial)
 
   terminal = try @terminals.get(serial)
   if terminal.provider == provider { terminal.service } else { none }
@@ -125,6 +126,15 @@ pub fn Network.begin(edit self, provider: Str, serial: Str, action: Action) -> S
       and change.from == own
       and (old @pending).row(serial) is none
       and @pending.row(serial) == some(change)
+  }
+
+  // Only an activation can tell another provider's terminal from none.
+  claim if own is none and action is not :activate(_) {
+    if action is :remove {
+      result is :already_so(none)
+    } else {
+      result is :refused(:misfit(:not_active))
+    }
   }
 
   from = @service_of(provider, serial)

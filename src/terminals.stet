@@ -9,7 +9,7 @@ import ./names { Name }
 import ./network
 import ./orders { Serial }
 import ./paging { Listing, Wanted, listing }
-import ./state { database }
+import ./state { State, database }
 import ./views { ServiceView, service_view }
 
 pub fn add_routes(edit router: http.Router<Text>) {
@@ -20,13 +20,15 @@ pub fn add_routes(edit router: http.Router<Text>) {
   })
 }
 
-data TerminalView is Json { serial: Text, service: Flat<ServiceView> }
+pub data TerminalView is Json { serial: Text, service: Flat<ServiceView> }
 
 fn show(provider: Provider, request: Request, serial: Serial) -> TerminalView {
-  database.read(request, state => {
-    service = error.found(state.network.service_of(provider.name, serial.text))
-    TerminalView { serial: serial.text, service: Flat(service_view(service)) }
-  })
+  database.read(request, state => own_terminal(state, provider.name, serial))
+}
+
+pub fn own_terminal(state: State, provider: Str, serial: Serial) -> TerminalView {
+  service = error.found(state.network.service_of(provider, serial.text))
+  TerminalView { serial: serial.text, service: Flat(service_view(service)) }
 }
 
 fn list(provider: Provider, request: Request, wanted: Wanted) -> Listing<TerminalView> {

@@ -1,0 +1,116 @@
+// Each two-worlds test plays its scene with and without a secret of acme's, and fails if another
+// provider is sent anything different. It tries every route by itself, including any that's added.
+import server/scenarios { Peers, TestClient, anonymous, set_peer, wait }
+import server/two_worlds
+import ./fake_controller { FakeController }
+import ./scenes {
+  activate, add_provider, add_staff, make_key, move, put_port, reconfigure, remove, run_job,
+  script_with, set_up_network, with_server,
+}
+
+with scenarios, Peers = FakeController()
+
+// Activating acme's serial is meant to tell that it's taken, so `probe` sends the other jobs.
+const may_tell = "PUT /jobs/:id"
+
+// These reply with a random token, which the random waits between a command's tries would shift.
+// They're compared in the scene where no command is tried again.
+const with_tokens: List<Str> = ["POST /login", "POST /password", "POST /keys"]
+
+// Pages that end on or just before a provider's last row, where a `next` could name another's.
+fn page_ends() -> List<Text> {
+  lists: List<Text> = ["/terminals?", "/jobs?", "/events?", "/events?after=8&", "/events?after=9&"]
+  by_status = ["queued", "running", "succeeded", "failed"].map(status => "/jobs?status={status}&")
+  (lists + by_status).flat_map(path => List.filled_by(4, i => "{path}limit={i + 1}"))
+}
+
+// Returns a provider that has a terminal on p1, and a job of each status.
+fn add_neighbor(operator: TestClient, name: Str) -> TestClient {
+  provider = add_provider(operator, name)
+  _ = run_job(provider, "good", activate("{name}1"))
+  _ = run_job(provider, "bad", activate("BAD{name}"))
+  for id in ["stuck", "behind"] { _ = provider.put("/jobs/{id}", activate("STUCK{name}")) }
+  provider
+}
+
+// Has the provider ask all that it can about acme's serials and job ids, short of activating them.
+fn probe(provider: TestClient) {
+  for serial in ["SECRET1", "STUCK1"] {
+    for i, body in [move(serial, "p1"), reconfigure(serial, "pro"), remove(serial)] {
+      _ = run_job(provider, "{serial}-{i}", body)
+    }
+  }
+
+  _ = run_job(provider, "install", activate("{provider.name}2"))
+}
+
+test "no list, count or refusal shows that another provider has jobs and terminals" {
+  set_time_limit(5m)
+  two_worlds.run(with_server, worlds => {
+    operator = set_up_network()
+
+    // Their rows are stored just before and just after acme's.
+    (before, after) = (add_neighbor(operator, "acm"), add_neighbor(operator, "acme2"))
+    script = script_with(make_key(after))
+    acme = add_provider(operator, "acme")
+    _ = worlds.secretly(owner: acme, outsiders: [before, after, script, anonymous()], () => {
+      _ = run_job(acme, "rejected", activate("BAD1", "p2"))
+      for id in ["running", "queued"] { _ = acme.put("/jobs/{id}", activate("STUCK1", "p2")) }
+      run_job(acme, "install", activate("SECRET1", "p2"))
+    })
+
+    probe(after)
+    worlds.also_get(page_ends())
+  }, except: with_tokens + [may_tell])
+}
+
+// A provider's own ID shows that the lower ones on its port are in use, but nothing else of them.
+test "sharing a port doesn't show another provider's serial, profile, staff or keys" {
+  set_time_limit(5m)
+  two_worlds.run(
+    with_server,
+    worlds => {
+      operator = set_up_network()
+      (acme, bolt) = (add_provider(operator, "acme"), add_provider(operator, "bolt"))
+      _ = worlds.secretly_either(
+        owner: acme,
+        outsiders: [bolt],
+        () => {
+          _ = add_staff(operator, "acme", "ann")
+          _ = make_key(acme)
+          run_job(acme, "j1", activate("SECRET1", "p1", "home"))
+        },
+        () => run_job(acme, "j1", activate("SECRET2", "p1", "pro")),
+      )
+
+      probe(bolt)
+      expect run_job(bolt, "big", activate("B1", "p1", "max")).text_at("failure.code")
+        == "no_capacity"
+    },
+    except: [may_tell],
+  )
+}
+
+test "a serial that's taken doesn't show who has it, where, or whether it's in service yet" {
+  set_time_limit(5m)
+  two_worlds.run(with_server, worlds => {
+    operator = set_up_network()
+    (acme, bolt) = (add_provider(operator, "acme"), add_provider(operator, "bolt"))
+    third = add_provider(operator, "third")
+    _ = put_port(operator, "p3")
+    _ = worlds.secretly_either(
+      owner: acme,
+      outsiders: [bolt],
+      () => run_job(acme, "j1", activate("SECRET1", "p2", "home")),
+      () => {
+        set_peer("controller", :down)
+        third.put("/jobs/j1", activate("SECRET1", "p3", "pro"))
+      },
+    )
+
+    wait(1s)
+    for i, body in [activate("SECRET1", "p2", "home"), activate("SECRET1", "p3", "max")] {
+      expect run_job(bolt, "j{i}", body).text_at("failure.code") == "serial_taken"
+    }
+  }, except: with_tokens)
+}
