@@ -46,21 +46,19 @@ fn probe(provider: TestClient) {
 
 test "no list, count or refusal shows that another provider has jobs and terminals" {
   set_time_limit(5m)
+  name = each("acm", "acme2")  // Its rows are stored just before acme's, or just after them.
   two_worlds.run(with_server, worlds => {
     operator = set_up_network()
-
-    // Their rows are stored just before and just after acme's.
-    (before, after) = (add_neighbor(operator, "acm"), add_neighbor(operator, "acme2"))
-    script = script_with(make_key(after))
-    acme = add_provider(operator, "acme")
-    _ = worlds.secretly(owner: acme, outsiders: [before, after, script, anonymous()], () => {
+    (acme, neighbor) = (add_provider(operator, "acme"), add_neighbor(operator, name))
+    script = script_with(make_key(neighbor))
+    _ = worlds.secretly(owner: acme, outsiders: [neighbor, script, anonymous()], () => {
       _ = run_job(acme, "rejected", activate("BAD1", "p2"))
       for id in ["running", "queued"] { _ = acme.put("/jobs/{id}", activate("STUCK1", "p2")) }
       run_job(acme, "install", activate("SECRET1", "p2"))
     })
 
-    probe(after)
-    worlds.also_get(page_ends())
+    for path in page_ends() { _ = neighbor.get(path) }
+    probe(neighbor)
   }, except: with_tokens + [may_tell])
 }
 
