@@ -1,6 +1,9 @@
 import server/scenarios { Peers, TestClient, kill, set_peer, start }
 import ./fake_controller { FakeController }
-import ./scenes { activate, add_provider, finished, remove, run_job, set_up_network, with_server }
+import ./scenes {
+  activate, add_provider, finished, make_key, remove, run_job, script_with, set_up_network,
+  with_server,
+}
 
 with scenarios, Peers = FakeController()
 
@@ -62,5 +65,40 @@ test "someone who's removed sees no more" {
     _ = run_job(acme, "j1", activate("A1"))
     expect ann.get("/events").status() == 401
     expect live.next(1m).is_closed()
+  })
+}
+
+test "a key's open stream tells of nothing once the key has ended, and another key's goes on" {
+  with_server(() => {
+    operator = set_up_network()
+    acme = add_provider(operator, "acme")
+    ann_id = scenes.add_staff(operator, "acme", "ann").text_at("id")
+    key = make_key(scenes.log_in("ann"))
+    ended = script_with(key).stream("/events/live")
+    kept = script_with(make_key(acme)).stream("/events/live")
+    expect ended.read_for(1s).size == 1 and kept.read_for(1s).size == 1
+
+    revoked = if each(true, false) {
+      acme.delete("/keys/{key.text_at("id")}")
+    } else {
+      operator.delete("/providers/acme/staff/{ann_id}")
+    }
+
+    expect revoked.status() == 204
+    _ = run_job(acme, "j1", activate("A1"))
+    expect ended.next(2s).is_closed() and not kept.read_for(1s).is_empty()
+    for path in ["/events", "/events/live"] { expect script_with(key).get(path).status() == 401 }
+  })
+}
+
+test "a stream ends within 30 s of its session" {
+  with_server(() => {
+    acme = add_provider(set_up_network(), "acme")
+    live = acme.stream("/events/live")
+    expect live.read_for(1s).size == 1
+
+    _ = acme.post("/logout", "")
+    expect acme.get("/events").status() == 401
+    expect live.next(30s).is_closed()
   })
 }
