@@ -27,6 +27,10 @@ data Reply is Json { result: Result, reason: Text? }
 
 const max_reason_bytes = 1_000
 
+// Inside a job, a call would otherwise get the try's whole minute, and other providers' jobs would
+// wait that long for its place.
+const answer_timeout = 10s
+
 // Fails unless the controller says what it did. After a timeout or an error it may have applied the
 // command, so neither counts as a rejection.
 pub fn Controller.send(self, id: Str, command: Command) -> Answer {
@@ -39,7 +43,13 @@ pub fn Controller.send(self, id: Str, command: Command) -> Answer {
     to: command.change.to.map(service => line(service)),
   }
 
-  request = web.Request { method: "POST", body: :json(json.encode(message)), effect: :repeatable }
+  request = web.Request {
+    method: "POST",
+    body: :json(json.encode(message)),
+    effect: :repeatable,
+    timeout: answer_timeout,
+  }
+
   reply = @api.request("/commands", request).parse_json<Reply>()
   match reply.result {
     :applied => :applied

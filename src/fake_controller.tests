@@ -14,22 +14,37 @@ data Message is Json {
   to: Line?,
 }
 
+// One try of a command, which the controller works on until `ends`.
+data Try { provider: Text, ends: Moment }
+
 // It rejects the serials that start with "BAD", and every command for a port called "dark". It
-// responds with an error for those that start with "STUCK".
+// responds with an error for those that start with "STUCK", and too late for "HUNG".
 pub shared type FakeController {
   pub lines: Map<Text, Line> = Map(),  // by serial
   pub log: List<Text> = [],            // each command, once
   bodies: Map<Text, Text> = Map(),     // by the command's id
+  delay: Duration,
+  open: List<Try> = [],
+  pub most_at_once: Int = 0,
+  pub most_for_one_provider: Int = 0,
 }
 
-pub fn FakeController.new() -> FakeController { FakeController {} }
+// Each answer takes `delay`.
+pub fn FakeController.new(delay: Duration = 0s) -> FakeController { FakeController { delay } }
 
 pub FakeController is Peers {
   fn respond(edit self, request: PeerRequest) -> FakeResponse {
     expect request.route == ["POST", "commands"]
     expect request.header("authorization") == "Bearer [REDACTED]"
     message = json.decode_strict<Message>(request.body) catch e { panic("bad command: {e}") }
+    @open.retain(open => open.ends > request.at)
+    @open.push(Try { provider: message.provider, ends: request.at + @delay })
+    @most_at_once = max(@most_at_once, @open.size)
+    for_provider = @open.count(open => open.provider == message.provider)
+    @most_for_one_provider = max(@most_for_one_provider, for_provider)
+
     if message.serial.starts_with("STUCK") { return FakeResponse { status: 500 } }
+    if message.serial.starts_with("HUNG") { return FakeResponse { status: 500, delay_ms: 60_000 } }
     is_rejected = message.serial.starts_with("BAD") or message.to?.port == "dark"
 
     if @bodies.get(message.id) is some(earlier) {
@@ -47,7 +62,7 @@ pub FakeController is Peers {
       `{"result":"applied"}`
     }
 
-    FakeResponse { body }
+    FakeResponse { body, delay_ms: @delay.ms() }
   }
 }
 

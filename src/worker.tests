@@ -143,3 +143,20 @@ test "a job keeps its reservation for as long as the controller gives no answer"
     expect Peers.log == ["activate A1"]
   })
 }
+
+test "the controller has 10 s to answer, and is then asked again" {
+  with_server(() => {
+    acme = add_provider(set_up_network(), "acme")
+    set_peer("controller", :slow(9s))
+    since = checkpoint()
+    _ = run_job(acme, "j1", activate("A1"))
+    expect since.outgoing_calls("POST").size == 1
+
+    set_peer("controller", :stall)
+    _ = acme.put("/jobs/j2", activate("A2"))
+    wait(1s)
+    set_peer("controller", :ok)
+    wait(11s)
+    expect acme.get("/jobs/j2").text_at("status") == "succeeded"
+  })
+}
