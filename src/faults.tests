@@ -1,0 +1,109 @@
+// Two jobs wait in one serial's line while something fails. Each test runs many times, with a
+// crash, a power loss, a bad disk or a lost call at another point.
+import json
+import server/scenarios { Peers, TestClient, power_loss, start, wait }
+import ./fake_controller { FakeController, Line }
+import ./scenes {
+  activate, add_provider, finished, move, put_port, reconfigure, remove, run_job, set_up_network,
+  with_server,
+}
+
+// It's slow enough that the second job arrives while the first is running.
+with scenarios, Peers = FakeController(delay: 200ms)
+
+// A job, and how it has to end.
+data Planned { action: Text, body: Text, end: Text }
+
+// A1 starts out on p1 with the profile "pro", and has to end up with `final`.
+fn run_in_line(plan: [Planned], final: Line?) {
+  with_server(() => {
+    operator = set_up_network()
+    _ = put_port(operator, "dark")
+    acme = add_provider(operator, "acme")
+    _ = run_job(acme, "first", activate("A1", "p1", "pro"))
+
+    // To keep its jobs in order, a script stops at the first that isn't accepted.
+    accepted = simulate(() => {
+      var count = 0
+      while count < plan.size and acme.put("/jobs/j{count}", plan[count].body).end is :status(202) {
+        count += 1
+      }
+
+      wait(1s)
+      count
+    })
+
+    for i, job in plan {
+      status = acme.put("/jobs/j{i}", job.body).status()
+      expect status == 200 or (status == 202 and i >= accepted)
+    }
+
+    for i, job in plan { expect finished(acme, "j{i}").text_at("status") == job.end }
+    power_loss()
+    start([])
+
+    expect Peers.log == ["activate A1"] + plan.map(job => "{job.action} A1")
+    expect Peers.lines.get("A1") == final
+    expect_records(operator, acme, final)
+    for i, job in plan {
+      expect statuses(acme, "j{i}") == ["queued", "running", job.end]
+    }
+  })
+}
+
+// The terminal is as the controller has it, and no port holds anything else.
+fn expect_records(operator: TestClient, provider: TestClient, final: Line?) {
+  terminal = provider.get("/terminals/A1")
+  if final is some(line) {
+    expect json.decode<Line>(terminal.body) == line
+  } else {
+    expect terminal.status() == 404
+  }
+
+  for port in ["p1", "p2", "dark"] {
+    usage = operator.get("/ports/{port}/usage")
+    (slots, mbps) = if final is some(line) and line.port == port { (1, line.mbps) } else { (0, 0) }
+    expect usage.int_at("slots.size") == slots and usage.int_at("committed_mbps") == mbps
+    expect usage.int_at("reserved_mbps") == 0
+  }
+}
+
+// Returns each status that the feed reports of a job.
+fn statuses(provider: TestClient, id: Str) -> List<Text> {
+  feed = provider.get("/events")
+  jobs = List.filled_by(feed.int_at("items.size"), i => "items.{i}.job")
+  jobs.filter(job => feed.text_at("{job}.id") == id).map(job => feed.text_at("{job}.status"))
+}
+
+test "whatever fails, an upgrade is applied before the removal behind it" {
+  set_time_limit(5m)
+  run_in_line(
+    [
+      Planned { action: "reconfigure", body: reconfigure("A1", "max"), end: "succeeded" },
+      Planned { action: "remove", body: remove("A1"), end: "succeeded" },
+    ],
+    none,
+  )
+}
+
+test "whatever fails, a rejected move frees its reservation, and a downgrade behind it runs" {
+  set_time_limit(5m)
+  run_in_line(
+    [
+      Planned { action: "move", body: move("A1", "dark"), end: "failed" },
+      Planned { action: "reconfigure", body: reconfigure("A1", "home"), end: "succeeded" },
+    ],
+    Line { port: "p1", onu_id: 1, splitter_port: 1, profile: "home", mbps: 100 },
+  )
+}
+
+test "whatever fails, a removal is applied before the activation behind it" {
+  set_time_limit(5m)
+  run_in_line(
+    [
+      Planned { action: "remove", body: remove("A1"), end: "succeeded" },
+      Planned { action: "activate", body: activate("A1", "p2", "max"), end: "succeeded" },
+    ],
+    Line { port: "p2", onu_id: 1, splitter_port: 1, profile: "max", mbps: 1_000 },
+  )
+}
