@@ -8,7 +8,7 @@ import ./audit { is_sound }
 import ./job_audit { is_first, jobs_are_sound }
 import ./network { Change, Network, Refusal, Service }
 import ./orders { Order }
-import ./promises { carries_out, is_already_so, is_true_reason, own_service }
+import ./promises { carries_out, is_already_so, is_anothers, is_true_reason, own_service }
 
 // A provider chooses its jobs' ids, so two providers may use the same one.
 pub type JobKey = (Text, Text)
@@ -269,6 +269,13 @@ pub fn Book.settle(edit self, edit network: Network, edit tx: Tx, key: JobKey, a
   claim if answer is :rejected(_) {
     @jobs.row(key)?.status is some(:failed(_))
       and identical(network.terminals, old network.terminals)
+  }
+
+  // A job that succeeds leaves its provider with what it ordered, and takes nobody's terminal.
+  claim if answer is :applied and is_sound(old network) and jobs_are_sound(old self, old network) {
+    (old @jobs).row(key) is some(job)
+      and is_already_so(job.order.action.value, own_service(network, key.0, job.order.serial.text))
+      and not is_anothers(old network, key.0, job.order.serial.text)
   }
 
   // However it ends, it hands its place to the next in line.
