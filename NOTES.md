@@ -10,6 +10,9 @@
 - **When has a job failed, if the controller doesn't answer?** Here it hasn't. The controller may
   have carried the command out, so the job keeps its reservation and asks again until it's told.
   Nobody can cancel it meanwhile.
+- **How much may a shared port give away?** A job gets the lowest free ID and splitter port, so its
+  provider can tell how many lower ones its competitors hold. From `no_capacity` it can work out how
+  much is left. Here that's allowed, though no reply says whose they are or gives their serials.
 - **What's a port's capacity measured in?** Here it's one figure in Mbit/s, as a profile is.
   Upstream and downstream aren't counted apart.
 
@@ -25,8 +28,9 @@
 ## Other rules that a user would notice
 - One provider's jobs for one serial run in the order that they were accepted, even after one fails.
   Jobs for different serials may run in any order, so wait for a removal before using what it frees.
-- Eight commands are with the controller at once, at most four of them one provider's. One that gets
-  no answer is sent again after 1 s, doubling up to 30 s.
+- Up to eight commands are with the controller at once, at most four of them one provider's. When
+  all eight places are taken, a job waits for its provider's turn. A command that gets no answer in
+  10 s gives up its place, and is sent again after 1 s, doubling up to 30 s.
 - A job gets the lowest free ID and splitter port. A reconfiguration keeps both.
 - What's reserved counts as used. A job that finds no room fails at once, and doesn't wait for a
   reservation that might be released. A downgrade frees its capacity only once it's applied.
@@ -47,6 +51,7 @@
   kept on disk for good.
 - A key belongs to its provider, which may have 100. It ends when it's revoked, or when the person
   who made it is removed.
+- An open event stream ends with its key or its account, and within 30 s of a logout.
 - The operator chooses a staff member's first password, and so can act for any provider. Someone
   who forgets theirs is removed and added again.
 - The controller's reason for a rejection is cut to 1,000 bytes.

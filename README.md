@@ -97,21 +97,45 @@ controller has to remember each `id`, and answer a repeat as it first did, witho
 
 ## What's proved and what's tested
 
-Proved of the service's own records, given that the store works as its library says:
+**Proved** of the service's own records, given that the store works as its library says, and that
+only this service has written them:
 - No two terminals on a port share an ID or a splitter port, and each is within the port's range.
 - A serial with no change under way holds only its terminal's one ID and splitter port.
-- The profiles committed and reserved on a port never add up to more than its capacity, and a port
-  turns a serial away only for something that it really lacks.
+- The profiles committed and reserved on a port never add up to more than its capacity.
+- A new job is accepted unless its provider is at its quota. No job is ever removed or given another
+  order, and a finished job or a profile never changes.
 - A finished job that's submitted or started again changes no job, terminal or port, and yields no
-  command. The worker sends only the commands that starting a job yields.
-- A job that fails leaves every terminal as it was, and has nothing reserved once it's marked failed.
-- No job begins a change to another provider's terminal.
+  command. Nor is there a command for a new job that asks for what's already so.
+- Any other job reserves just the port and profile that it asks for, or else is refused for a reason
+  that's true. So one that fits is never refused.
+- Each reservation belongs to exactly one running job, of the same provider, and each running job
+  has one. No job starts before the earlier ones of its provider and serial have ended.
+- The worker sends only the command that starting a job yields. That's the job's pending change,
+  which is never edited, and is all that a terminal can be given.
+- If the answer is `applied`, the job's provider has the terminal as ordered. A job that fails
+  leaves every terminal as it was, and has nothing reserved once it's marked failed.
+- No job changes another provider's terminal, and only an activation can tell one from none.
+- The reply about one job or one terminal depends only on the provider's own record of it.
 
-Checked at every save: finished jobs and profiles never change, and a job becomes `running` with a
-reservation and stops running without one.
+The proofs stop at the HTTP on each side, and at the queue. They take as given which provider is
+calling, the order that was read from the request, and the answer that was read from the controller.
+They say nothing of a call that panics, or that a job ever gets to run.
 
-Only tested: that a job reserves the port and profile that it names, or does nothing if they're
-already so (against a plain model); the order of one serial's jobs; fair turns; who may call and see
-what; the events; the commands' format; and that through crashes, power failures, a bad disk
-and lost calls, accepted jobs are kept and end as the controller says. The tests use a fake
-controller, and nothing compares the service's records with a real one's.
+**Checked at every save,** as well: that the ports agree with the terminals, and the reservations
+with the running jobs, wherever a row has changed. A job's place in line is checked as it starts.
+
+**Only tested:**
+- Reading requests, including a serial's spellings, refusing an unknown port or profile, and each
+  reply's status and fields. The 429 at 100,000 jobs was only tried by hand.
+- The commands' format, the reading of answers, and the 10 s limit.
+- That a job gets the lowest free ID and splitter port.
+- Who may call what, and that a stream ends with its key or its account.
+- That no list, count, `next` or refusal depends on another provider's data, apart from
+  `serial_taken` and what a shared port shows (see NOTES.md). Timing isn't compared.
+- Fair turns with up to ten backlogs, and how many commands are with the controller at once.
+- The events.
+- That through crashes, power failures, a bad disk and lost calls, accepted jobs of each kind are
+  kept, run in order and end as the controller says. The tests try about a third of those faults,
+  mostly one at a time.
+
+The tests use a fake controller, and nothing compares the service's records with a real one's.

@@ -5,9 +5,10 @@
 // - A repeated job does nothing: `Book.submit`, `Book.start` and the rule that a finished job never
 //   changes.
 // - A failed job's reservation is released: `network.Reservation` has to be finished, and
-//   `Book.settle` saves that with the status.
-// - Providers are kept apart, and take turns: `access.Provider` and worker.stet.
+//   `Book.settle` saves that with the status. job_audit.stet ties each one to its running job.
+// - Providers are kept apart, and take turns: `access.Provider`, privacy.stet and worker.stet.
 // - No accepted job is lost: its run is saved with it, and retried until the controller answers.
+//   The claims on `Book.start` and `Book.settle` say how it ends, in the terms of promises.stet.
 
 import client
 import cores
