@@ -102,8 +102,8 @@ only this service has written them:
 - No two terminals on a port share an ID or a splitter port, and each is within the port's range.
 - A serial with no change under way holds only its terminal's one ID and splitter port.
 - The profiles committed and reserved on a port never add up to more than its capacity.
-- A new job is accepted unless its provider is at its quota. No job is ever removed or given another
-  order, and a finished job or a profile never changes.
+- A new job that gets past the route's checks is accepted unless its provider is at its quota. No
+  job is ever removed or given another order, and a finished job or a profile never changes.
 - A finished job that's submitted or started again changes no job, terminal or port, and yields no
   command. Nor is there a command for a new job that asks for what's already so.
 - Any other job reserves just the port and profile that it asks for, or else is refused for a reason
