@@ -2,11 +2,11 @@ import json
 import ./network { Change }
 import ./orders { Order }
 
-// Returns the answer that's read from a 200 with this body.
-fn answer_in(body: Str) -> Answer {
+// Returns the answer that's read from a reply with this body.
+fn answer_in(body: Str, status: u16 = 200) -> Answer {
   order = json.decode<Order>(`{"action":"remove","serial":"A1"}`)
   command = Command { order, change: Change { provider: "acme", from: none, to: none } }
-  with Http = web.FakeHttp { replies: [web.reply(200, body)] } {
+  with Http = web.FakeHttp { replies: [web.reply(status, body)] } {
     Controller { api: web.Client { site: web.site("http://controller") } }.send("c1", command)
   }
 }
@@ -20,4 +20,8 @@ test "a rejection stands whether its reason is missing, null or too long" {
 
 test "a reply that doesn't say what was done is no answer" {
   expect answer_in(each("", "OK", `{}`, `{"result":"pending"}`)) fails _
+}
+
+test "a 202 is no answer, whatever its body says" {
+  expect answer_in(each(`{"result":"applied"}`, `{"result":"rejected"}`), 202) fails _
 }
