@@ -34,6 +34,11 @@ const answer_timeout = 10s
 // Fails unless the controller says what it did. After a timeout or an error it may have applied the
 // command, so neither counts as a rejection.
 pub fn Controller.send(self, id: Str, command: Command) -> Answer {
+  // Only a 200 from the controller can end a job.
+  claim if succeeds {
+    any web.Http.send(_, _, _) returned :ok(sent) { sent.status() == some(200) }
+  }
+
   message = Message {
     id,
     action: command.order.action.value.name(),
