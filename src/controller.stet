@@ -1,4 +1,5 @@
 // The client for the operator's line-terminal controller. README.md describes its protocol.
+import error
 import json { Json }
 import web
 import ./book { Answer, Command }
@@ -55,7 +56,12 @@ pub fn Controller.send(self, id: Str, command: Command) -> Answer {
     timeout: answer_timeout,
   }
 
-  reply = @api.request("/commands", request).parse_json<Reply>()
+  response = @api.request("/commands", request)
+  if response.status != 200 {
+    fail error.new(502, "the controller responded {response.status}")
+  }
+
+  reply = response.parse_json<Reply>()
   match reply.result {
     :applied => :applied
     :rejected => :rejected((reply.reason else "").first_bytes(max_reason_bytes))
