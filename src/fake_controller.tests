@@ -18,12 +18,13 @@ data Message is Json {
 data Try { provider: Text, ends: Moment }
 
 // It rejects the serials that start with "BAD", and every command for a port called "dark". It
-// responds with an error for those that start with "STUCK", and too late for "HUNG".
+// responds with `stuck_response` for those that start with "STUCK", and too late for "HUNG".
 pub shared type FakeController {
   pub lines: Map<Text, Line> = Map(),  // by serial
   pub log: List<Text> = [],            // each command, once
   bodies: Map<Text, Text> = Map(),     // by the command's id
   delay: Duration,
+  stuck_response: FakeResponse = FakeResponse { status: 500 },
   open: List<Try> = [],
   pub most_at_once: Int = 0,
   pub most_for_one_provider: Int = 0,
@@ -31,6 +32,10 @@ pub shared type FakeController {
 
 // Each answer takes `delay`.
 pub fn FakeController.new(delay: Duration = 0s) -> FakeController { FakeController { delay } }
+
+pub fn FakeController.respond_to_stuck(edit self, take response: FakeResponse) {
+  @stuck_response = response
+}
 
 pub FakeController is Peers {
   fn respond(edit self, request: PeerRequest) -> FakeResponse {
@@ -43,7 +48,7 @@ pub FakeController is Peers {
     for_provider = @open.count(open => open.provider == message.provider)
     @most_for_one_provider = max(@most_for_one_provider, for_provider)
 
-    if message.serial.starts_with("STUCK") { return FakeResponse { status: 500 } }
+    if message.serial.starts_with("STUCK") { return @stuck_response }
     if message.serial.starts_with("HUNG") { return FakeResponse { status: 500, delay_ms: 60_000 } }
     is_rejected = message.serial.starts_with("BAD") or message.to?.port == "dark"
 

@@ -1,5 +1,5 @@
 // How several providers share the controller. main.tests has the cases with one backlog.
-import server/scenarios { Peers, TestClient, becomes_true, kill, start, wait }
+import server/scenarios { FakeResponse, Peers, TestClient, becomes_true, kill, start, wait }
 import ./fake_controller { FakeController }
 import ./scenes { activate, add_provider, put_port, set_up_network, with_server }
 
@@ -87,5 +87,16 @@ test "commands that hang in every place give way to an install after their 10 s"
       expect time_to_install(bolt, serial) < 16s
       wait(2m)
     }
+  })
+}
+
+test "a command that's told to come back in an hour doesn't hold up another provider's install" {
+  with_server(() => {
+    operator = set_up_network()
+    bolt = add_provider(operator, "bolt")
+    Peers.respond_to_stuck(FakeResponse { status: 503, headers: [("retry-after", "3600")] })
+    _ = add_backlogs(operator, 1, 1, "STUCK")
+    wait(1s)
+    expect time_to_install(bolt, "B1") < 6s
   })
 }
