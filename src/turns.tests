@@ -100,3 +100,33 @@ test "a command that's told to come back in an hour doesn't hold up another prov
     expect time_to_install(bolt, "B1") < 6s
   })
 }
+
+// Each way in which HTTP lets a server ask its client to slow down, and none.
+const hints: List<List<(Text, Text)>> = [
+  [],
+  [("retry-after", "20")],
+  [("retry-after", "Wed, 01 Mar 2028 09:00:00 GMT")],
+  [("retry-after-ms", "3600000")],
+  [("x-ratelimit-remaining", "0"), ("x-ratelimit-reset", "3600")],
+]
+
+test "whatever one command gets in place of an answer, it's asked again and holds up no other" {
+  set_time_limit(5m)
+  status = each(200, 202, 303, 400, 401, 403, 404, 409, 410, 429, 500, 502, 503, 507)
+  headers = each(hints)
+  with_server(() => {
+    operator = set_up_network()
+    (acme, bolt) = (add_provider(operator, "acme"), add_provider(operator, "bolt"))
+    Peers.respond_to_stuck(FakeResponse { status, headers })
+    _ = acme.put("/jobs/stuck", activate("STUCK1"))
+    for i, provider in [bolt, acme, bolt] {
+      wait(10s)
+      expect time_to_install(provider, "B{i}") < 6s
+    }
+
+    expect acme.get("/jobs/stuck").text_at("status") == "running"
+    Peers.respond_to_stuck(FakeResponse { body: `{"result":"applied"}` })
+    wait(31s)
+    expect acme.get("/jobs/stuck").text_at("status") == "succeeded"
+  })
+}
