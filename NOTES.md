@@ -30,7 +30,8 @@
   Jobs for different serials may run in any order, so wait for a removal before using what it frees.
 - Up to eight commands are with the controller at once, at most four of them one provider's. When
   all eight places are taken, a job waits for its provider's turn. A command that gets no answer in
-  10 s gives up its place, and is sent again after 1 s, doubling up to 30 s.
+  10 s gives up its place, and is sent again after 1 s, doubling up to 30 s. The controller's
+  `Retry-After` is ignored, since it may be about just one line card.
 - A job gets the lowest free ID and splitter port. A reconfiguration keeps both.
 - What's reserved counts as used. A job that finds no room fails at once, and doesn't wait for a
   reservation that might be released. A downgrade frees its capacity only once it's applied.

@@ -56,12 +56,14 @@ pub fn Controller.send(self, id: Str, command: Command) -> Answer {
     timeout: answer_timeout,
   }
 
-  response = @api.request("/commands", request)
-  if response.status != 200 {
-    fail error.new(502, "the controller responded {response.status}")
+  // The library's failure for a status carries its Retry-After, for which the queue would pause
+  // every provider's jobs.
+  sent = @api.send("/commands", request)
+  if sent.status() is some(status) and status != 200 {
+    fail error.new(502, "the controller responded {status}")
   }
 
-  reply = response.parse_json<Reply>()
+  reply = sent.require_success(request).parse_json<Reply>()
   match reply.result {
     :applied => :applied
     :rejected => :rejected((reply.reason else "").first_bytes(max_reason_bytes))
