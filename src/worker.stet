@@ -40,6 +40,9 @@ fn try_run(run: jobs.Job<Run>) -> Answer? {
     }
   }
 
+  // A run is never dropped while its job still needs the controller.
+  claim if succeeds and result is none { Book.start returned none }
+
   command = try database.change(rules.no_caller(), (state, tx) => {
     state.book.start(edit state.network, edit tx, (run.value.provider, run.value.id))
   })
