@@ -1,5 +1,5 @@
 // Fills several of the largest ports through the built server, over real sockets and files, and
-// kills it while jobs are still waiting.
+// kills it while jobs are still waiting. Then it fills a provider's quota of unfinished jobs.
 import exec
 import json { Json }
 import net
@@ -10,6 +10,7 @@ import ../demo/controller
 
 const port_count = 4
 const splitter_ports = 256
+const quota = 100_000
 
 data Token is Json { token: Text }
 data Key is Json { key: Text }
@@ -18,6 +19,8 @@ data Usage is Json { committed_mbps: Int, reserved_mbps: Int, slots: List<Slot> 
 data Failure is Json { code: Text }
 data Job is Json { failure: Failure? }
 data Jobs is Json { items: List<Job> }
+data Terminal is Json { serial: Text }
+data Terminals is Json { items: List<Terminal> }
 
 fn check(holds: Bool, what: Str) {
   if not holds { panic("expected that {what}") }
@@ -109,6 +112,20 @@ fn check_ports_fill(operator: web.Client, script: web.Client) {
   }
 }
 
+// The controller is down, so the first of these stays running and the rest wait behind it.
+fn check_quota(script: web.Client) {
+  terminal = script.get_json<Terminals>("/terminals?limit=1").items[0]
+  order = json.object().put("action", "remove").put("serial", terminal.serial).finish()
+  removal = web.Request { method: "PUT", body: :json(order) }
+  statuses = tasks.map(List.filled_by(quota + 1, i => i), max_tasks: 64, i => {
+    script.send("/jobs/q{i}", removal).status()
+  })
+
+  check(statuses.count(status => status == some(202)) == quota, "the whole quota is accepted")
+  check(statuses.count(status => status == some(429)) == 1, "one more job gets 429")
+  check(script.send("/jobs/q0", removal).status() == some(200), "a repeat is still answered")
+}
+
 fn main() {
   url = settings.url("URL") else panic("URL isn't set")
   controller_port = net.Port((settings.port("PORT") else panic("PORT isn't set")) + 1)
@@ -126,5 +143,6 @@ fn main() {
     () => controller.serve(controller_port) catch e { panic("the controller failed: {e}") },
   )
 
+  check_quota(script)
   check(exec.stop(server, :term, 10s) is :exited(0), "the server stops cleanly")
 }
