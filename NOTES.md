@@ -6,7 +6,8 @@
   back. A job under a new name that asks for what's already so also changes and sends nothing.
 - **Does a move hold two terminal IDs?** Here the serial keeps its one ID and splitter port while the
   *job* reserves the new ones, and they're exchanged in one step. So a move that fails leaves the
-  subscriber in service. The other reading would take them out of service first.
+  subscriber in service. Meanwhile the operator sees the serial in both ports' usage, as reserved on
+  the new one. The other reading would take them out of service first.
 - **When has a job failed, if the controller doesn't answer?** Here it hasn't. The controller may
   have carried the command out, so the job keeps its reservation and asks again until it's told.
   Nobody can cancel it meanwhile.
@@ -15,6 +16,16 @@
   much is left. Here that's allowed, though no reply says whose they are or gives their serials.
 - **What's a port's capacity measured in?** Here it's one figure in Mbit/s, as a profile is.
   Upstream and downstream aren't counted apart.
+- **How much may one provider store?** Here there's no limit on finished jobs, since keeping them is
+  how a repeat is recognized. Each takes about 1.5 KB, even if it changes nothing, so a runaway
+  script can add over 200 GB a day, and a full disk stops every provider. The alternatives are a
+  daily quota, or forgetting old jobs.
+- **Which spellings are one serial?** Here a vendor's code in hex is recognized only if it's four
+  letters. So `H3CT1234ABCD` and `483343541234ABCD` are two terminals, and get two IDs. Allowing
+  digits would also merge some all-hex serials with shorter ones, and rename any that are stored.
+- **What if the controller has terminals that the service doesn't know of?** Here nothing can import
+  or compare them. So on a network that's already in use, or after a restore from a backup, a job
+  may be given an ID that's taken, and only the controller can refuse it.
 
 ## What must always hold
 1. A terminal has at most one terminal ID and one splitter port at a time.
@@ -32,6 +43,8 @@
   all eight places are taken, a job waits for its provider's turn. A command that gets no answer in
   10 s gives up its place, and is sent again after 1 s, doubling up to 30 s. The controller's
   `Retry-After` is ignored, since it may be about just one line card.
+- While many of a provider's commands keep failing, they're tried less often than that, and its own
+  other jobs may wait minutes behind them.
 - A job gets the lowest free ID and splitter port. A reconfiguration keeps both.
 - What's reserved counts as used. A job that finds no room fails at once, and doesn't wait for a
   reservation that might be released. A downgrade frees its capacity only once it's applied.
@@ -51,8 +64,10 @@
 - A provider may have 100,000 unfinished jobs, and then gets 429. Finished jobs and their events are
   kept on disk for good.
 - A key belongs to its provider, which may have 100. It ends when it's revoked, or when the person
-  who made it is removed.
+  who made it is removed, and not when they change their password.
 - An open event stream ends with its key or its account, and within 30 s of a logout.
 - The operator chooses a staff member's first password, and so can act for any provider. Someone
   who forgets theirs is removed and added again.
+- A new `OPERATOR_PASSWORD` doesn't change the operator's password. A new `OPERATOR_NAME` adds
+  another operator, and the earlier one can't be removed.
 - The controller's reason for a rejection is cut to 1,000 bytes.

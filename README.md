@@ -112,27 +112,29 @@ only this service has written them:
   has one. No job starts before the earlier ones of its provider and serial have ended.
 - The worker sends only the command that starting a job yields. That's the job's pending change,
   which is never edited, and is all that a terminal can be given.
+- The worker is never done with a job's command until it has an answer, and only a 200 is one.
 - If the answer is `applied`, the job's provider has the terminal as ordered. A job that fails
   leaves every terminal as it was, and has nothing reserved once it's marked failed.
 - No job changes another provider's terminal, and only an activation can tell one from none.
 - The reply about one job or one terminal depends only on the provider's own record of it.
 
 The proofs stop at the HTTP on each side, and at the queue. They take as given which provider is
-calling, the order that was read from the request, and the answer that was read from the controller.
-They say nothing of a call that panics, or that a job ever gets to run.
+calling, the order that was read from the request, and the answer that was read from the body of the
+controller's 200. They say nothing of a call that panics, or that a job ever gets to run.
 
 **Checked at every save,** as well: that the ports agree with the terminals, and the reservations
 with the running jobs, wherever a row has changed. A job's place in line is checked as it starts.
 
 **Only tested:**
 - Reading requests, including a serial's spellings, refusing an unknown port or profile, and each
-  reply's status and fields. The 429 at 100,000 jobs was only tried by hand.
+  reply's status and fields.
 - The commands' format, the reading of answers, and the 10 s limit.
 - That a job gets the lowest free ID and splitter port.
 - Who may call what, and that a stream ends with its key or its account.
 - That no list, count, `next` or refusal depends on another provider's data, apart from
   `serial_taken` and what a shared port shows (see NOTES.md). Timing isn't compared.
 - Fair turns with up to ten backlogs, and how many commands are with the controller at once.
+- That a command which gets an error is sent again, and doesn't stall other providers meanwhile.
 - The events.
 - That through crashes, power failures, a bad disk and lost calls, accepted jobs of each kind are
   kept, run in order and end as the controller says. The tests try about a third of those faults,
