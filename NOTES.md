@@ -1,21 +1,6 @@
 # Notes
 
 ## Open questions about the spec
-- **What makes a job a repeat?** Here the provider names each job, and the same name is the same
-  job for good. So an old activation that's sent again after a removal doesn't bring the terminal
-  back. A job under a new name that asks for what's already so also changes and sends nothing.
-- **Does a move hold two terminal IDs?** Here the serial keeps its one ID and splitter port while the
-  *job* reserves the new ones, and they're exchanged in one step. So a move that fails leaves the
-  subscriber in service. Meanwhile the operator sees the serial in both ports' usage, as reserved on
-  the new one. The other reading would take them out of service first.
-- **When has a job failed, if the controller doesn't answer?** Here it hasn't. The controller may
-  have carried the command out, so the job keeps its reservation and asks again until it's told.
-  Nobody can cancel it meanwhile.
-- **How much may a shared port give away?** A job gets the lowest free ID and splitter port, so its
-  provider can tell how many lower ones its competitors hold. From `no_capacity` it can work out how
-  much is left. Here that's allowed, though no reply says whose they are or gives their serials.
-- **What's a port's capacity measured in?** Here it's one figure in Mbit/s, as a profile is.
-  Upstream and downstream aren't counted apart.
 - **How much may one provider store?** Here there's no limit on finished jobs, since keeping them is
   how a repeat is recognized. Each takes about 1.5 KB, even if it changes nothing, so a runaway
   script can add over 200 GB a day, and a full disk stops every provider. The alternatives are a
@@ -23,9 +8,6 @@
 - **Which spellings are one serial?** Here a vendor's code in hex is recognized only if it's four
   letters. So `H3CT1234ABCD` and `483343541234ABCD` are two terminals, and get two IDs. Allowing
   digits would also merge some all-hex serials with shorter ones, and rename any that are stored.
-- **What if the controller has terminals that the service doesn't know of?** Here nothing can import
-  or compare them. So on a network that's already in use, or after a restore from a backup, a job
-  may be given an ID that's taken, and only the controller can refuse it.
 
 ## What must always hold
 1. A terminal has at most one terminal ID and one splitter port at a time.
@@ -37,6 +19,18 @@
 7. A job that was accepted is never lost, and ends as the controller says that it did.
 
 ## Other rules that a user would notice
+- A repeat is the same job id, for good. So an old activation that's sent again after a removal
+  doesn't bring the terminal back. A job under a new id that asks for what's already so also changes
+  and sends nothing.
+- A move's job reserves the new place while the serial keeps the old, and they're exchanged in one
+  step. So a move that fails leaves the subscriber in service. Meanwhile the operator sees the serial
+  in both ports' usage, as reserved on the new one.
+- No answer from the controller isn't a failure, since it may have carried the command out. The job
+  keeps its reservation and asks again until it's told, and nobody can cancel it meanwhile.
+- A shared port may show how full it is, by the ID and splitter port that a job gets and by its
+  refusals, but never whose terminals are on it.
+- Capacity is one figure in Mbit/s, as a profile is. Upstream and downstream aren't counted apart.
+- Nothing imports or compares the controller's terminals.
 - One provider's jobs for one serial run in the order that they were accepted, even after one fails.
   Jobs for different serials may run in any order, so wait for a removal before using what it frees.
 - Up to eight commands are with the controller at once, at most four of them one provider's. When

@@ -95,6 +95,15 @@ The controller applies all of it or none, and responds within 10 s with a 200 an
 After anything else, the service sends the same command again, for as long as it takes. **So the
 controller has to remember each `id`, and answer a repeat as it first did, without acting on it.**
 
+The service knows only the terminals that its own jobs put in service. Nothing imports the
+controller's terminals or compares the two, so a job may be given an ID, a splitter port or capacity
+that's really in use, and only the controller can refuse it.
+- **On a network that's already in use,** give the service only empty ports. It would take any other
+  for empty too, and can't move, reconfigure or remove the terminals that were there.
+- **After a restore from a backup,** it has forgotten every job since the backup. It hands out again
+  what those jobs took, shows the terminals that they removed, and takes their ids as new. Put the
+  controller back as it was at the backup before you start the service.
+
 ## What's proved and what's tested
 
 **Proved** of the service's own records, given that the store works as its library says, and that
