@@ -25,9 +25,10 @@ pub fn put_port(
   last_onu_id: Int = 128,
   splitter_ports: Int = 64,
   capacity_mbps: Int = 1_000,
+  first_onu_id: Int = 1,
 ) -> Reply {
   limits = json.object()
-    .put("first_onu_id", 1)
+    .put("first_onu_id", first_onu_id)
     .put("last_onu_id", last_onu_id)
     .put("splitter_ports", splitter_ports)
     .put("capacity_mbps", capacity_mbps)

@@ -71,3 +71,37 @@ test "an upgrade takes its capacity first, and a downgrade frees it last" {
     expect usage(operator, "p1") == (100, 0)
   })
 }
+
+test "a terminal whose vendor's code has a digit is one terminal under both spellings" {
+  with_server(() => {
+    operator = set_up_network()
+    _ = put_port(operator, "p1", last_onu_id: 127, capacity_mbps: 2_488, first_onu_id: 0)
+    (acme, beta) = (add_provider(operator, "acme"), add_provider(operator, "beta"))
+    first = run_job(acme, "j1", activate("H3CT1234ABCD"))
+    expect first.int_at("service.onu_id") == 0 and first.int_at("service.splitter_port") == 1
+
+    again = run_job(acme, "j2", activate("483343541234abcd"))
+    expect again.text_at("status") == "succeeded" and again.json_at("changed") == "false"
+    expect again.text_at("serial") == "H3CT1234ABCD"
+    expect Peers.log == ["activate H3CT1234ABCD"] and usage(operator, "p1") == (100, 0)
+
+    rival = run_job(beta, "j1", activate("483343541234ABCD"))
+    expect rival.text_at("failure.code") == "serial_taken"
+
+    _ = run_job(acme, "j3", remove("483343541234ABCD"))
+    expect operator.get("/ports/p1/usage").int_at("slots.size") == 0 and Peers.lines.is_empty()
+  })
+}
+
+test "sixteen hex digits are shortened only if they start with four capital letters or digits" {
+  with_server(() => {
+    acme = add_provider(set_up_network(), "acme")
+    _ = run_job(acme, "j1", activate("3132333400000001"))
+    expect acme.get("/terminals/123400000001").status() == 200
+
+    for serial in ["00112233AABBCCDD", "616C636C1234ABCD"] {
+      expect run_job(acme, serial, activate(serial)).text_at("serial") == serial
+      expect acme.get("/terminals/{serial}").text_at("serial") == serial
+    }
+  })
+}
