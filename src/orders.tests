@@ -3,6 +3,29 @@ test "a serial has one spelling" {
   expect Serial.read(spelling)?.text == "ALCL1234ABCD"
 }
 
+const vendor_chars = "ABCDEFGHIJKLMNOPQRSTUVWXYZ0123456789"
+
+type VendorChar = Int where 0 <= it < vendor_chars.size
+
+// It draws a vendor's code, and then tries every byte in each of its four places.
+test "a serial's spellings are read as one, and no other serial is taken for it" (
+  drawn: [VendorChar; 4],
+  number: u32,
+) {
+  digits = codec.hex(number.be_bytes()).upper_ascii()
+  for place in 0..4 {
+    for byte in 0..256 {
+      var vendor = drawn.map(at => vendor_chars[at])
+      vendor[place] = u8(byte)
+      long = "{codec.hex(vendor).upper_ascii()}{digits}"
+      shown = if vendor_chars.has(u8(byte)) { "{vendor.utf8_lossy()}{digits}" } else { long }
+      for spelling in [long, long.lower_ascii(), shown, shown.lower_ascii()] {
+        expect Serial.read(spelling)?.text == shown
+      }
+    }
+  }
+}
+
 expect Serial.read("00112233aabbccdd")?.text == "00112233AABBCCDD"
 expect Serial.read(each("", "ALCL:1234ABCD", "ALCL1234ABCD ", "é", "A".repeat(65))) is none
 
