@@ -5,12 +5,10 @@
   how a repeat is recognized. Each takes about 1.5 KB, even if it changes nothing, so a runaway
   script can add over 200 GB a day, and a full disk stops every provider. The alternatives are a
   daily quota, or forgetting old jobs.
-- **Which spellings are one serial?** Here a vendor's code in hex is recognized only if it's four
-  letters. So `H3CT1234ABCD` and `483343541234ABCD` are two terminals, and get two IDs. Allowing
-  digits would also merge some all-hex serials with shorter ones, and rename any that are stored.
 
 ## What must always hold
-1. A terminal has at most one terminal ID and one splitter port at a time.
+1. A terminal has at most one terminal ID and one splitter port at a time, whichever way its serial
+   is spelled.
 2. No two terminals on a port share an ID or a splitter port, and each is within the port's range.
 3. Sending a finished job again changes nothing, and sends nothing to the controller.
 4. The profiles on a port never add up to more than its capacity.
@@ -48,7 +46,10 @@
   `serial_taken`. So removing it succeeds, with nothing changed. To switch providers, the old one
   removes it first.
 - A serial is 1 to 64 letters and digits, in either case. Sixteen hex digits whose first eight spell
-  four capital letters are the same serial as those letters and the last eight.
+  four capital letters or digits are the same serial as those four characters and the last eight
+  digits. The short form is the one that's shown and sent.
+- What's stored is never renamed. A job that was saved under a long spelling is still shown and sent
+  with it, and sending that job again, in either spelling, is a repeat.
 - The name of a job, a port, a profile or a provider is 1 to 100 letters, digits, dots, hyphens and
   underscores, and starts with a letter or a digit. Case matters.
 - A port has up to 256 splitter ports, numbered from 1, and IDs within 0 to 65,535. A capacity or a

@@ -40,6 +40,15 @@ Ann makes a key, her script activates a terminal, and she watches:
     api $ANN GET '/events?after=0'
     api $KEY GET /jobs/order-1
 
+### Before you upgrade
+
+A serial such as `483343541234ABCD`, whose first eight hex digits spell four capital letters or
+digits with at least one digit, is now the same serial as its short form, `H3CT1234ABCD`. Stored
+serials aren't renamed. So while the earlier release still runs, **remove any terminal that's in
+service under such a hex spelling,** and wait for every job that names one to end. Activate it again
+after the upgrade. One that's left keeps its ID, splitter port and capacity, but no new job can name
+it, and activating its serial would give it a second ID.
+
 ## Jobs
 
 A provider chooses each job's id, and sends one of these to `PUT /jobs/:id`:

@@ -99,8 +99,8 @@ pub fn Book.submit(
       and @jobs.row(key) == some(job)
       and job.order == order
       and job.status is :queued
-    :repeat(job) => earlier == some(job) and job.order == order
-    :id_taken => earlier is some(job) and job.order != order
+    :repeat(job) => earlier == some(job) and order.repeats(job.order)
+    :id_taken => earlier is some(job) and not order.repeats(job.order)
     :too_many => earlier is none and is_full and identical(self, old self)
   }
 
@@ -123,7 +123,7 @@ pub fn Book.submit(
   }
 
   if @jobs.get(key) is some(job) {
-    return if job.order == order { :repeat(job) } else { :id_taken }
+    return if order.repeats(job.order) { :repeat(job) } else { :id_taken }
   }
 
   (provider, id) = key

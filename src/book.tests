@@ -1,6 +1,8 @@
+import bytes { Bytes }
 import json
 import ./network { Profile }
 import ./ports { Limits }
+import ./scenes
 
 fn removal() -> Order { json.decode<Order>(`{"action":"remove","serial":"A1"}`) }
 
@@ -46,4 +48,22 @@ test "a job that asks for what's already so ends without a command" {
   expect book.jobs.get(("acme", "1"))?.status
     == some(:succeeded(Success { changed: false, service: none }))
   expect book.lines.size() == 0
+}
+
+data Saved is Bytes { serial: Text }
+data Loaded is Bytes { serial: orders.Serial }
+
+test "a job that was saved under a long spelling keeps it, and can still be repeated" {
+  long = "483343541234ABCD"
+  loaded = bytes.try_decode<Loaded>(bytes.encode(Saved { serial: long })) else panic("it's unread")
+  expect loaded.serial.text == long
+
+  var book = Book(), tx = saved_state.fake_tx("", Moment.epoch())
+  _ = book.submit(edit tx, ("acme", "1"), Order { ..removal(), serial: loaded.serial })
+  again = json.decode<Order>(scenes.remove(each(long, "H3CT1234ABCD")))
+  expect book.submit(edit tx, ("acme", "1"), again) is :repeat(job)
+    and job.order.serial.text == long
+
+  other = json.decode<Order>(each(scenes.remove("H3CT1234ABCE"), scenes.move(long, "p")))
+  expect book.submit(edit tx, ("acme", "1"), other) is :id_taken
 }

@@ -1,7 +1,8 @@
 // A service through which retail providers activate terminals on one operator's optical network.
 // NOTES.md lists what must always hold, and this is where each of its rules is kept:
 // - One ID and splitter port for each serial, in range and not shared, and no port oversold: the
-//   claims on `ports.Port`, which audit.stet carries over to the terminals.
+//   claims on `ports.Port`, which audit.stet carries over to the terminals. `orders.Serial` gives
+//   each serial one spelling.
 // - A repeated job does nothing: `Book.submit`, `Book.start` and the rule that a finished job never
 //   changes.
 // - A failed job's reservation is released: `network.Reservation` has to be finished, and

@@ -19,16 +19,20 @@ pub Serial is FromText {
       return none
     }
 
-    Serial { text: (with_vendor_in_letters(text) else text).upper_ascii() }
+    Serial { text: (short_form(text) else text).upper_ascii() }
   }
+
+  // A saved job keeps its spelling, even one that `read` would now shorten, since its line, its
+  // reservation and the controller know the terminal by that.
+  fn read_saved(text: Str) -> Serial? { Serial { text } }
 }
 
-// A PON serial is a vendor's four letters and eight hex digits, as in ALCL1234ABCD. Some labels
-// print the letters in hex too, as in 414C434C1234ABCD.
-fn with_vendor_in_letters(text: Str) -> Text? {
+// A PON serial is a vendor's code of four capital letters or digits, and then eight hex digits, as
+// in H3CT1234ABCD. Some labels print the code in hex too, as in 483343541234ABCD.
+fn short_form(text: Str) -> Text? {
   if text.size != 16 { return none }
   vendor = (try codec.from_hex(text))[..4]
-  if not vendor.all(byte => byte is 'A'..='Z') { return none }
+  if not vendor.all(byte => byte is 'A'..='Z' | '0'..='9') { return none }
   "{vendor.utf8_lossy()}{text[8..]}"
 }
 
@@ -49,6 +53,15 @@ pub table Action.name(self) -> Str {
 
 pub data Order { serial: Serial, action: Flat<Action> }
 pub Order is Json
+
+// Whether this is the saved order again, whose serial may be in a spelling that's now shortened.
+pub fn Order.repeats(self, saved: Order) -> Bool {
+  claim if self == saved { result }
+  claim if result { @action == saved.action }
+
+  @action == saved.action
+    and (@serial == saved.serial or some(@serial) == Serial.read(saved.serial.text))
+}
 
 pub type Misfit = already_active | not_active
 
