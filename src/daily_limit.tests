@@ -1,0 +1,71 @@
+// How many new jobs a provider may have accepted in one UTC day.
+import tasks
+import server/scenarios { Peers, checkpoint, kill, move_clock, program_is_running, start }
+import ./fake_controller { FakeController }
+import ./scenes {
+  activate, add_provider, finished, make_key, move, remove, run_job, script_with, set_up_network,
+  with_server,
+}
+
+with scenarios, Peers = FakeController()
+
+fn now() -> Moment { Moment.from_ms(checkpoint().at) }
+
+test "every accepted job counts until midnight, even through a kill, and nothing else does" {
+  with_server(() => {
+    start(["MAX_JOBS_PER_DAY=3"])
+    operator = set_up_network()
+    (acme, beta) = (add_provider(operator, "acme"), add_provider(operator, "beta"))
+    expect run_job(acme, "j1", activate("A1")).text_at("status") == "succeeded"
+    expect run_job(acme, "j2", move("A2", "p2")).text_at("status") == "failed"
+    expect run_job(acme, "j3", remove("A3")).json_at("changed") == "false"
+
+    refused = acme.put("/jobs/j4", activate("A4"))
+    expect refused.status() == 429 and refused.text_at("error") == "daily_limit"
+    expect acme.get("/jobs/j4").status() == 404
+    expect acme.put("/jobs/j1", activate("A1")).status() == 200
+    expect acme.put("/jobs/j1", remove("A1")).status() == 409
+    expect acme.put("/jobs/j4", activate("A4", "p9")).status() == 422
+    expect acme.put("/jobs/j4", "[]").status() == 400
+    expect beta.put("/jobs/j1", activate("B1")).status() == 202
+
+    kill()
+    start([])
+    midnight = now().round_up(24h)
+    move_clock(midnight - 30s - now())
+    late = acme.put("/jobs/j4", activate("A4"))
+    expect late.status() == 429 and late.header("retry-after") == "30"
+
+    move_clock(midnight - 100ms - now())
+    expect acme.put("/jobs/j4", activate("A4")).header("retry-after") == "1"
+
+    move_clock(midnight - now())
+    expect acme.put("/jobs/j4", activate("A4")).status() == 202
+  })
+}
+
+test "of 50 jobs that a key and a person send at once, just the limit is accepted, and those run" {
+  with_server(() => {
+    start(["MAX_JOBS_PER_DAY=10"])
+    acme = add_provider(set_up_network(), "acme")
+    callers = [acme, script_with(make_key(acme))]
+    statuses = tasks.map_index(50, i => callers[i % 2].put("/jobs/j{i}", activate("A{i}")).status())
+    expect statuses.count(status => status == 202) == 10
+    expect statuses.count(status => status == 429) == 40
+    for i, status in statuses {
+      if status == 202 {
+        expect finished(acme, "j{i}").text_at("status") == "succeeded"
+      }
+    }
+  })
+}
+
+test "the service doesn't start unless the limit is a whole number of at least 1" {
+  with_server(() => {
+    kill()
+    since = checkpoint()
+    start(["MAX_JOBS_PER_DAY={each("0", "lots", "-1", "2.5")}"])
+    expect not program_is_running() and since.exit_codes() == [2]
+    expect since.was_logged("MAX_JOBS_PER_DAY")
+  })
+}
