@@ -1,6 +1,8 @@
 // How many new jobs a provider may have accepted in one UTC day.
 import tasks
-import server/scenarios { Peers, checkpoint, kill, move_clock, program_is_running, start }
+import server/scenarios {
+  Peers, TestClient, checkpoint, kill, move_clock, power_loss, program_is_running, start, wait,
+}
 import ./fake_controller { FakeController }
 import ./scenes {
   activate, add_provider, finished, make_key, move, remove, run_job, script_with, set_up_network,
@@ -67,5 +69,65 @@ test "the service doesn't start unless the limit is a whole number of at least 1
     start(["MAX_JOBS_PER_DAY={each("0", "lots", "-1", "2.5")}"])
     expect not program_is_running() and since.exit_codes() == [2]
     expect since.was_logged("MAX_JOBS_PER_DAY")
+  })
+}
+
+type Few = Int where 0 <= it < 3
+type Step = send_new(is_acme: Bool, kind: Few) | repeat_last | later | earlier | lose_power
+type Steps = List<Step> where it.size <= 30
+
+// The clock goes back as well as forward, so a day may come twice.
+test "whatever is sent, a job is refused just when its own provider's day is full" (steps: Steps) {
+  set_time_limit(5m)
+  with_server(() => {
+    start(["MAX_JOBS_PER_DAY=2"])
+    operator = set_up_network()
+    (acme, beta) = (add_provider(operator, "acme"), add_provider(operator, "beta"))
+    var hour = 9, days = List<(Text, Int)>(), accepted = List<(TestClient, Text, Text)>()
+    for i, step in steps {
+      match step {
+        :send_new(is_acme, kind) => {
+          provider = if is_acme { acme } else { beta }
+          body = [activate("A{i}"), activate("BAD{i}"), remove("A{i}")][kind]
+          today = (provider.name, hour.floor_div(24))
+          reply = provider.put("/jobs/j{i}", body)
+          if days.count(day => day == today) < 2 {
+            expect reply.status() == 202
+            days.push(today)
+            accepted.push((provider, "/jobs/j{i}", body))
+          } else {
+            expect reply.status() == 429 and reply.text_at("error") == "daily_limit"
+            expect provider.get("/jobs/j{i}").status() == 404
+          }
+        }
+        :repeat_last => if accepted.last() is some((provider, path, body)) {
+          expect provider.put(path, body).status() == 200
+        }
+        :later | :earlier => {
+          hours = if step is :later { 12 } else { -12 }
+          move_clock(1h * hours)
+          hour += hours
+        }
+        :lose_power => {
+          power_loss()
+          start([])
+        }
+      }
+    }
+  })
+}
+
+test "whatever fails, a day's allowance is spent on just the jobs that were kept" {
+  set_time_limit(5m)
+  with_server(() => {
+    start(["MAX_JOBS_PER_DAY=2"])
+    acme = add_provider(set_up_network(), "acme")
+    simulate(() => {
+      _ = tasks.map_index(3, i => acme.put("/jobs/j{i}", remove("A{i}")))
+      wait(1s)
+    })
+
+    for i in 3..6 { _ = acme.put("/jobs/j{i}", remove("A{i}")) }
+    expect acme.get("/jobs").int_at("items.size") == 2
   })
 }
