@@ -1,10 +1,7 @@
 # Notes
 
 ## Open questions about the spec
-- **How much may one provider store?** Here there's no limit on finished jobs, since keeping them is
-  how a repeat is recognized. Each takes about 1.5 KB, even if it changes nothing, so a runaway
-  script can add over 200 GB a day, and a full disk stops every provider. The alternatives are a
-  daily quota, or forgetting old jobs.
+None.
 
 ## What must always hold
 1. A terminal has at most one terminal ID and one splitter port at a time, whichever way its serial
@@ -15,6 +12,8 @@
 5. By the time I'm told that my job failed, what it reserved is free again.
 6. No other provider can see or change my jobs and terminals, or stall my install with a backlog.
 7. A job that was accepted is never lost, and ends as the controller says that it did.
+8. No provider has more jobs accepted in a UTC day than the limit, even if they're sent at once, and
+   no provider's jobs use up another's allowance.
 
 ## Other rules that a user would notice
 - A repeat is the same job id, for good. So an old activation that's sent again after a removal
@@ -58,6 +57,9 @@
   or provider is ever deleted.
 - A provider may have 100,000 unfinished jobs, and then gets 429. Finished jobs and their events are
   kept on disk for good.
+- A job counts for the day on the server's clock, and a day that comes again keeps its count. A new
+  `MAX_JOBS_PER_DAY` applies to what's been counted today. Jobs that a release without the limit
+  accepted don't count.
 - A key belongs to its provider, which may have 100. It ends when it's revoked, or when the person
   who made it is removed, and not when they change their password.
 - An open event stream ends with its key or its account, and within 30 s of a logout.

@@ -19,7 +19,11 @@ Start them, on ports 8080 and 8081:
       CONTROLLER_URL=http://127.0.0.1:8081 CONTROLLER_TOKEN=anything tmp/main &
 
 The operator's account is made at the first start. `HOST` and `PORT` say where the service listens,
-and `DATA` where it saves (data/ by default). Now set up a port, a profile and a provider:
+and `DATA` where it saves (data/ by default). `MAX_JOBS_PER_DAY` is how many new jobs each provider
+may have accepted in a UTC day. It's 200,000 if it's unset or empty, and the service won't start with
+anything else but a whole number of at least 1. Each job takes about 1.5 KB of disk, for good.
+
+Now set up a port, a profile and a provider:
 
     api() { curl -s -w '\n' -H "Authorization: Bearer $1" -X "$2" "127.0.0.1:8080$3" ${4:+--json "$4"}; }
     field() { sed "s/.*\"$1\":\"\([^\"]*\)\".*/\1/"; }
@@ -62,6 +66,11 @@ A provider chooses each job's id, and sends one of these to `PUT /jobs/:id`:
 
 A new job gets 202. The same job sent again gets 200 with its status now, and doesn't run again. A
 different job under that id gets 409, and one that names an unknown port or profile gets 422.
+
+Every accepted job counts toward its provider's daily limit, however it ends. At the limit, a new job
+gets 429 `daily_limit`, with the seconds until midnight UTC in `Retry-After`, and its id stays free.
+That comes before the 429 `too_many_jobs` for 100,000 unfinished jobs. The other replies are the same
+at the limit, and don't count.
 
 `status` is `queued`, `running`, `succeeded` or `failed`. A job that succeeded has `changed`, which
 is false if there was nothing to do, and unless it's a removal, the terminal's `service`. One that
@@ -120,8 +129,10 @@ only this service has written them:
 - No two terminals on a port share an ID or a splitter port, and each is within the port's range.
 - A serial with no change under way holds only its terminal's one ID and splitter port.
 - The profiles committed and reserved on a port never add up to more than its capacity.
-- A new job that gets past the route's checks is accepted unless its provider is at its quota. No
-  job is ever removed or given another order, and a finished job or a profile never changes.
+- A new job that gets past the route's checks is accepted just if its provider is under both the
+  daily limit and the limit on unfinished jobs. It then adds one to that provider's count for the
+  day, and to no other. No job is added without being counted, and no count ever goes down.
+- No job is ever removed or given another order, and a finished job or a profile never changes.
 - A finished job that's submitted or started again changes no job, terminal or port, and yields no
   command. Nor is there a command for a new job that asks for what's already so.
 - Any other job reserves just the port and profile that it asks for, or else is refused for a reason
@@ -147,6 +158,8 @@ with the running jobs, wherever a row has changed. A job's place in line is chec
 - Reading requests, including a serial's spellings, refusing an unknown port or profile, and each
   reply's status and fields.
 - The commands' format, the reading of answers, and the 10 s limit.
+- That the daily limit is the one in `MAX_JOBS_PER_DAY`, that a day ends at midnight UTC, and that
+  the count holds through races, crashes and a clock that's set back.
 - That a job gets the lowest free ID and splitter port.
 - Who may call what, and that a stream ends with its key or its account.
 - That no list, count, `next` or refusal depends on another provider's data, apart from

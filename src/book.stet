@@ -51,6 +51,9 @@ pub type Book {
   pub readonly lines: store.Table<(Text, Text, Int), Text> = store.Table(),
   // Each provider's events are numbered from 1.
   pub readonly events: store.Table<(Text, Int), Event, store.OnDisk> = store.Table(),
+  // How many jobs were accepted, by provider and `day_of`. Past days are kept, since the clock may
+  // be set back into one.
+  pub readonly daily_counts: store.Table<(Text, Moment), Int> = store.Table(),
 }
 
 pub Book is store.Tables { may edit }
@@ -71,19 +74,27 @@ pub Run is Json { is_saved = true }
 pub Runs is jobs.Queue {
   name = "runs"
   Value = Run
-  max_backlog_from_jobs = system.no_limit  // `max_unfinished_jobs` limits it.
+  max_backlog_from_jobs = system.no_limit  // `Quota.unfinished` limits it.
 }
 
-pub const max_unfinished_jobs = 100_000
+// How many jobs each provider may have accepted in a day, and may have unfinished.
+pub data Quota { per_day: Int = 200_000, unfinished: Int = 100_000 }
 
-pub type Submission = accepted(Job) | repeat(Job) | id_taken | too_many
+// Returns the midnight, in UTC, at which that day began.
+pub fn day_of(at: Moment) -> Moment { at.round_down(24h) }
+
+pub fn Book.accepted_on(self, provider: Str, day: Moment) -> Int {
+  @daily_counts.get((provider, day)) else 0
+}
+
+pub type Submission = accepted(Job) | repeat(Job) | id_taken | daily_limit | too_many
 
 pub fn Book.submit(
   edit self,
   edit tx: Tx,
   key: JobKey,
   order: Order,
-  max_unfinished: Int = max_unfinished_jobs,
+  quota: Quota = Quota {},
 ) -> Submission {
   claim if (old @jobs).row(key) is not none {
     identical(self, old self) and identical(tx, old tx) and result is not :accepted(_)
@@ -91,18 +102,26 @@ pub fn Book.submit(
 
   // Only the provider's own jobs decide whether this one is accepted, and no other job changes.
   spec earlier = (old @jobs).row(key)
-  spec is_full = (old @lines).count_in(:under(key.0)) >= max_unfinished
+  spec is_full = (old @lines).count_in(:under(key.0)) >= quota.unfinished
+  spec today = (key.0, day_of(old tx.now))
+  spec used = (old @daily_counts).row(today) else 0
   claim @jobs.differs_only_at(old @jobs, key)
   claim match result {
     :accepted(job) => earlier is none
+      and used < quota.per_day
       and not is_full
       and @jobs.row(key) == some(job)
       and job.order == order
       and job.status is :queued
     :repeat(job) => earlier == some(job) and order.repeats(job.order)
     :id_taken => earlier is some(job) and not order.repeats(job.order)
-    :too_many => earlier is none and is_full and identical(self, old self)
+    :daily_limit => earlier is none and used >= quota.per_day and identical(self, old self)
+    :too_many => earlier is none and used < quota.per_day and is_full and identical(self, old self)
   }
+
+  // A job counts once, for its own provider and day, and only if it's accepted.
+  claim @daily_counts.differs_only_at(old @daily_counts, today)
+  claim (@daily_counts.row(today) else 0) == if result is :accepted(_) { used + 1 } else { used }
 
   // A job joins the back of its line.
   claim if result is :accepted(job) {
@@ -127,7 +146,11 @@ pub fn Book.submit(
   }
 
   (provider, id) = key
-  if @lines.count_under(provider) >= max_unfinished { return :too_many }
+  day = day_of(tx.now)
+  count = @accepted_on(provider, day)
+  if count >= quota.per_day { return :daily_limit }
+  if @lines.count_under(provider) >= quota.unfinished { return :too_many }
+  @daily_counts.put((provider, day), count + 1)
 
   serial = order.serial.text
   last = @lines.all().under((provider, serial)).reversed().limit(1).keys().pop()

@@ -8,13 +8,23 @@ fn removal() -> Order { json.decode<Order>(`{"action":"remove","serial":"A1"}`) 
 
 test "each provider has its own quota, and a repeat doesn't count" {
   var book = Book(), tx = saved_state.fake_tx("", Moment.epoch())
+  quota = Quota { unfinished: 2 }
   for id in ["1", "2"] {
-    expect book.submit(edit tx, ("acme", id), removal(), 2) is :accepted(_)
+    expect book.submit(edit tx, ("acme", id), removal(), quota) is :accepted(_)
   }
 
-  expect book.submit(edit tx, ("acme", "3"), removal(), 2) is :too_many
-  expect book.submit(edit tx, ("acme", "2"), removal(), 2) is :repeat(_)
-  expect book.submit(edit tx, ("bolt", "3"), removal(), 2) is :accepted(_)
+  expect book.submit(edit tx, ("acme", "3"), removal(), quota) is :too_many
+  expect book.submit(edit tx, ("acme", "2"), removal(), quota) is :repeat(_)
+  expect book.submit(edit tx, ("bolt", "3"), removal(), quota) is :accepted(_)
+}
+
+test "the daily limit is the answer if both limits apply, and neither refusal counts" {
+  var book = Book(), tx = saved_state.fake_tx("", Moment.epoch())
+  both = Quota { per_day: 1, unfinished: 1 }
+  expect book.submit(edit tx, ("acme", "1"), removal(), both) is :accepted(_)
+  expect book.submit(edit tx, ("acme", "2"), removal(), both) is :daily_limit
+  expect book.submit(edit tx, ("acme", "2"), removal(), Quota { unfinished: 1 }) is :too_many
+  expect book.accepted_on("acme", Moment.epoch()) == 1
 }
 
 fn activation() -> Order {

@@ -1,9 +1,10 @@
 // The routes with which a provider submits jobs and polls them.
 import error
+import settings
 import server/http { Request, Response }
 import server/verbs { Verbs }
 import ./access { Provider }
-import ./book { Stage }
+import ./book { Quota, Stage, day_of }
 import ./names { Name }
 import ./orders { Order }
 import ./paging { Listing, PageSize, listing }
@@ -25,13 +26,19 @@ fn submit(provider: Provider, request: Request, id: Name, order: Order) -> Respo
       fail error.new(422, "There's no such port or profile.", code: "not_offered")
     }
 
-    match state.book.submit(edit tx, (provider.name, id), order) {
+    match state.book.submit(edit tx, (provider.name, id), order, settings.Given<Quota>.get()) {
       :accepted(job) => http.json_of(202, job_view(id, job))
       :repeat(job) => http.json_of(200, job_view(id, job))
       :id_taken => fail error.conflict("A different job has this id.", code: "id_taken")
+      :daily_limit => fail daily_limit(tx.now)
       :too_many => fail error.new(429, "You have too many unfinished jobs.", code: "too_many_jobs")
     }
   })
+}
+
+fn daily_limit(now: Moment) -> error.Error {
+  refusal = error.new(429, "You've reached today's limit on new jobs.", code: "daily_limit")
+  error.with_retry_after(refusal, day_of(now) + 24h - now)
 }
 
 fn show(provider: Provider, request: Request, id: Name) -> JobView {

@@ -10,6 +10,8 @@
 // - Providers are kept apart, and take turns: `access.Provider`, privacy.stet and worker.stet.
 // - No accepted job is lost: its run is saved with it, and retried until the controller answers.
 //   The claims on `Book.start` and `Book.settle` say how it ends, in the terms of promises.stet.
+// - No provider passes its daily limit: the claims on `Book.submit`, and the rule that every new
+//   job is counted.
 
 import client
 import cores
@@ -22,6 +24,7 @@ import server/members
 import server/saved_state
 import server/saved_state_disk
 import ./accounts
+import ./book { Quota }
 import ./catalog
 import ./controller
 import ./events
@@ -57,6 +60,7 @@ fn main() {
   system.private_file_modes()  // so that this machine's other users can't read what it saves
   host = settings.host("HOST") else "127.0.0.1"
   port = settings.port("PORT") else 8080
+  quota = Quota { per_day: settings.int("MAX_JOBS_PER_DAY", 1) else Quota {}.per_day }
   http_config = http.Config {
     max_body: 65_536,
     staff_role: operator_role,
@@ -66,7 +70,7 @@ fn main() {
   // Check the settings first, since opening the data may upgrade it, and that can't be undone.
   http_config.validate(host)
   _ = controller.from_settings()
-  with saved_state.Store = saved_state_disk.open(database) {
+  with saved_state.Store = saved_state_disk.open(database), settings.Given = settings.give(quota) {
     members.add_admin_from_env("OPERATOR_NAME", "OPERATOR_PASSWORD", database, operator_role)
     cores.each(config.core_count(port), _ => {
       // Each core has its own connections.

@@ -2,7 +2,7 @@
 import server/saved_state { Tx }
 import server/store
 import ./audit
-import ./book { Book }
+import ./book { Book, day_of }
 import ./job_audit { jobs_are_sound }
 import ./network { Network }
 
@@ -75,6 +75,24 @@ pub State is saved_state.Stored {
 
     are_paired = job_audit.reservations_hold_since(before.book, was, after.book, now)
     tx.guard_rule("a job has a reservation just while it runs", are_paired)
+
+    are_counted = jobs.all_changes(before.book.jobs, ((provider, _), old_job, new_job) => {
+      job = new_job else return true
+      day = day_of(job.submitted_at)
+      old_job is not none
+        or after.book.accepted_on(provider, day) > before.book.accepted_on(provider, day)
+    })
+
+    kept_are_counted = tx.keeps_rule("every new job is counted", are_counted)
+    proved require kept_are_counted
+
+    counts = after.book.daily_counts
+    counts_rise = counts.all_changes(before.book.daily_counts, (_, old_count, new_count) => {
+      (new_count else 0) >= (old_count else 0)
+    })
+
+    kept_counts_rise = tx.keeps_rule("a day's count never goes down", counts_rise)
+    proved require kept_counts_rise
 
     // No route or job makes a sound state unsound.
     if not tx.skips_proof {

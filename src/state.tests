@@ -127,3 +127,21 @@ test "a terminal can't come, go or pass to another provider, except as its pendi
   expect broken_rule(ours, mixed(ours, queued)) == rule
   expect broken_rule(running, mixed(ours, theirs)) == rule
 }
+
+// Returns a State in which acme's jobs were accepted on these days.
+fn with_jobs_on(days: [Int]) -> State {
+  var state = State {}
+  for i, day in days {
+    var tx = saved_state.fake_tx("", Moment.epoch() + 24h * day)
+    _ = state.book.submit(edit tx, ("acme", "j{i}"), json.decode<Order>(scenes.remove("A")))
+  }
+
+  state
+}
+
+test "a job can't be added without being counted, nor a day's count be taken back" {
+  before = with_jobs_on([0])
+  expect broken_rule(before, with_jobs_on([0, each(0, 1)])) is none
+  expect broken_rule(before, with_jobs_on([1, 0])) == "every new job is counted"
+  expect broken_rule(before, with_jobs_on([1])) == "a day's count never goes down"
+}
