@@ -1,5 +1,8 @@
-import server/scenarios { Reply, TestClient, anonymous, start }
-import ./scenes { add_provider, log_in, make_key, script_with, with_server }
+import tasks
+import server/scenarios {
+  Reply, TestClient, anonymous, fill_in_path, move_clock, power_loss, served_routes, start, wait,
+}
+import ./scenes { add_provider, add_staff, log_in, make_key, script_with, with_server }
 
 with scenarios
 
@@ -57,5 +60,100 @@ test "only operators use these routes, and only on operators" {
     }
 
     expect try_login("acme").status() == 200 and listed(operator) == ["operator"]
+  })
+}
+
+data Operator { id: Text, client: TestClient, is_removed: Bool = false }
+
+fn logged_in(name: Str) -> Operator { Operator { id: id_of(name), client: log_in(name) } }
+
+fn added(name: Str) -> Operator {
+  restart_as(name)
+  logged_in(name)
+}
+
+fn Operator.remove(self, other: Operator) -> Reply { @client.delete("/operators/{other.id}") }
+
+// It tries every route by itself, including any that's added later.
+fn expect_shut_out(operator: Operator) {
+  expect try_login(operator.client.name).status() == 401
+  for (method, pattern) in served_routes() {
+    if pattern is "/login" | "/healthz" { continue }
+    for path in fill_in_path(pattern, ["x"]) {
+      expect operator.client.call(method, path, "").status() == 401
+    }
+  }
+}
+
+type Pick = Int where 0 <= it < 4
+type Step = add | restart_as(Pick) | remove(caller: Pick, other: Pick) | set_clock_back
+type Steps = List<Step> where it.size <= 12
+
+test "however operators come and go, only a later one removes another, and one is always left" (
+  steps: Steps,
+) {
+  set_time_limit(5m)
+  with_server(() => {
+    var all: List<Operator> = [logged_in("operator"), added("second")]  // in the order added
+    for step in steps {
+      match step {
+        :add => all.push(added("operator{all.size}"))
+        :restart_as(pick) => {
+          power_loss()
+          restart_as(all[pick % all.size].client.name)
+        }
+        :set_clock_back => move_clock(-1h)
+        :remove(caller_pick, other_pick) => {
+          (caller, other) = (caller_pick % all.size, other_pick % all.size)
+          status = all[caller].remove(all[other]).status()
+          if all[caller].is_removed {
+            expect status == 401
+          } else if all[other].is_removed {
+            expect status == 404
+          } else {
+            expect status == if other < caller { 204 } else { 403 }
+            all[other].is_removed = other < caller
+          }
+        }
+      }
+    }
+
+    left = all.filter(operator => not operator.is_removed).map(operator => operator.client.name)
+    expect not left.is_empty()
+    for operator in all {
+      if operator.is_removed {
+        expect_shut_out(operator)
+      } else {
+        expect listed(operator.client).sorted() == left.sorted()
+      }
+    }
+  })
+}
+
+test "of two operators who remove each other at once, the later one is left" {
+  with_server(() => {
+    (first, second) = (logged_in("operator"), added("second"))
+    (by_first, by_second) = simulate(only: [], () => {
+      tasks.all(() => first.remove(second).status(), () => second.remove(first).status())
+    })
+
+    expect by_first is 401 | 403 and by_second == 204
+    expect listed(second.client) == ["second"]
+  })
+}
+
+test "a request that's under way when its operator is removed saves nothing" {
+  with_server(() => {
+    (first, second) = (logged_in("operator"), added("second"))
+    _ = add_provider(second.client, "acme")
+    (late, _) = tasks.all(
+      () => add_staff(first.client.with_slow_body(2s), "acme", "mole"),
+      () => {
+        wait(1s)
+        expect second.remove(first).status() == 204
+      },
+    )
+
+    expect late.status() == 401 and try_login("mole").status() == 401
   })
 }
