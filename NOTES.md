@@ -14,6 +14,7 @@ None.
 7. A job that was accepted is never lost, and ends as the controller says that it did.
 8. No provider has more jobs accepted in a UTC day than the limit, even if they're sent at once, and
    no provider's jobs use up another's allowance.
+9. A removed operator can do nothing, and no removal leaves the service without an operator.
 
 ## Other rules that a user would notice
 - A repeat is the same job id, for good. So an old activation that's sent again after a removal
@@ -65,6 +66,9 @@ None.
 - An open event stream ends with its key or its account, and within 30 s of a logout.
 - The operator chooses a staff member's first password, and so can act for any provider. Someone
   who forgets theirs is removed and added again.
-- A new `OPERATOR_PASSWORD` doesn't change the operator's password. A new `OPERATOR_NAME` adds
-  another operator, and the earlier one can't be removed.
+- A new `OPERATOR_PASSWORD` doesn't change the operator's password. Each `OPERATOR_NAME` is used only
+  once. One that's taken, or a password that's too weak, adds nobody, and the service starts with a
+  warning if it has other accounts.
+- Which operator came later doesn't depend on the clock. It shows as a higher `role` in their login's
+  reply, so an operator's is 1 or more.
 - The controller's reason for a rejection is cut to 1,000 bytes.

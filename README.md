@@ -44,6 +44,16 @@ Ann makes a key, her script activates a terminal, and she watches:
     api $ANN GET '/events?after=0'
     api $KEY GET /jobs/order-1
 
+### Replacing an operator
+
+Restart with a new `OPERATOR_NAME` and `OPERATOR_PASSWORD`, which adds another operator. Log in as
+that one, find the earlier one's `id` in `GET /operators`, and `DELETE /operators/:id`. Their tokens
+and password stop working at once, and no restart brings them back. Providers, staff and keys are
+untouched, so also remove any staff whose password that operator chose and may still know.
+
+Removing yourself or a later operator gets 403. Operators that were added before these routes existed
+count as added together, so only a new one can remove them.
+
 ### Before you upgrade
 
 A serial such as `483343541234ABCD`, whose first eight hex digits spell four capital letters or
@@ -92,6 +102,7 @@ a new id.
 | | `GET /ports/:name/usage` | What's committed and reserved |
 | | `POST /providers`, `GET /providers` | |
 | | `POST` and `GET /providers/:name/staff`, `DELETE /providers/:name/staff/:id` | |
+| | `GET /operators`, `DELETE /operators/:id` | List them, and remove an earlier one |
 | All of those | `GET /ports`, `GET /profiles` | What's on offer |
 | Anyone logged in | `POST /password` (`password`, `new_password`), `POST /logout` | |
 | Anyone | `POST /login`, `GET /healthz` | |
@@ -162,6 +173,7 @@ with the running jobs, wherever a row has changed. A job's place in line is chec
   the count holds through races, crashes and a clock that's set back.
 - That a job gets the lowest free ID and splitter port.
 - Who may call what, and that a stream ends with its key or its account.
+- Which operator may remove which, that a removed one can do nothing, and that one is always left.
 - That no list, count, `next` or refusal depends on another provider's data, apart from
   `serial_taken` and what a shared port shows (see NOTES.md). Timing isn't compared.
 - Fair turns with up to ten backlogs, and how many commands are with the controller at once.

@@ -5,7 +5,7 @@ import server/request_search
 import server/scenarios { FakeResponse, PeerRequest, Peers }
 import ./scenes {
   activate, add_provider, add_staff, log_in, make_key, move, reconfigure, remove, run_job,
-  script_with, set_up_network, with_server,
+  restart_as, script_with, set_up_network, with_first_operator,
 }
 
 // Each test starts many servers, so this controller remembers nothing.
@@ -19,6 +19,14 @@ Forgetful is Peers {
 }
 
 with scenarios, Peers = Forgetful {}
+
+// The operator has an earlier one to remove.
+fn with_server(scene: fn()) {
+  with_first_operator("earlier", () => {
+    restart_as("operator")
+    scene()
+  })
+}
 
 fn set_up_provider(name: Str) -> Customer {
   operator = set_up_network()
@@ -43,7 +51,13 @@ fn set_up_provider(name: Str) -> Customer {
   Customer {
     people: [staff, script],
     staff: [operator],
-    staff_only: ["/providers/*", "PUT /ports/:name", "PUT /profiles/:name", "/ports/:name/usage"],
+    staff_only: [
+      "/operators/*",
+      "/providers/*",
+      "PUT /ports/:name",
+      "PUT /profiles/:name",
+      "/ports/:name/usage",
+    ],
     refused: [(script, "/keys/*")],
     leavers: [
       (

@@ -12,6 +12,7 @@
 //   The claims on `Book.start` and `Book.settle` say how it ends, in the terms of promises.stet.
 // - No provider passes its daily limit: the claims on `Book.submit`, and the rule that every new
 //   job is counted.
+// - A removed operator can do nothing, and one is always left: the roles in operators.stet.
 
 import client
 import cores
@@ -30,18 +31,16 @@ import ./controller
 import ./events
 import ./job_routes
 import ./keys
+import ./operators
 import ./privacy
 import ./providers
 import ./state { database }
 import ./terminals
 import ./worker
 
-// The library calls those who have this role `Staff`. Here they're the operator's people, and a
-// provider's staff have no role.
-const operator_role = 1
-
 fn add_routes(edit router: http.Router<Text>) {
   accounts.add_routes(edit router)
+  operators.add_routes(edit router)
   catalog.add_routes(edit router)
   providers.add_routes(edit router)
   keys.add_routes(edit router)
@@ -63,7 +62,7 @@ fn main() {
   quota = Quota { per_day: settings.int("MAX_JOBS_PER_DAY", 1) else Quota {}.per_day }
   http_config = http.Config {
     max_body: 65_536,
-    staff_role: operator_role,
+    staff_role: operators.lowest_role,
     logged_params: ["name", "id"],
   }
 
@@ -71,7 +70,7 @@ fn main() {
   http_config.validate(host)
   _ = controller.from_settings()
   with saved_state.Store = saved_state_disk.open(database), settings.Given = settings.give(quota) {
-    members.add_admin_from_env("OPERATOR_NAME", "OPERATOR_PASSWORD", database, operator_role)
+    operators.add_from_settings()
     cores.each(config.core_count(port), _ => {
       // Each core has its own connections.
       with settings.Given = settings.give(controller.from_settings()), Http = client.new_pool() {

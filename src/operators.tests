@@ -2,14 +2,12 @@ import tasks
 import server/scenarios {
   Reply, TestClient, anonymous, fill_in_path, move_clock, power_loss, served_routes, start, wait,
 }
-import ./scenes { add_provider, add_staff, log_in, make_key, script_with, with_server }
+import server/saved_state
+import server/saved_state_disk
+import ./main
+import ./scenes { add_provider, add_staff, log_in, make_key, restart_as, script_with, with_server }
 
 with scenarios
-
-// Restarts the service with this operator's name and password.
-fn restart_as(name: Str) {
-  start(["OPERATOR_NAME={name}", "OPERATOR_PASSWORD={name} password"])
-}
 
 fn try_login(name: Str) -> Reply {
   anonymous().post("/login", "name={name}&password={name}+password", :form)
@@ -155,5 +153,57 @@ test "a request that's under way when its operator is removed saves nothing" {
     )
 
     expect late.status() == 401 and try_login("mole").status() == 401
+  })
+}
+
+test "the list has pages, which skip a provider's staff and outlast a removal" {
+  with_server(() => {
+    first = logged_in("operator")
+    _ = add_provider(first.client, "acme")
+    (second, third) = (added("second"), added("third"))
+    _ = add_provider(third.client, "bolt")
+    page = third.client.get("/operators?limit=2")
+    expect page.int_at("items.size") == 2 and page.text_at("items.1.id") == second.id
+
+    expect third.remove(second).status() == 204
+    rest = third.client.get("/operators?limit=1&from={page.text_at("next")}")
+    expect rest.text_at("items.0.name") == "third" and rest.json_at("next") == "null"
+  })
+}
+
+// Adds two operators as earlier releases did, and then runs the service.
+fn upgraded() -> u8 {
+  {
+    with saved_state.Store = saved_state_disk.open(database) {
+      members.add_admin_from_env("FIRST_NAME", "FIRST_PASSWORD", database, 1)
+      members.add_admin_from_env("SECOND_NAME", "SECOND_PASSWORD", database, 1)
+    }
+  } catch e {
+    panic("they weren't added: {e}")
+  }
+
+  main.main()
+}
+
+test "operators from an earlier release can't remove each other, but a new one can remove them" {
+  settings: [Str] = [
+    "FIRST_NAME=ann",
+    "FIRST_PASSWORD=ann password",
+    "SECOND_NAME=bo",
+    "SECOND_PASSWORD=bo password",
+    "OPERATOR_NAME=bo",
+    "OPERATOR_PASSWORD=bo password",
+    "CONTROLLER_URL={scenarios.peer_address("controller")}",
+    "CONTROLLER_TOKEN=controller-token",
+  ]
+  scenarios.run(upgraded, settings: settings, () => {
+    (ann, bo) = (logged_in("ann"), logged_in("bo"))
+    expect ann.remove(bo).status() == 403 and bo.remove(ann).status() == 403
+
+    third = added("third")
+    expect listed(ann.client) == ["ann", "bo", "third"] and bo.remove(third).status() == 403
+    expect third.remove(ann).status() == 204 and third.remove(bo).status() == 204
+    restart_as("bo")
+    expect_shut_out(bo)
   })
 }

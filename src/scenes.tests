@@ -3,15 +3,22 @@ import json
 import server/scenarios { Reply, TestClient, anonymous, as_user, becomes_true, peer_address }
 import ./main
 
-pub fn with_server(scene: fn()) {
+pub fn with_server(scene: fn()) { with_first_operator("operator", scene) }
+
+pub fn with_first_operator(name: Str, scene: fn()) {
   url = peer_address("controller")
   settings: [Str] = [
-    "OPERATOR_NAME=operator",
-    "OPERATOR_PASSWORD=operator password",
+    "OPERATOR_NAME={name}",
+    "OPERATOR_PASSWORD={name} password",
     "CONTROLLER_URL={url}",
     "CONTROLLER_TOKEN=controller-token",
   ]
   scenarios.run(main.main, settings: settings, scene)
+}
+
+// Restarts the service with this operator's name and password.
+pub fn restart_as(name: Str) {
+  scenarios.start(["OPERATOR_NAME={name}", "OPERATOR_PASSWORD={name} password"])
 }
 
 pub fn log_in(name: Str) -> TestClient {

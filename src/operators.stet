@@ -1,0 +1,54 @@
+// The operator's own accounts. Each is added with a higher role than any that's there, and the
+// library only lets a caller remove a lower role. So the roles say who may remove whom, whatever
+// the clock does, and the latest operator always remains.
+import error
+import json { Json }
+import server/http { Request, Response, Staff }
+import server/members { Member }
+import server/store
+import server/verbs { Verbs }
+import ./paging { Listing, Wanted, listing }
+import ./state { database }
+
+// The library calls those who have at least this role `Staff`. Here they're the operators, and a
+// provider's staff have no role. Every operator that an earlier release added has just this one.
+pub const lowest_role = 1
+
+pub fn add_routes(edit router: http.Router<Text>) {
+  router.read("GET /operators", list)
+  router.write("DELETE /operators/:id", remove)
+}
+
+// The library uses each name only once, so this doesn't bring back an operator who was removed.
+pub fn add_from_settings() {
+  role = find_operators().all().values().map(operator => operator.role + 1).max() else lowest_role
+  members.add_admin_from_env("OPERATOR_NAME", "OPERATOR_PASSWORD", database, role)
+}
+
+fn is_operator(member: Member) -> Bool { member.role >= lowest_role }
+
+// Returns them by id. It's a table, though not a saved one, so that it's paged as other lists are.
+fn find_operators() -> store.Table<Text, Member> {
+  var found = store.Table<Text, Member>()
+  for member in database.members().list().items {
+    if is_operator(member) { found.insert(member.id, member) }
+  }
+
+  found
+}
+
+data OperatorView is Json { id: Text, name: Text }
+
+fn list(_: Staff<Text>, wanted: Wanted) -> Listing<OperatorView> {
+  listing(find_operators()
+    .all()
+    .page(wanted.from, wanted.limit, (id, operator) => OperatorView { id, name: operator.name }))
+}
+
+fn remove(caller: Staff<Text>, request: Request, id: Str) -> Response {
+  database.write(request, caller, (_, tx) => {
+    if not is_operator(error.found(tx.members.get(id))) { fail error.new(404) }
+    members.remove_account(edit tx, id, members.as_staff(caller), database)
+    http.empty(204)
+  })
+}
