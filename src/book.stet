@@ -9,6 +9,7 @@ import ./job_audit { is_first, jobs_are_sound }
 import ./network { Change, Network, Refusal, Service }
 import ./orders { Order }
 import ./promises { carries_out, is_already_so, is_anothers, is_true_reason, own_service }
+import ./quotas { Quota }
 
 // A provider chooses its jobs' ids, so two providers may use the same one.
 pub type JobKey = (Text, Text)
@@ -76,9 +77,6 @@ pub Runs is jobs.Queue {
   Value = Run
   max_backlog_from_jobs = system.no_limit  // `Quota.unfinished` limits it.
 }
-
-// How many jobs each provider may have accepted in a day, and may have unfinished.
-pub data Quota { per_day: Int = 200_000, unfinished: Int = 100_000 }
 
 // Returns the midnight, in UTC, at which that day began.
 pub fn day_of(at: Moment) -> Moment { at.round_down(24h) }

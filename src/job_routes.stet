@@ -4,10 +4,11 @@ import settings
 import server/http { Request, Response }
 import server/verbs { Verbs }
 import ./access { Provider }
-import ./book { Quota, Stage, day_of }
+import ./book { Stage, day_of }
 import ./names { Name }
 import ./orders { Order }
 import ./paging { Listing, PageSize, listing }
+import ./quotas { Quota }
 import ./state { State, database }
 import ./views { JobView, job_view }
 

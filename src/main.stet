@@ -25,7 +25,6 @@ import server/members
 import server/saved_state
 import server/saved_state_disk
 import ./accounts
-import ./book { Quota }
 import ./catalog
 import ./controller
 import ./events
@@ -34,6 +33,7 @@ import ./keys
 import ./operators
 import ./privacy
 import ./providers
+import ./quotas
 import ./state { database }
 import ./terminals
 import ./worker
@@ -59,7 +59,7 @@ fn main() {
   system.private_file_modes()  // so that this machine's other users can't read what it saves
   host = settings.host("HOST") else "127.0.0.1"
   port = settings.port("PORT") else 8080
-  quota = Quota { per_day: settings.int("MAX_JOBS_PER_DAY", 1) else Quota {}.per_day }
+  quota = quotas.from_settings()
   http_config = http.Config {
     max_body: 65_536,
     staff_role: operators.lowest_role,
