@@ -21,7 +21,7 @@ Start them, on ports 8080 and 8081:
 The operator's account is made at the first start. `HOST` and `PORT` say where the service listens,
 and `DATA` where it saves (data/ by default). `MAX_JOBS_PER_DAY` is how many new jobs each provider
 may have accepted in a UTC day. It's 200,000 if it isn't set, and the service won't start if it's
-anything but a whole number of at least 1. Each job takes about 1.5 KB of disk, for good.
+anything but a whole number of at least 1. Each job takes up to about 1.5 KB of disk, for good.
 
 Now set up a port, a profile and a provider:
 

@@ -22,11 +22,11 @@ data Jobs is Json { items: List<Job> }
 data Terminal is Json { serial: Text }
 data Terminals is Json { items: List<Terminal> }
 
-fn check(holds: Bool, what: Str) {
+pub fn check(holds: Bool, what: Str) {
   if not holds { panic("expected that {what}") }
 }
 
-fn start(controller_port: net.Port) -> exec.Child {
+pub fn start(controller_port: net.Port) -> exec.Child {
   program = settings.program("PROGRAM") else panic("PROGRAM isn't set")
   options = exec.Start {
     output: :pipe,
@@ -53,7 +53,7 @@ fn client_with(url: Url, token: Str) -> web.Client {
   web.Client { site: web.site(url), auth: web.bearer_from_secret(token, url) }
 }
 
-fn log_in(url: Url, name: Str) -> web.Client {
+pub fn log_in(url: Url, name: Str) -> web.Client {
   client_with(url, web.Client { site: web.site(url) }.post_json<Token>("/login", login(name)).token)
 }
 
@@ -62,7 +62,7 @@ fn put(api: web.Client, path: Url, body: Str) {
 }
 
 // Returns a provider's script.
-fn set_up(url: Url, operator: web.Client) -> web.Client {
+pub fn set_up(url: Url, operator: web.Client) -> web.Client {
   put(operator, "/profiles/home", `{"mbps":100}`)
   limits = json.object()
     .put("first_onu_id", 0)
