@@ -1,7 +1,11 @@
 # Notes
 
 ## Open questions about the spec
-None.
+- May a provider keep an offer from being withdrawn? Today it nearly can, until the offer expires,
+  by queuing take-overs that the controller keeps rejecting: while each runs, the old provider gets
+  `terminal_busy`. Each counts toward the daily limit, and nothing else limits them.
+- Should the controller's reason for rejecting a take-over be hidden? Today the new provider is shown
+  it, as for any job, so a controller that quotes the command's `from` gives away the old profile.
 
 ## What must always hold
 1. A terminal has at most one terminal ID and one splitter port at a time, whichever way its serial
@@ -10,11 +14,18 @@ None.
 3. Sending a finished job again changes nothing, and sends nothing to the controller.
 4. The profiles on a port never add up to more than its capacity.
 5. By the time I'm told that my job failed, what it reserved is free again.
-6. No other provider can see or change my jobs and terminals, or stall my install with a backlog.
+6. No other provider can see or change my jobs and terminals, or stall my install with a backlog,
+   except that one I offer a terminal to sees its serial and port, and may take it over.
 7. A job that was accepted is never lost, and ends as the controller says that it did.
 8. No provider has more jobs accepted in a UTC day than the limit, even if they're sent at once, and
    no provider's jobs use up another's allowance.
 9. A removed operator can do nothing, and no removal leaves the service without an operator.
+10. A terminal changes provider only by its provider's standing offer to the one who takes it, and an
+    offer is used once at most.
+11. Through a switch, however it ends, the terminal has exactly one provider and keeps its ID and
+    splitter port, and the port is never oversold.
+12. The old provider is told exactly once of each terminal that it hands over, even through a crash.
+13. In a switch, neither provider learns the other's profile or job ids from the service.
 
 ## Other rules that a user would notice
 - A repeat is the same job id, for good. So an old activation that's sent again after a removal
@@ -26,7 +37,7 @@ None.
 - No answer from the controller isn't a failure, since it may have carried the command out. The job
   keeps its reservation and asks again until it's told, and nobody can cancel it meanwhile.
 - A shared port may show how full it is, by the ID and splitter port that a job gets and by its
-  refusals, but never whose terminals are on it.
+  refusals, but never whose terminals are on it. Only an offer tells that, of its one terminal.
 - Capacity is one figure in Mbit/s, as a profile is. Upstream and downstream aren't counted apart.
 - Nothing imports or compares the controller's terminals.
 - One provider's jobs for one serial run in the order that they were accepted, even after one fails.
@@ -37,14 +48,22 @@ None.
   `Retry-After` is ignored, since it may be about just one line card.
 - While many of a provider's commands keep failing, they're tried less often than that, and its own
   other jobs may wait minutes behind them.
-- A job gets the lowest free ID and splitter port. A reconfiguration keeps both.
+- A job gets the lowest free ID and splitter port. A reconfiguration or a take-over keeps both.
 - What's reserved counts as used. A job that finds no room fails at once, and doesn't wait for a
   reservation that might be released. A downgrade frees its capacity only once it's applied.
 - Activating a terminal that's in service with another port or profile fails. Use a move or a
   reconfiguration.
 - Another provider's terminal looks like none at all, except that activating it fails with
-  `serial_taken`. So removing it succeeds, with nothing changed. To switch providers, the old one
-  removes it first.
+  `serial_taken`. So removing it succeeds, with nothing changed. That's so even if it's on offer to
+  the caller, for every job but a take-over.
+- An offer expires by the server's clock, so one that has expired stands again if the clock is set
+  back. It belongs to its provider, and outlasts the key or the person that made it.
+- An offer stays listed while its take-over runs, even past its expiry. A take-over that's only
+  queued holds nothing, so the offer can still be withdrawn or replaced.
+- An offer may be made while the provider's own job runs on the terminal, and ends if that's a move
+  or a removal which is then applied. A move to the port that it's already on doesn't end one.
+- An offer to a bad provider gets 422, not 409, during a take-over. Offers don't count toward any
+  limit on jobs, and making, ending or failing to use one gives the other provider no event.
 - A serial is 1 to 64 letters and digits, in either case. Sixteen hex digits whose first eight spell
   four capital letters or digits are the same serial as those four characters and the last eight
   digits. The short form is the one that's shown and sent.
