@@ -134,7 +134,7 @@ pub fn Book.submit(
   claim (add_run called) == (result is :accepted(job) and is_first(self, key.0, job))
 
   claim every network: Network {
-    if jobs_are_sound(old self, network) and network.offers(order.action.value) {
+    if jobs_are_sound(old self, network) and network.knows(order.action.value) {
       jobs_are_sound(self, network)
     }
   }
@@ -185,7 +185,7 @@ pub fn Book.start(edit self, edit network: Network, edit tx: Tx, key: JobKey) ->
   // What `begin` requires is always so, and no job overtakes another in its line.
   claim before Network.begin(current, provider, serial, action) {
     if jobs_are_sound(old self, old network) {
-      current.offers(action)
+      current.knows(action)
         and current.pending.row(serial)?.provider != some(provider)
         and (old @jobs).row(key) is some(job)
         and is_first(old self, key.0, job)

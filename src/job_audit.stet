@@ -37,7 +37,7 @@ spec fn lines_are_sound(book: Book) -> Bool {
 // An unfinished job is in its line, and a running one is at the front with its change pending.
 spec fn job_is_sound(book: Book, network: Network, key: JobKey, job: Job) -> Bool {
   (serial, action) = (job.order.serial.text, job.order.action.value)
-  is_waiting = book.lines.row((key.0, serial, job.turn)) == some(key.1) and network.offers(action)
+  is_waiting = book.lines.row((key.0, serial, job.turn)) == some(key.1) and network.knows(action)
   match job.status {
     :succeeded(_) | :failed(_) => true
     :queued => is_waiting

@@ -23,7 +23,7 @@ pub fn add_routes(edit router: http.Router<Text>) {
 // Whatever depends on the terminal is decided when the job runs, since earlier jobs may change it.
 fn submit(provider: Provider, request: Request, id: Name, order: Order) -> Response {
   database.write(request, provider.caller, (state, tx) => {
-    if not state.network.offers(order.action.value) {
+    if not state.network.knows(order.action.value) {
       fail error.new(422, "There's no such port or profile.", code: "not_offered")
     }
 

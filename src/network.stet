@@ -49,7 +49,7 @@ pub fn Network.new() -> Network {
 // would change what's committed on every port that uses it.
 pub fn Network.define_profile(edit self, name: Str, profile: Profile) -> Bool {
   claim if is_sound(old self) { is_sound(self) }
-  claim identical(@pending, old @pending) and offers_as_much(self, old self)
+  claim identical(@pending, old @pending) and knows_as_much(self, old self)
 
   if @profiles.get(name) is some(existing) { return existing == profile }
   @profiles.insert(name, profile)
@@ -59,7 +59,7 @@ pub fn Network.define_profile(edit self, name: Str, profile: Profile) -> Bool {
 // Adds a port or changes its limits. Returns false if what's held on it doesn't fit them.
 pub fn Network.define_port(edit self, name: Str, limits: Limits) -> Bool {
   claim if is_sound(old self) { is_sound(self) }
-  claim identical(@pending, old @pending) and offers_as_much(self, old self)
+  claim identical(@pending, old @pending) and knows_as_much(self, old self)
 
   var port = @ports.get(name) else Port(limits)
   if not port.resize(limits) { return false }
@@ -69,7 +69,7 @@ pub fn Network.define_port(edit self, name: Str, limits: Limits) -> Bool {
 
 // Returns false if the action names a port or a profile that doesn't exist. Neither is ever
 // removed.
-pub fn Network.offers(self, action: Action) -> Bool {
+pub fn Network.knows(self, action: Action) -> Bool {
   match action {
     :activate(target) => @ports.has(target.port) and @profiles.has(target.profile)
     :reconfigure(new) => @profiles.has(new.profile)
@@ -78,7 +78,7 @@ pub fn Network.offers(self, action: Action) -> Bool {
   }
 }
 
-pub spec fn offers_as_much(now: Network, before: Network) -> Bool {
+pub spec fn knows_as_much(now: Network, before: Network) -> Bool {
   every name: Text {
     (before.ports.row(name) is none or now.ports.row(name) is not none)
       and (before.profiles.row(name) is none or now.profiles.row(name) is not none)
@@ -99,14 +99,14 @@ pub type Start = already_so(Service?) | refused(Refusal) | reserved(Change)
 
 // Reserves what the action needs. The terminal keeps what it has until the change is committed.
 pub fn Network.begin(edit self, provider: Str, serial: Str, action: Action) -> Start {
-  require @offers(action)
+  require @knows(action)
 
   // A provider's jobs for one serial run one at a time.
   require @pending.get(serial)?.provider != some(provider)
   claim if is_sound(old self) { is_sound(self) }
   claim if result is not :reserved(_) { identical(self, old self) }
   claim identical(@terminals, old @terminals)
-  claim @pending.differs_only_at(old @pending, serial) and offers_as_much(self, old self)
+  claim @pending.differs_only_at(old @pending, serial) and knows_as_much(self, old self)
 
   // Nobody begins a change to another provider's terminal.
   claim if result is :reserved(_) and @terminals.row(serial) is some(terminal) {
@@ -170,7 +170,7 @@ pub unique type Reservation { pub readonly serial: Text, pub readonly change: Ch
 pub fn Network.take_pending(edit self, serial: Str) -> Reservation {
   claim result.serial == serial and not @pending.has(serial)
   claim (old @pending).row(serial) == some(result.change)
-  claim @pending.differs_only_at(old @pending, serial) and offers_as_much(self, old self)
+  claim @pending.differs_only_at(old @pending, serial) and knows_as_much(self, old self)
   claim if is_sound(old self) { is_sound_with(self, result.serial, result.change) }
 
   change = @pending.get(serial) else panic("a running job has a pending change")
@@ -187,7 +187,7 @@ pub fn Network.commit(edit self, take reservation: Reservation) -> Service? {
   }
 
   claim @terminals.differs_only_at(old @terminals, reservation.serial)
-  claim identical(@pending, old @pending) and offers_as_much(self, old self)
+  claim identical(@pending, old @pending) and knows_as_much(self, old self)
 
   Reservation { serial, change } = take reservation
   match change.to {
@@ -203,7 +203,7 @@ pub fn Network.commit(edit self, take reservation: Reservation) -> Service? {
 pub fn Network.release(edit self, take reservation: Reservation) {
   claim if is_sound_with(old self, reservation.serial, reservation.change) { is_sound(self) }
   claim identical(@terminals, old @terminals)
-  claim identical(@pending, old @pending) and offers_as_much(self, old self)
+  claim identical(@pending, old @pending) and knows_as_much(self, old self)
 
   Reservation { serial, change } = take reservation
   @free_unused(serial, kept: change.from, dropped: change.to)
