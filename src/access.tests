@@ -7,6 +7,7 @@ import ./scenes {
   activate, add_provider, add_staff, log_in, make_key, move, reconfigure, remove, run_job,
   restart_as, script_with, set_up_network, with_first_operator,
 }
+import ./switch_scenes
 
 // Each test starts many servers, so this controller remembers nothing.
 shared type Forgetful {}
@@ -46,6 +47,9 @@ fn set_up_provider(name: Str) -> Customer {
   ]
   for i, body in bodies { _ = run_job(script, "{name}-job-{i}", body) }
 
+  _ = operator.post("/providers", json.object().put("name", "{name}-partner").finish())
+  _ = switch_scenes.offer(script, serial, "{name}-partner")
+
   spare_id = add_staff(operator, name, "{name}-spare").text_at("id")
   spare_key = make_key(staff)
   Customer {
@@ -71,7 +75,11 @@ fn set_up_provider(name: Str) -> Customer {
 
 test "each route keeps providers apart" {
   set_time_limit(5m)
-  access_test.run(with_server, set_up_provider)
+
+  // Providers' names aren't secret, and any of them may be made an offer.
+  access_test.run(with_server, set_up_provider, [
+    :shared_input("PUT /terminals/:serial/offer", "to"),
+  ])
 }
 
 test "no sequence of requests breaks a rule" (seed: request_search.Seed) {

@@ -2,7 +2,7 @@
 // its own slots apart and within its limits, and this carries that over to the terminals.
 //
 // It shares no code with network.stet, so that one slip can't change both.
-import ./network { Change, Network, Service, Terminal }
+import ./network { Change, Network, Offer, Service, Terminal }
 import ./ports { Slot }
 
 // Every serial is accounted for on every port.
@@ -28,6 +28,7 @@ spec fn serial_is_sound(network: Network, serial: Str, change: Change?) -> Bool 
   has_its_profile(network, terminal?.service)
     and has_its_profile(network, change?.to)
     and starts_from(change, terminal)
+    and is_owners(network.offers.row(serial), terminal)
     and every port: Text {
       accounts_for(port, network.ports.row(port)?.slots.get(serial), terminal?.service, change?.to)
     }
@@ -46,6 +47,15 @@ fn starts_from(change: Change?, terminal: Terminal?) -> Bool {
     some(owned) => pending.provider == owned.provider and pending.from == some(owned.service)
     none => pending.from is none
   }
+}
+
+// An offer is from its terminal's provider to another, and names the port that the terminal is on.
+fn is_owners(offer: Offer?, terminal: Terminal?) -> Bool {
+  made = offer else return true
+  terminal is some(owned)
+    and made.from == owned.provider
+    and made.to != owned.provider
+    and made.port == owned.service.port
 }
 
 // A port holds for a serial exactly what it has in service there or reserved there. If it has both,
@@ -70,6 +80,7 @@ pub fn holds_since(before: Network, after: Network) -> Bool {
     and after.pending.all_changes(before.pending, (serial, was, now) => {
       holds_at(after, serial, [was?.to, now?.to])
     })
+    and after.offers.all_changes(before.offers, (serial, _, _) => holds_at(after, serial, []))
     and after.ports.all_changes(before.ports, (name, was, now) => {
       (old_slots, new_slots) = (was?.slots else Map(), now?.slots else Map())
       old_slots.all(
@@ -80,6 +91,7 @@ pub fn holds_since(before: Network, after: Network) -> Bool {
 
 fn holds_at(network: Network, serial: Str, services: [Service?]) -> Bool {
   starts_from(network.pending.get(serial), network.terminals.get(serial))
+    and is_owners(network.offers.get(serial), network.terminals.get(serial))
     and services.all(
       service => service is not some(placed) or holds_on(network, serial, placed.port)
     )

@@ -30,6 +30,7 @@ import ./controller
 import ./events
 import ./job_routes
 import ./keys
+import ./offers
 import ./operators
 import ./privacy
 import ./providers
@@ -46,6 +47,7 @@ fn add_routes(edit router: http.Router<Text>) {
   keys.add_routes(edit router)
   job_routes.add_routes(edit router)
   terminals.add_routes(edit router)
+  offers.add_routes(edit router)
   events.add_routes(edit router)
   router.background(() => worker.run())
   router.health("/healthz", () => true)

@@ -27,13 +27,30 @@ pub TerminalIndexes is store.Indexes<Text, Terminal> {
 // `from` is none for an activation, and `to` is none for a removal.
 pub data Change { provider: Text, from: Service?, to: Service? }
 
-// `terminals` and `pending` are keyed by serial, so a serial has at most one of each.
+// A provider's consent to another's taking its terminal over. Nothing removes one as it expires,
+// so test that at each use.
+pub data Offer { port: Name, from: Text, to: Text, expires_at: Moment }
+pub data OfferIndexes { party: store.Index<Text> }
+
+pub OfferIndexes is store.Indexes<Text, Offer> {
+  fn add_keys(edit self, _serial: Text, offer: Offer) {
+    @party.add(offer.from)
+    @party.add(offer.to)
+  }
+}
+
+const offer_lifetime = 24h * 30
+
+pub fn Offer.has_expired(self, now: Moment) -> Bool { now >= @expires_at }
+
+// `terminals`, `pending` and `offers` are keyed by serial, so a serial has at most one of each.
 pub type Network {
   pub readonly profiles: store.Table<Text, Profile> = store.Table(),
   pub readonly ports: store.Table<Text, Port> = store.Table(),
   pub readonly terminals: store.Table<Text, Terminal, store.InMemory, TerminalIndexes> =
     store.Table(),
   pub readonly pending: store.Table<Text, Change> = store.Table(),
+  pub readonly offers: store.Table<Text, Offer, store.InMemory, OfferIndexes> = store.Table(),
 }
 
 pub Network is store.Tables { may edit }
@@ -92,6 +109,29 @@ pub fn Network.service_of(self, provider: Str, serial: Str) -> Service? {
 
   terminal = try @terminals.get(serial)
   if terminal.provider == provider { terminal.service } else { none }
+}
+
+// Replaces any earlier offer of the terminal.
+pub fn Network.make_offer(edit self, provider: Str, serial: Str, to: Str, now: Moment) -> Offer {
+  require to != provider
+  claim if is_sound(old self) { is_sound(self) }
+  claim identical(self, Network { ..old self, offers: @offers })
+  claim @offers.differs_only_at(old @offers, serial) and @offers.row(serial) == some(result)
+  claim result.from == provider and result.to == to and result.expires_at == now + 720h
+
+  service = @service_of(provider, serial) else panic("only its provider offers a terminal")
+  offer = Offer { port: service.port, from: provider, to, expires_at: now + offer_lifetime }
+  @offers.put(serial, offer)
+  offer
+}
+
+pub fn Network.withdraw_offer(edit self, provider: Str, serial: Str) {
+  require @service_of(provider, serial) is not none
+  claim if is_sound(old self) { is_sound(self) }
+  claim identical(self, Network { ..old self, offers: @offers })
+  claim @offers.differs_only_at(old @offers, serial) and @offers.row(serial) is none
+
+  @offers.remove(serial)
 }
 
 pub type Refusal = misfit(Misfit) | shortage(Shortage) | serial_taken
@@ -178,7 +218,8 @@ pub fn Network.take_pending(edit self, serial: Str) -> Reservation {
   Reservation { serial, change }
 }
 
-// Gives the terminal what was reserved, frees what it had before, and returns its new service.
+// Gives the terminal what was reserved, frees what it had before, and returns its new service. Only
+// a reconfiguration leaves its offer standing.
 pub fn Network.commit(edit self, take reservation: Reservation) -> Service? {
   claim if is_sound_with(old self, reservation.serial, reservation.change) { is_sound(self) }
   claim result == reservation.change.to and @terminals.row(reservation.serial)?.service == result
@@ -195,6 +236,7 @@ pub fn Network.commit(edit self, take reservation: Reservation) -> Service? {
     none => @terminals.remove(serial)
   }
 
+  if change.to?.port != change.from?.port { @offers.remove(serial) }
   @free_unused(serial, kept: change.to, dropped: change.from)
   change.to
 }

@@ -168,3 +168,16 @@ test "the audit notices a port that disagrees with the terminals" {
     network.pending.put("a", Change { provider: "bolt", from: terminal.service, to: none })
   })
 }
+
+test "the audit notices an offer that isn't its terminal's" {
+  offer = Offer { port: "ids", from: "acme", to: "bolt", expires_at: Moment.epoch() }
+  expect passes_audit((network, _) => network.offers.put("a", offer))
+  expect not passes_audit((network, _) => network.offers.put("b", offer))
+
+  wrong = each(
+    Offer { ..offer, from: "third" },
+    Offer { ..offer, to: "acme" },
+    Offer { ..offer, port: "legs" },
+  )
+  expect not passes_audit((network, _) => network.offers.put("a", wrong))
+}

@@ -1,0 +1,63 @@
+// The routes with which a provider offers a terminal to another, who can then take it over by a
+// job.
+import error
+import json { Json }
+import server/http { Request, Response }
+import server/verbs { Verbs }
+import ./access { Provider }
+import ./network { Offer }
+import ./orders { Serial }
+import ./paging { Listing, Wanted, listing }
+import ./state { database }
+
+pub fn add_routes(edit router: http.Router<Text>) {
+  router.with(access.keys_too, group => {
+    group.write("PUT /terminals/:serial/offer", make_offer)
+    group.write("DELETE /terminals/:serial/offer", withdraw_offer)
+    group.read("GET /offers", list)
+  })
+}
+
+// `to` isn't a Name, so that any text that names no provider gets the same refusal.
+data NewOffer is Json { to: Text }
+data OfferView is Json { serial: Text, port: Text, from: Text, to: Text, expires_at: Moment }
+
+fn offer_view(serial: Str, offer: Offer) -> OfferView {
+  OfferView {
+    serial,
+    port: offer.port,
+    from: offer.from,
+    to: offer.to,
+    expires_at: offer.expires_at,
+  }
+}
+
+fn make_offer(provider: Provider, request: Request, serial: Serial, new: NewOffer) -> Response {
+  database.write(request, provider.caller, (state, tx) => {
+    _ = error.found(state.network.service_of(provider.name, serial.text))
+    if new.to == provider.name or not state.providers.has(new.to) {
+      fail error.new(422, "An offer has to be to another provider.", code: "bad_provider")
+    }
+
+    offer = state.network.make_offer(provider.name, serial.text, new.to, tx.now)
+    http.json_of(200, offer_view(serial.text, offer))
+  })
+}
+
+fn withdraw_offer(provider: Provider, request: Request, serial: Serial) -> Response {
+  database.write(request, provider.caller, (state, _) => {
+    _ = error.found(state.network.service_of(provider.name, serial.text))
+    state.network.withdraw_offer(provider.name, serial.text)
+    http.empty(204)
+  })
+}
+
+fn list(provider: Provider, request: Request, wanted: Wanted) -> Listing<OfferView> {
+  now = Clock.now()
+  database.read(request, state => {
+    rows = state.network.offers.all_with_key(it => it.party, provider.name)
+    listing(rows.page<OfferView>(wanted.from, wanted.limit, (serial, offer) => {
+      if offer.has_expired(now) { none } else { offer_view(serial, offer) }
+    }))
+  })
+}
