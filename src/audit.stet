@@ -29,6 +29,7 @@ spec fn serial_is_sound(network: Network, serial: Str, change: Change?) -> Bool 
     and has_its_profile(network, change?.to)
     and starts_from(change, terminal)
     and is_owners(network.offers.row(serial), terminal)
+    and has_its_offer(change, network.offers.row(serial))
     and every port: Text {
       accounts_for(port, network.ports.row(port)?.slots.get(serial), terminal?.service, change?.to)
     }
@@ -40,11 +41,12 @@ spec fn has_its_profile(network: Network, service: Service?) -> Bool {
   }
 }
 
-// A pending change is its owner's, and starts from what the terminal has.
+// A pending change starts from what the terminal has, and from the provider that has it.
 fn starts_from(change: Change?, terminal: Terminal?) -> Bool {
   pending = change else return true
   match terminal {
-    some(owned) => pending.provider == owned.provider and pending.from == some(owned.service)
+    some(owned) => (pending.from_provider else pending.provider) == owned.provider
+      and pending.from == some(owned.service)
     none => pending.from is none
   }
 }
@@ -56,6 +58,13 @@ fn is_owners(offer: Offer?, terminal: Terminal?) -> Bool {
     and made.from == owned.provider
     and made.to != owned.provider
     and made.port == owned.service.port
+}
+
+// For as long as a take-over is pending, it has the offer to its provider, and stays on that port.
+fn has_its_offer(change: Change?, offer: Offer?) -> Bool {
+  pending = change else return true
+  pending.from_provider is none
+    or (offer is some(made) and made.to == pending.provider and pending.to?.port == some(made.port))
 }
 
 // A port holds for a serial exactly what it has in service there or reserved there. If it has both,
@@ -92,6 +101,7 @@ pub fn holds_since(before: Network, after: Network) -> Bool {
 fn holds_at(network: Network, serial: Str, services: [Service?]) -> Bool {
   starts_from(network.pending.get(serial), network.terminals.get(serial))
     and is_owners(network.offers.get(serial), network.terminals.get(serial))
+    and has_its_offer(network.pending.get(serial), network.offers.get(serial))
     and services.all(
       service => service is not some(placed) or holds_on(network, serial, placed.port)
     )

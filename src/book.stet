@@ -8,7 +8,9 @@ import ./audit { is_sound }
 import ./job_audit { is_first, jobs_are_sound }
 import ./network { Change, Network, Refusal, Service }
 import ./orders { Order }
-import ./promises { carries_out, is_already_so, is_anothers, is_true_reason, own_service }
+import ./promises {
+  carries_out, is_already_so, is_anothers, is_offered, is_true_reason, own_service,
+}
 import ./quotas { Quota }
 
 // A provider chooses its jobs' ids, so two providers may use the same one.
@@ -183,7 +185,7 @@ pub fn Book.start(edit self, edit network: Network, edit tx: Tx, key: JobKey) ->
   claim if result is none { identical(network, old network) }
 
   // What `begin` requires is always so, and no job overtakes another in its line.
-  claim before Network.begin(current, provider, serial, action) {
+  claim before Network.begin(current, provider, serial, action, _) {
     if jobs_are_sound(old self, old network) {
       current.knows(action)
         and current.pending.row(serial)?.provider != some(provider)
@@ -192,9 +194,12 @@ pub fn Book.start(edit self, edit network: Network, edit tx: Tx, key: JobKey) ->
     }
   }
 
-  // A job only ever starts on its own provider's terminal.
+  // A job only ever starts on its own provider's terminal, or to take up a standing offer.
   claim if (old @jobs).row(key) is some(job) and job.status is :queued and result is not none {
-    network.terminals.row(job.order.serial.text) is not some(terminal) or terminal.provider == key.0
+    network.terminals.row(job.order.serial.text) is not some(terminal)
+      or terminal.provider == key.0
+      or (job.order.action.value is :take_over(_)
+        and is_offered(network, key.0, job.order.serial.text, old tx.now))
   }
 
   // A job that has finished changes nothing and has nothing to send.
@@ -213,10 +218,10 @@ pub fn Book.start(edit self, edit network: Network, edit tx: Tx, key: JobKey) ->
         and success == Success { changed: false, service: own }
       some(:failed(:refused(refusal))) => result is none
         and not is_already_so(action, own)
-        and is_true_reason(refusal, old network, key.0, serial, action)
+        and is_true_reason(refusal, old network, key.0, serial, action, old tx.now)
       some(:running) => result is some(command)
         and carries_out(command.change, action)
-        and command.change.from == own
+        and command.change.from == network.terminals.row(serial)?.service
         and command.change.provider == key.0
       else => false
     }
@@ -251,7 +256,7 @@ pub fn Book.start(edit self, edit network: Network, edit tx: Tx, key: JobKey) ->
       Command { order: job.order, change }
     }
     // allow(slow-guard): it's three lookups, and only rows that were damaged could fail it.
-    :queued => match network.begin(provider, serial, job.order.action.value) {
+    :queued => match network.begin(provider, serial, job.order.action.value, tx.now) {
       :reserved(change) => {
         @set_status(edit tx, key, job, :running)
         Command { order: job.order, change }
@@ -290,13 +295,22 @@ pub fn Book.settle(edit self, edit network: Network, edit tx: Tx, key: JobKey, a
   claim if answer is :rejected(_) {
     @jobs.row(key)?.status is some(:failed(_))
       and identical(network.terminals, old network.terminals)
+      and identical(network.offers, old network.offers)
   }
 
-  // A job that succeeds leaves its provider with what it ordered, and takes nobody's terminal.
+  // A job that succeeds leaves its provider with what it ordered. Only a take-over takes anyone's
+  // terminal, and it uses up that provider's offer to its own.
   claim if answer is :applied and is_sound(old network) and jobs_are_sound(old self, old network) {
     (old @jobs).row(key) is some(job)
       and is_already_so(job.order.action.value, own_service(network, key.0, job.order.serial.text))
-      and not is_anothers(old network, key.0, job.order.serial.text)
+      and if job.order.action.value is :take_over(_) {
+        (old network.offers).row(job.order.serial.text) is some(offer)
+          and (old network.terminals).row(job.order.serial.text)?.provider == some(offer.from)
+          and offer.to == key.0
+          and network.offers.row(job.order.serial.text) is none
+      } else {
+        not is_anothers(old network, key.0, job.order.serial.text)
+      }
   }
 
   // However it ends, it hands its place to the next in line.

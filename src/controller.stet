@@ -16,6 +16,7 @@ data Message is Json {
   id: Text,
   action: Text,
   provider: Text,
+  from_provider: Text?,
   serial: Text,
   from: Line?,
   to: Line?,
@@ -44,6 +45,7 @@ pub fn Controller.send(self, id: Str, command: Command) -> Answer {
     id,
     action: command.order.action.value.name(),
     provider: command.change.provider,
+    from_provider: command.change.from_provider,
     serial: command.order.serial.text,
     from: command.change.from.map(service => line(service)),
     to: command.change.to.map(service => line(service)),

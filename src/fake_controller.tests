@@ -9,6 +9,7 @@ data Message is Json {
   id: Text,
   action: Text,
   provider: Text,
+  from_provider: Text?,
   serial: Text,
   from: Line?,
   to: Line?,
@@ -20,9 +21,12 @@ data Try { provider: Text, ends: Moment }
 // It rejects the serials that start with "BAD", and every command for a port called "dark". It
 // responds with `stuck_response` for those that start with "STUCK", and too late for "HUNG".
 pub shared type FakeController {
-  pub lines: Map<Text, Line> = Map(),  // by serial
-  pub log: List<Text> = [],            // each command, once
-  bodies: Map<Text, Text> = Map(),     // by the command's id
+  pub lines: Map<Text, Line> = Map(),   // by serial
+  pub owners: Map<Text, Text> = Map(),  // by serial
+  pub log: List<Text> = [],             // each command, once
+  bodies: Map<Text, Text> = Map(),      // by the command's id
+  rejected_ids: Set<Text> = Set(),
+  is_rejecting: Bool = false,
   delay: Duration,
   stuck_response: FakeResponse = FakeResponse { status: 500 },
   open: List<Try> = [],
@@ -37,6 +41,9 @@ pub fn FakeController.respond_to_stuck(edit self, take response: FakeResponse) {
   @stuck_response = response
 }
 
+// While this is set, it rejects every command that it hasn't answered before.
+pub fn FakeController.set_rejecting(edit self, is_rejecting: Bool) { @is_rejecting = is_rejecting }
+
 pub FakeController is Peers {
   fn respond(edit self, request: PeerRequest) -> FakeResponse {
     expect request.route == ["POST", "commands"]
@@ -50,24 +57,43 @@ pub FakeController is Peers {
 
     if message.serial.starts_with("STUCK") { return @stuck_response }
     if message.serial.starts_with("HUNG") { return FakeResponse { status: 500, delay_ms: 60_000 } }
-    is_rejected = message.serial.starts_with("BAD") or message.to?.port == "dark"
 
     if @bodies.get(message.id) is some(earlier) {
       expect earlier == request.body
     } else {
       @bodies[message.id] = request.body
       @log.push("{message.action} {message.serial}")
-      expect @lines.get(message.serial) == message.from and message.to != message.from
-      if not is_rejected { apply(edit @lines, message) }
+      expect @lines.get(message.serial) == message.from
+      check_owner(message, @owners.get(message.serial))
+      if @is_rejecting or message.serial.starts_with("BAD") or message.to?.port == "dark" {
+        @rejected_ids.add(message.id)
+      } else {
+        apply(edit @lines, message)
+        @owners[message.serial] = message.provider
+      }
     }
 
-    body = if is_rejected {
+    body = if @rejected_ids.has(message.id) {
       `{"result":"rejected","reason":"no light"}`
     } else {
       `{"result":"applied"}`
     }
 
     FakeResponse { body, delay_ms: @delay.ms() }
+  }
+}
+
+// A take-over changes a line's provider and leaves it in its place. Any other command is from the
+// line's own provider, and changes it.
+fn check_owner(message: Message, owner: Str?) {
+  if message.action == "take_over" {
+    expect message.from_provider == owner and owner != some(message.provider)
+    expect message.from is some(from)
+      and message.to is some(to)
+      and to == Line { ..from, profile: to.profile, mbps: to.mbps }
+  } else {
+    expect message.from_provider is none and message.to != message.from
+    expect message.from is none or owner == some(message.provider)
   }
 }
 

@@ -8,7 +8,7 @@ import ./audit { is_sound, is_sound_with }
 import ./names { Name }
 import ./orders { Action, Misfit, Target }
 import ./ports { Limits, Mbps, Port, Shortage, Slot }
-import ./promises { carries_out, is_already_so, is_true_reason, own_service }
+import ./promises { carries_out, is_already_so, is_offered, is_true_reason, own_service }
 
 pub data Profile { mbps: Mbps }
 
@@ -24,8 +24,9 @@ pub TerminalIndexes is store.Indexes<Text, Terminal> {
   fn add_keys(edit self, _serial: Text, terminal: Terminal) { @provider.add(terminal.provider) }
 }
 
-// `from` is none for an activation, and `to` is none for a removal.
-pub data Change { provider: Text, from: Service?, to: Service? }
+// `from` is none for an activation, and `to` is none for a removal. In a take-over, the terminal is
+// `from_provider`'s until the change is committed.
+pub data Change { provider: Text, from: Service?, to: Service?, from_provider: Text? = none }
 
 // A provider's consent to another's taking its terminal over. Nothing removes one as it expires,
 // so test that at each use.
@@ -89,7 +90,7 @@ pub fn Network.define_port(edit self, name: Str, limits: Limits) -> Bool {
 pub fn Network.knows(self, action: Action) -> Bool {
   match action {
     :activate(target) => @ports.has(target.port) and @profiles.has(target.profile)
-    :reconfigure(new) => @profiles.has(new.profile)
+    :reconfigure(new) | :take_over(new) => @profiles.has(new.profile)
     :move(new) => @ports.has(new.port)
     :remove => true
   }
@@ -111,9 +112,14 @@ pub fn Network.service_of(self, provider: Str, serial: Str) -> Service? {
   if terminal.provider == provider { terminal.service } else { none }
 }
 
+// While this is so, the terminal's offer is in use. It can't change, and its expiry doesn't count.
+pub fn Network.is_being_taken_over(self, serial: Str) -> Bool {
+  @pending.get(serial)?.from_provider is not none
+}
+
 // Replaces any earlier offer of the terminal.
 pub fn Network.make_offer(edit self, provider: Str, serial: Str, to: Str, now: Moment) -> Offer {
-  require to != provider
+  require to != provider and not @is_being_taken_over(serial)
   claim if is_sound(old self) { is_sound(self) }
   claim identical(self, Network { ..old self, offers: @offers })
   claim @offers.differs_only_at(old @offers, serial) and @offers.row(serial) == some(result)
@@ -126,7 +132,7 @@ pub fn Network.make_offer(edit self, provider: Str, serial: Str, to: Str, now: M
 }
 
 pub fn Network.withdraw_offer(edit self, provider: Str, serial: Str) {
-  require @service_of(provider, serial) is not none
+  require @service_of(provider, serial) is not none and not @is_being_taken_over(serial)
   claim if is_sound(old self) { is_sound(self) }
   claim identical(self, Network { ..old self, offers: @offers })
   claim @offers.differs_only_at(old @offers, serial) and @offers.row(serial) is none
@@ -134,23 +140,27 @@ pub fn Network.withdraw_offer(edit self, provider: Str, serial: Str) {
   @offers.remove(serial)
 }
 
-pub type Refusal = misfit(Misfit) | shortage(Shortage) | serial_taken
+pub type Refusal = misfit(Misfit) | shortage(Shortage) | serial_taken | no_offer | terminal_busy
 pub type Start = already_so(Service?) | refused(Refusal) | reserved(Change)
 
 // Reserves what the action needs. The terminal keeps what it has until the change is committed.
-pub fn Network.begin(edit self, provider: Str, serial: Str, action: Action) -> Start {
+pub fn Network.begin(edit self, provider: Str, serial: Str, action: Action, now: Moment) -> Start {
   require @knows(action)
 
   // A provider's jobs for one serial run one at a time.
   require @pending.get(serial)?.provider != some(provider)
   claim if is_sound(old self) { is_sound(self) }
   claim if result is not :reserved(_) { identical(self, old self) }
-  claim identical(@terminals, old @terminals)
+  claim identical(@terminals, old @terminals) and identical(@offers, old @offers)
   claim @pending.differs_only_at(old @pending, serial) and knows_as_much(self, old self)
 
-  // Nobody begins a change to another provider's terminal.
-  claim if result is :reserved(_) and @terminals.row(serial) is some(terminal) {
-    terminal.provider == provider
+  // Nobody begins a change to another provider's terminal, except to take up a standing offer.
+  claim if result is :reserved(change) and @terminals.row(serial) is some(terminal) {
+    if action is :take_over(_) {
+      is_offered(self, provider, serial, now) and change.from_provider == some(terminal.provider)
+    } else {
+      terminal.provider == provider
+    }
   }
 
   // An action is refused only for a reason that's true, so one that fits is always reserved.
@@ -159,37 +169,63 @@ pub fn Network.begin(edit self, provider: Str, serial: Str, action: Action) -> S
   claim match result {
     :already_so(service) => service == own
     :refused(refusal) => if is_sound(old self) {
-      is_true_reason(refusal, old self, provider, serial, action)
+      is_true_reason(refusal, old self, provider, serial, action, now)
     }
     :reserved(change) => carries_out(change, action)
       and change.provider == provider
-      and change.from == own
+      and change.from == @terminals.row(serial)?.service
       and (old @pending).row(serial) is none
       and @pending.row(serial) == some(change)
   }
 
-  // Only an activation can tell another provider's terminal from none.
-  claim if own is none and action is not :activate(_) {
-    if action is :remove {
-      result is :already_so(none)
-    } else {
-      result is :refused(:misfit(:not_active))
+  // Without an offer, only an activation can tell another provider's terminal from none.
+  claim if own is none {
+    match action {
+      :activate(_) => true
+      :remove => result is :already_so(none)
+      :reconfigure(_) | :move(_) => result is :refused(:misfit(:not_active))
+      :take_over(_) => is_offered(self, provider, serial, now) or result is :refused(:no_offer)
     }
   }
 
   from = @service_of(provider, serial)
+  if from is none and action is :take_over(new) {
+    return @begin_take_over(provider, serial, new.profile, now)
+  }
+
   current = from?.target()
   wanted = action.target(current) catch misfit { return :refused(:misfit(misfit)) }
   if wanted == current { return :already_so(from) }
-  if @pending.has(serial) or (from is none and @terminals.has(serial)) {
+  if from is none and (@pending.has(serial) or @terminals.has(serial)) {
     return :refused(:serial_taken)
   }
+
+  if @pending.has(serial) { return :refused(:terminal_busy) }
 
   var change = Change { provider, from, to: none }
   if wanted is some(target) {
     change.to = @reserve(serial, target) catch shortage { return :refused(:shortage(shortage)) }
   }
 
+  @pending.insert(serial, change)
+  :reserved(change)
+}
+
+fn Network.begin_take_over(
+  edit self,
+  provider: Str,
+  serial: Str,
+  profile: Name,
+  now: Moment,
+) -> Start {
+  offer = @offers.get(serial) else return :refused(:no_offer)
+  if offer.to != provider or offer.has_expired(now) { return :refused(:no_offer) }
+  if @pending.has(serial) { return :refused(:terminal_busy) }
+
+  terminal = @terminals.get(serial) else panic("an offer ends with its terminal")
+  target = Target { port: terminal.service.port, profile }
+  to = @reserve(serial, target) catch shortage { return :refused(:shortage(shortage)) }
+  change = Change { provider, from: terminal.service, to, from_provider: terminal.provider }
   @pending.insert(serial, change)
   :reserved(change)
 }
@@ -236,7 +272,10 @@ pub fn Network.commit(edit self, take reservation: Reservation) -> Service? {
     none => @terminals.remove(serial)
   }
 
-  if change.to?.port != change.from?.port { @offers.remove(serial) }
+  if change.from_provider is not none or change.to?.port != change.from?.port {
+    @offers.remove(serial)
+  }
+
   @free_unused(serial, kept: change.to, dropped: change.from)
   change.to
 }

@@ -91,6 +91,8 @@ fn Start.word(self) -> Text {
     :already_so(_) => "already_so"
     :reserved(_) => "reserved"
     :refused(:serial_taken) => "serial_taken"
+    :refused(:no_offer) => "no_offer"
+    :refused(:terminal_busy) => "terminal_busy"
     :refused(:misfit(misfit)) => misfit.name
     :refused(:shortage(shortage)) => shortage.name
   }
@@ -102,7 +104,7 @@ fn compare_with_model(steps: [Step]) {
     before = copy network
     match step {
       :begin(who, serial, wish) => if model.busy.get(serial) != some(who) {
-        start = network.begin(who.name, serial.name, wish.action())
+        start = network.begin(who.name, serial.name, wish.action(), Moment.epoch())
         expect start.word() == model.begin(who, serial, wish)
       }
       :commit(serial) => if model.busy.has(serial) {
@@ -146,7 +148,7 @@ test "it also agrees when a port starts out full" (port: TestPort, steps: List<S
 // Returns whether the audit passes an edit that goes round this module's functions.
 fn passes_audit(make_edit: fn(edit Network, Terminal)) -> Bool {
   var before = small_network()
-  _ = before.begin("acme", "a", Wish.activate(:ids, :slow).action())
+  _ = before.begin("acme", "a", Wish.activate(:ids, :slow).action(), Moment.epoch())
   service = before.commit(before.take_pending("a")) else panic("it's an activation")
   var after = copy before
   make_edit(edit after, Terminal { provider: "acme", service })

@@ -39,6 +39,7 @@ fn make_offer(provider: Provider, request: Request, serial: Serial, new: NewOffe
       fail error.new(422, "An offer has to be to another provider.", code: "bad_provider")
     }
 
+    if state.network.is_being_taken_over(serial.text) { fail terminal_busy() }
     offer = state.network.make_offer(provider.name, serial.text, new.to, tx.now)
     http.json_of(200, offer_view(serial.text, offer))
   })
@@ -47,9 +48,14 @@ fn make_offer(provider: Provider, request: Request, serial: Serial, new: NewOffe
 fn withdraw_offer(provider: Provider, request: Request, serial: Serial) -> Response {
   database.write(request, provider.caller, (state, _) => {
     _ = error.found(state.network.service_of(provider.name, serial.text))
+    if state.network.is_being_taken_over(serial.text) { fail terminal_busy() }
     state.network.withdraw_offer(provider.name, serial.text)
     http.empty(204)
   })
+}
+
+fn terminal_busy() -> error.Error {
+  error.conflict("This terminal is being taken over.", code: "terminal_busy")
 }
 
 fn list(provider: Provider, request: Request, wanted: Wanted) -> Listing<OfferView> {
@@ -57,7 +63,8 @@ fn list(provider: Provider, request: Request, wanted: Wanted) -> Listing<OfferVi
   database.read(request, state => {
     rows = state.network.offers.all_with_key(it => it.party, provider.name)
     listing(rows.page<OfferView>(wanted.from, wanted.limit, (serial, offer) => {
-      if offer.has_expired(now) { none } else { offer_view(serial, offer) }
+      stands = not offer.has_expired(now) or state.network.is_being_taken_over(serial)
+      if stands { offer_view(serial, offer) } else { none }
     }))
   })
 }

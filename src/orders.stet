@@ -41,7 +41,13 @@ pub data Target { port: Name, profile: Name }
 pub data NewProfile { profile: Name }
 pub data NewPort { port: Name }
 
-pub type Action = activate(Target) | reconfigure(NewProfile) | move(NewPort) | remove
+pub type Action =
+  | activate(Target)
+  | reconfigure(NewProfile)
+  | move(NewPort)
+  | remove
+  | take_over(NewProfile)
+
 pub Action is Json { tag = :member("action") }
 
 pub table Action.name(self) -> Str {
@@ -49,6 +55,7 @@ pub table Action.name(self) -> Str {
   :reconfigure(_) => "reconfigure"
   :move(_)        => "move"
   :remove         => "remove"
+  :take_over(_)   => "take_over"
 }
 
 pub data Order { serial: Serial, action: Flat<Action> }
@@ -65,14 +72,17 @@ pub fn Order.repeats(self, saved: Order) -> Bool {
 
 pub type Misfit = already_active | not_active
 
-// Returns what the provider wants in place of `current`, where none is "not in service".
+// Returns what the provider wants in place of `current`, where none is "not in service". This is
+// about its own terminals, so what a take-over wants of another's is left to network.stet.
 pub fn Action.target(self, current: Target?) -> Target? {
   // Only a removal cuts a subscriber off, and only an activation connects one.
   claim if succeeds { (result is none) == (self is :remove) }
   claim if succeeds and current is none and result is not none { self is :activate(_) }
 
-  // An activation never alters a terminal that's in service.
-  claim if succeeds and self is :activate(_) and current is not none { result == current }
+  // An activation or a take-over never alters a terminal that the provider has in service.
+  claim if succeeds and self is :activate(_) | :take_over(_) and current is not none {
+    result == current
+  }
 
   match self {
     :activate(wanted) => {
@@ -82,6 +92,11 @@ pub fn Action.target(self, current: Target?) -> Target? {
     :reconfigure(new) => Target { ..(current else fail Misfit.not_active), profile: new.profile }
     :move(new) => Target { ..(current else fail Misfit.not_active), port: new.port }
     :remove => none
+    :take_over(new) => {
+      active = current else fail Misfit.not_active
+      if active.profile != new.profile { fail Misfit.already_active }
+      active
+    }
   }
 }
 

@@ -84,6 +84,10 @@ pub fn reconfigure(serial: Str, profile: Str) -> Text {
   order("reconfigure", serial).put("profile", profile).finish()
 }
 
+pub fn take_over(serial: Str, profile: Str = "home") -> Text {
+  order("take_over", serial).put("profile", profile).finish()
+}
+
 pub fn move(serial: Str, port: Str) -> Text { order("move", serial).put("port", port).finish() }
 pub fn remove(serial: Str) -> Text { order("remove", serial).finish() }
 

@@ -30,7 +30,12 @@ const limits = Limits { first_onu_id: 1, last_onu_id: 8, splitter_ports: 8, capa
 test "a reservation can't be left half ended" {
   var before = with_profile(100)
   expect before.network.define_port("p", limits)
-  _ = before.network.begin("acme", "A", :activate(Target { port: "p", profile: "home" }))
+  _ = before.network.begin(
+    "acme",
+    "A",
+    :activate(Target { port: "p", profile: "home" }),
+    Moment.epoch(),
+  )
 
   var after = copy before
   reservation = after.network.take_pending("A")

@@ -46,3 +46,22 @@ pub fn offers_of(provider: TestClient) -> List<Text> {
 pub fn set_clock(to: Str) {
   move_clock((time.parse(to) else panic("it isn't a time")) - Moment.from_ms(checkpoint().at))
 }
+
+// Runs a job, and returns its failure's code, or else "changed" or "unchanged".
+pub fn outcome(provider: TestClient, id: Str, body: Str) -> Text {
+  job = run_job(provider, id, body)
+  if job.text_at("status") == "failed" { return job.text_at("failure.code") }
+  if job.json_at("changed") == "true" { "changed" } else { "unchanged" }
+}
+
+// Returns p1's committed and reserved capacity, and whose A3 is there.
+pub fn Cast.usage(self) -> (Int, Int, Text) {
+  reply = @operator.get("/ports/p1/usage")
+  last = reply.int_at("slots.size") - 1
+  expect reply.text_at("slots.{last}.serial") == "A3"
+  (
+    reply.int_at("committed_mbps"),
+    reply.int_at("reserved_mbps"),
+    reply.text_at("slots.{last}.provider"),
+  )
+}

@@ -67,6 +67,8 @@ fn explain(failure: Failure) -> (Str, Str) {
       ("already_active", "It's in service with another port or profile.")
     :refused(:misfit(:not_active)) => ("not_active", "You have no terminal with this serial.")
     :refused(:serial_taken) => ("serial_taken", "Another provider has this serial.")
+    :refused(:no_offer) => ("no_offer", "You have no standing offer of this terminal.")
+    :refused(:terminal_busy) => ("terminal_busy", "Another provider has a job running on it.")
     :refused(:shortage(:no_capacity)) => ("no_capacity", "The port has too little capacity left.")
     :refused(:shortage(:no_onu_id)) => ("no_onu_id", "The port has no free terminal ID.")
     :refused(:shortage(:no_splitter_port)) => ("no_splitter_port", "The splitter is full.")

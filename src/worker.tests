@@ -36,7 +36,7 @@ test "a command says whose terminal it is, where that was and where it goes" {
     job = run_job(bolt, "j2", move("b1", "p2"))
     command = last_as_reply(since.outgoing_calls("POST"))
     expect command.text_at("action") == "move" and command.text_at("serial") == "B1"
-    expect command.text_at("provider") == "bolt"
+    expect command.text_at("provider") == "bolt" and not command.contains("from_provider")
     expect command.json_at("from")
       == `{"port":"p1","onu_id":1,"splitter_port":1,"profile":"pro","mbps":600}`
     expect command.json_at("to")
