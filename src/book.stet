@@ -43,8 +43,22 @@ pub JobIndexes is store.Indexes<JobKey, Job> {
   fn add_keys(edit self, key: JobKey, job: Job) { @stage.add((key.0, job.status.stage().name)) }
 }
 
-// A job as it was just after its status changed.
-pub data Event { id: Text, job: Job }
+// Tells a provider that another has taken its terminal over, and nothing of that one's job.
+pub data Handover { serial: Text, to: Text, at: Moment }
+
+// `job` is the job as it was just after its status changed.
+pub type News = job(id: Text, job: Job) | handed_over(Handover)
+
+pub data Event { news: News }
+
+pub Event is store.Row {
+  version = 2
+  fn upgrade(take old: EventV1) -> Event { Event { news: :job(old.id, old.job) } }
+}
+
+// An event as it was saved when all were about jobs.
+data EventV1 { id: Text, job: Job }
+pub EventV1 is store.Row
 
 pub type Book {
   // Jobs are kept for good, since that's how a repeat is recognized.
@@ -274,7 +288,8 @@ pub fn Book.start(edit self, edit network: Network, edit tx: Tx, key: JobKey) ->
 }
 
 // Ends a running job as the controller answered. The status is saved in the same change as the
-// reservation ends, so nobody can see one without the other.
+// reservation ends, so nobody can see one without the other. So is the old provider's event, if the
+// job took a terminal over.
 pub fn Book.settle(edit self, edit network: Network, edit tx: Tx, key: JobKey, answer: Answer) {
   claim if is_sound(old network) { is_sound(network) }
   claim if jobs_are_sound(old self, old network) { jobs_are_sound(self, network) }
@@ -323,7 +338,13 @@ pub fn Book.settle(edit self, edit network: Network, edit tx: Tx, key: JobKey, a
 
   reservation = network.take_pending(job.order.serial.text)
   status: Status = match answer {
-    :applied => :succeeded(Success { changed: true, service: network.commit(reservation) })
+    :applied => {
+      if reservation.change.from_provider is some(from) {
+        @tell(from, :handed_over(Handover { serial: reservation.serial, to: key.0, at: tx.now }))
+      }
+
+      :succeeded(Success { changed: true, service: network.commit(reservation) })
+    }
     :rejected(reason) => {
       network.release(reservation)
       :failed(:rejected_by_controller(reason))
@@ -361,7 +382,11 @@ fn Book.set_status(edit self, edit tx: Tx, key: JobKey, job: Job, status: Status
 fn Book.save(edit self, key: JobKey, job: Job) {
   (provider, id) = key
   @jobs.put(key, job)
-  @events.insert((provider, @last_event(provider) + 1), Event { id, job })
+  @tell(provider, :job(id, job))
+}
+
+fn Book.tell(edit self, provider: Str, take news: News) {
+  @events.insert((provider, @last_event(provider) + 1), Event { news })
 }
 
 // Returns 0 if the provider has had no events.

@@ -1,5 +1,6 @@
-// How a provider's staff watch its jobs. A stream tells them as soon as there are new events, and
-// they then read those from a feed, which misses no status however long they've been away.
+// How a provider's staff watch its jobs and hand-overs. A stream tells them as soon as there are
+// new events, and they then read those from a feed, which misses no status however long they've
+// been away.
 import error
 import json { Json }
 import server/http { Request }
@@ -7,6 +8,7 @@ import server/store
 import server/updates
 import server/verbs { Verbs }
 import ./access { Provider }
+import ./book { Event }
 import ./paging { PageSize }
 import ./state { database }
 import ./views { JobView, job_view }
@@ -19,7 +21,8 @@ pub fn add_routes(edit router: http.Router<Text>) {
 }
 
 data Wanted is http.Query { after: Int = 0, limit: PageSize = 100 }
-data EventView is Json { number: Int, job: JobView }
+data HandoverView is Json { serial: Text, to: Text, at: Moment }
+data EventView is Json { number: Int, job: JobView? = none, handed_over: HandoverView? = none }
 data Feed is Json { items: List<EventView>, latest: Int }
 
 fn list(provider: Provider, request: Request, wanted: Wanted) -> Feed {
@@ -28,12 +31,21 @@ fn list(provider: Provider, request: Request, wanted: Wanted) -> Feed {
     error.check(0 <= wanted.after <= latest, "No event has that number.", code: "unknown_event")
 
     rows = state.book.events.all().under(provider.name).after((provider.name, wanted.after))
-    items = rows.limit(wanted.limit)
-      .to_list()
-      .map((((_, number), event)) => { EventView { number, job: job_view(event.id, event.job) } })
+    items =
+      rows.limit(wanted.limit).to_list().map((((_, number), event)) => event_view(number, event))
 
     Feed { items, latest }
   })
+}
+
+fn event_view(number: Int, event: Event) -> EventView {
+  match event.news {
+    :job(id, job) => EventView { number, job: job_view(id, job) }
+    :handed_over(terminal) => EventView {
+      number,
+      handed_over: HandoverView { serial: terminal.serial, to: terminal.to, at: terminal.at },
+    }
+  }
 }
 
 fn watch(provider: Provider, edit out: http.Stream, request: Request) {

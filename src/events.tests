@@ -2,8 +2,9 @@ import server/scenarios { Peers, TestClient, kill, set_peer, start }
 import ./fake_controller { FakeController }
 import ./scenes {
   activate, add_provider, finished, make_key, remove, run_job, script_with, set_up_network,
-  with_server,
+  take_over, with_server,
 }
+import ./switch_scenes { handovers, offer, with_full_splitter }
 
 with scenarios, Peers = FakeController()
 
@@ -34,6 +35,31 @@ test "staff are told of each status of each of their own jobs, as it comes" {
     expect acme.put("/jobs/good", activate("A2")).status() == 200
     expect live.read_for(5s).is_empty() and news(acme, 6).is_empty()
     expect other.read_for(5s).is_empty() and news(bolt, 0).is_empty()
+  })
+}
+
+test "the old provider is woken by one event for a hand-over, as the job succeeds" {
+  with_full_splitter(cast => {
+    _ = run_job(cast.acme, "j", remove("A1"))
+    seen = cast.acme.get("/events").int_at("latest")
+    (live, other) = (cast.acme.stream("/events/live"), cast.gamma.stream("/events/live"))
+    expect live.read_for(1s).size == 1 and other.read_for(1s).size == 1
+
+    _ = offer(cast.acme, "A3", "beta")
+    set_peer("controller", :slow(2s))
+    _ = cast.beta.put("/jobs/t", take_over("A3", "fast"))
+    expect live.read_for(1.5s).is_empty()
+    expect live.read_for(1s).size == 1 and other.read_for(1s).is_empty()
+
+    at = finished(cast.beta, "t").json_at("updated_at")
+    told = `{"serial":"A3","to":"beta","at":` + at + "}"
+    expect cast.acme.get("/events?after={seen}").json_at("items")
+      == "[\{\"number\":{seen + 1},\"handed_over\":{told}\}]"
+    expect news(cast.beta, 0) == ["t queued", "t running", "t succeeded"]
+    expect not cast.beta.get("/events").contains("handed_over") and handovers(cast.gamma).is_empty()
+
+    _ = run_job(cast.acme, "next", remove("A3"))
+    expect news(cast.acme, seen + 1) == ["next queued", "next succeeded"]
   })
 }
 

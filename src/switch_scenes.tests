@@ -1,5 +1,5 @@
 // Helpers for the tests of offers and take-overs.
-import json
+import json { Json }
 import time
 import server/scenarios { Reply, TestClient, checkpoint, move_clock }
 import ./scenes { activate, add_provider, log_in, put_port, run_job, with_server }
@@ -64,4 +64,14 @@ pub fn Cast.usage(self) -> (Int, Int, Text) {
     reply.int_at("reserved_mbps"),
     reply.text_at("slots.{last}.provider"),
   )
+}
+
+data Handover is Json { serial: Text, to: Text }
+data Event is Json { handed_over: Handover? }
+data Feed is Json { items: List<Event> }
+
+// Returns each hand-over that the provider has been told of, as in "A3 beta".
+pub fn handovers(provider: TestClient) -> List<Text> {
+  feed = json.decode<Feed>(provider.get("/events?limit=1000").body)
+  feed.items.filter_map(event => event.handed_over.map(told => "{told.serial} {told.to}"))
 }

@@ -2,7 +2,9 @@
 import server/scenarios { Peers, checkpoint, kill, last_as_reply, set_peer, start, wait }
 import ./fake_controller { FakeController }
 import ./scenes { activate, finished, log_in, move, reconfigure, remove, run_job, take_over }
-import ./switch_scenes { offer, offers_of, outcome, set_clock, with_full_splitter, withdraw }
+import ./switch_scenes {
+  handovers, offer, offers_of, outcome, set_clock, with_full_splitter, withdraw,
+}
 
 with scenarios, Peers = FakeController()
 
@@ -90,7 +92,7 @@ test "while a take-over runs the terminal is the old provider's, and a rejection
     expect since.outgoing_calls("POST") is [first, second] and first.body == second.body
     expect cast.usage() == (300, 0, "acme")
       and acme.get("/terminals/A3").text_at("profile") == "home"
-    expect offers_of(beta) == ["A3 p1 acme beta"]
+    expect offers_of(beta) == ["A3 p1 acme beta"] and handovers(acme).is_empty()
   })
 }
 
@@ -132,6 +134,7 @@ test "a terminal can be handed back, and neither an old job nor an old offer tak
     expect again.status() == 200 and again.body == first.body
     expect outcome(beta, "t4", take_over("A3")) == "no_offer"
     expect Peers.log[3..] == ["take_over A3", "take_over A3"] and cast.usage() == (300, 0, "acme")
+    expect handovers(acme) == ["A3 beta"] and handovers(beta) == ["A3 acme"]
   })
 }
 
