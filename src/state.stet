@@ -5,6 +5,7 @@ import ./audit
 import ./book { Book, day_of }
 import ./job_audit { jobs_are_sound }
 import ./network { Network }
+import ./switch_audit
 
 pub data ProviderRow { added_at: Moment }
 
@@ -94,10 +95,30 @@ pub State is saved_state.Stored {
     kept_counts_rise = tx.keeps_rule("a day's count never goes down", counts_rise)
     proved require kept_counts_rise
 
-    // No route or job makes a sound state unsound.
+    were_offered = switch_audit.begin_on_standing_offers(was, now, tx.now)
+    kept_were_offered = tx.keeps_rule("a take-over begins only on a standing offer", were_offered)
+    proved require kept_were_offered
+
+    events_are_fixed = after.book.events.all_old_rows(before.book.events, _ => false)
+    kept_events_are_fixed = tx.keeps_rule("an event never changes", events_are_fixed)
+    proved require kept_events_are_fixed
+
+    offers_are_used = switch_audit.use_up_offers(was, now)
+    tx.guard_rule("a switch uses up the old provider's offer to the new", offers_are_used)
+
+    places_are_kept = switch_audit.keep_their_places(was, now)
+    tx.guard_rule("a switch keeps the terminal's place", places_are_kept)
+
+    told_once = switch_audit.are_told(before.book, was, after.book, now)
+      and switch_audit.are_all_that_is_told(before.book, was, after.book, now)
+    tx.guard_rule("the old provider is told once of each switch", told_once)
+
+    // No route or job makes a sound state unsound, or breaks a rule about switches in one.
     if not tx.skips_proof {
       proved require if audit.is_sound(was) { audit.is_sound(now) }
       proved require if jobs_are_sound(before.book, was) { jobs_are_sound(after.book, now) }
+      proved require if audit.is_sound(was) { offers_are_used and places_are_kept }
+      proved require if audit.is_sound(was) and jobs_are_sound(before.book, was) { told_once }
     }
   }
 }

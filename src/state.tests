@@ -150,3 +150,64 @@ test "a job can't be added without being counted, nor a day's count be taken bac
   expect broken_rule(before, with_jobs_on([1, 0])) == "every new job is counted"
   expect broken_rule(before, with_jobs_on([1])) == "a day's count never goes down"
 }
+
+const taking = ("bolt", "t")
+
+// Returns a State in which acme has offered A to bolt, who has queued a job to take it over.
+fn with_offer(offered_at: Moment = Moment.epoch()) -> State {
+  var state = settled(started(with_queued([key]), key), key, :applied)
+  var tx = saved_state.fake_tx("", Moment.epoch())
+  _ = state.network.make_offer("acme", "A", "bolt", offered_at)
+  _ = state.book.submit(edit tx, taking, json.decode<Order>(scenes.take_over("A")))
+  state
+}
+
+test "a take-over can't begin on an offer that has expired, is another's or isn't there" {
+  offered = with_offer()
+  running = started(offered, taking)
+  expect broken_rule(offered, running) is none
+
+  var (withdrawn, replaced) = (copy offered, copy offered)
+  withdrawn.network.withdraw_offer("acme", "A")
+  _ = replaced.network.make_offer("acme", "A", "third", Moment.epoch())
+  for before in [with_offer(Moment.epoch() - 720h), withdrawn, replaced] {
+    expect broken_rule(before, running) == "a take-over begins only on a standing offer"
+  }
+}
+
+test "a switch can't leave its offer to be used again, or give the terminal another place" {
+  running = started(with_offer(), taking)
+  switched = settled(running, taking, :applied)
+  expect broken_rule(running, switched) is none
+
+  var offered_on = copy switched
+  _ = offered_on.network.make_offer("bolt", "A", "third", Moment.epoch())
+  expect broken_rule(running, offered_on) == "a switch uses up the old provider's offer to the new"
+
+  // Here bolt has A with the second ID and splitter port.
+  var elsewhere = with_queued([])
+  for serial in ["B", "A"] {
+    target = Target { port: "p", profile: "home" }
+    _ = elsewhere.network.begin("bolt", serial, :activate(target), Moment.epoch())
+    _ = elsewhere.network.commit(elsewhere.network.take_pending(serial))
+  }
+
+  expect not switch_audit.keep_their_places(running.network, elsewhere.network)
+}
+
+test "a switch can't go untold, nor be told of if it didn't happen" {
+  running = started(with_offer(), taking)
+  switched = settled(running, taking, :applied)
+  rejected = settled(running, taking, :rejected("no light"))
+  rule = "the old provider is told once of each switch"
+  expect broken_rule(running, rejected) is none
+  expect broken_rule(running, mixed(rejected, switched)) == rule
+  expect broken_rule(running, mixed(switched, rejected)) == rule
+}
+
+test "an event never changes" {
+  queued = with_queued([key])
+  var later = copy queued, tx = saved_state.fake_tx("", Moment.epoch() + 1s)
+  _ = later.book.start(edit later.network, edit tx, key)
+  expect broken_rule(started(queued, key), later) == "an event never changes"
+}
