@@ -47,7 +47,11 @@ fn set_up_provider(name: Str) -> Customer {
   ]
   for i, body in bodies { _ = run_job(script, "{name}-job-{i}", body) }
 
-  _ = operator.post("/providers", json.object().put("name", "{name}-partner").finish())
+  // It takes one terminal over from a partner, and offers that partner another.
+  partner = add_provider(operator, "{name}-partner")
+  _ = run_job(partner, "install", activate("{name}3"))
+  _ = switch_scenes.offer(partner, "{name}3", name)
+  _ = run_job(script, "{name}-switch", scenes.take_over("{name}3"))
   _ = switch_scenes.offer(script, serial, "{name}-partner")
 
   spare_id = add_staff(operator, name, "{name}-spare").text_at("id")

@@ -1,4 +1,5 @@
 import ./orders { NewPort, NewProfile }
+import ./switch_audit
 
 // A world small enough for random steps to collide. Port "ids" runs out of IDs first, port "legs"
 // of splitter ports, and either can run out of capacity.
@@ -12,10 +13,23 @@ table TestProfile | mbps: Mbps {
   fast            | 70
 }
 
-type Who = acme | bolt
+type Who = acme | bolt | core
 type TestSerial = a | b | c
-type Wish = activate(TestPort, TestProfile) | reconfigure(TestProfile) | move(TestPort) | remove
-type Step = begin(Who, TestSerial, Wish) | commit(TestSerial) | release(TestSerial)
+
+type Wish =
+  | activate(TestPort, TestProfile)
+  | reconfigure(TestProfile)
+  | move(TestPort)
+  | remove
+  | take_over(TestProfile)
+
+type Step =
+  | begin(Who, TestSerial, Wish)
+  | commit(TestSerial)
+  | release(TestSerial)
+  | offer(TestSerial, to: Who)
+  | withdraw(TestSerial)
+  | wait_15_days
 
 fn small_network() -> Network {
   var network = Network()
@@ -29,7 +43,24 @@ fn small_network() -> Network {
 
 // The model is a plain list of lines, each in service or reserved, and keeps nothing for each port.
 data Line { who: Who, serial: TestSerial, port: TestPort, profile: TestProfile }
-data Model { live: List<Line> = [], reserved: List<Line> = [], busy: Map<TestSerial, Who> = Map() }
+
+data Model {
+  live: List<Line> = [],
+  reserved: List<Line> = [],
+  busy: Map<TestSerial, Who> = Map(),
+  offers: Map<TestSerial, (Who, Int)> = Map(),  // to whom, and on which day it was made
+  day: Int = 0,
+}
+
+fn Model.line_of(self, serial: TestSerial) -> Line? {
+  @live.filter(line => line.serial == serial).pop()
+}
+
+// Returns the terminal's provider, if that may make or withdraw an offer now.
+fn Model.offerer(self, serial: TestSerial) -> Who? {
+  owner = try @line_of(serial)?.who
+  if (@busy.get(serial) else owner) == owner { owner } else { none }
+}
 
 fn Model.used_by(self, serial: TestSerial, port: TestPort) -> Int {
   lines = (@live + @reserved).filter(line => line.serial == serial and line.port == port)
@@ -43,6 +74,16 @@ fn Model.begin(edit self, who: Who, serial: TestSerial, wish: Wish) -> Text {
     (:reconfigure(profile), some(line)) => Line { ..line, profile }
     (:move(port), some(line)) => Line { ..line, port }
     (:remove, _) => none
+    (:take_over(profile), some(line)) => return if line.profile == profile {
+      "already_so"
+    } else {
+      "already_active"
+    }
+    (:take_over(profile), none) => {
+      (to, made_on) = @offers.get(serial) else return "no_offer"
+      if to != who or @day - made_on >= 30 { return "no_offer" }
+      Line { ..(@line_of(serial) else panic("it's on offer")), who, profile }
+    }
     else => return "not_active"
   }
 
@@ -52,6 +93,7 @@ fn Model.begin(edit self, who: Who, serial: TestSerial, wish: Wish) -> Text {
     if @busy.has(serial) or @live.any(line => line.serial == serial) { return "serial_taken" }
   }
 
+  if @busy.has(serial) { return "terminal_busy" }
   if wanted is some(line) {
     others =
       TestSerial.all.filter(other => other != serial).map(other => @used_by(other, line.port))
@@ -69,6 +111,10 @@ fn Model.begin(edit self, who: Who, serial: TestSerial, wish: Wish) -> Text {
 
 fn Model.end(edit self, serial: TestSerial, is_applied: Bool) {
   if is_applied {
+    was = @line_of(serial)
+    is_reconfigured =
+      @reserved.any(line => was == some(Line { ..line, profile: was?.profile else line.profile }))
+    if not is_reconfigured { _ = @offers.swap_remove(serial) }
     @live.retain(line => line.serial != serial)
     @live.append(@reserved.filter(line => line.serial == serial))
   }
@@ -83,6 +129,7 @@ fn Wish.action(self) -> Action {
     :reconfigure(profile) => :reconfigure(NewProfile { profile: profile.name })
     :move(port) => :move(NewPort { port: port.name })
     :remove => :remove
+    :take_over(profile) => :take_over(NewProfile { profile: profile.name })
   }
 }
 
@@ -102,9 +149,10 @@ fn compare_with_model(steps: [Step]) {
   var network = small_network(), model = Model {}
   for step in steps {
     before = copy network
+    now = Moment.epoch() + 24h * model.day
     match step {
       :begin(who, serial, wish) => if model.busy.get(serial) != some(who) {
-        start = network.begin(who.name, serial.name, wish.action(), Moment.epoch())
+        start = network.begin(who.name, serial.name, wish.action(), now)
         expect start.word() == model.begin(who, serial, wish)
       }
       :commit(serial) => if model.busy.has(serial) {
@@ -115,6 +163,15 @@ fn compare_with_model(steps: [Step]) {
         network.release(network.take_pending(serial.name))
         model.end(serial, is_applied: false)
       }
+      :offer(serial, to) => if model.offerer(serial) is some(owner) and owner != to {
+        _ = network.make_offer(owner.name, serial.name, to.name, now)
+        model.offers[serial] = (to, model.day)
+      }
+      :withdraw(serial) => if model.offerer(serial) is some(owner) {
+        network.withdraw_offer(owner.name, serial.name)
+        _ = model.offers.swap_remove(serial)
+      }
+      :wait_15_days => model.day += 15
     }
 
     expect audit.holds_since(before, network)
@@ -122,6 +179,14 @@ fn compare_with_model(steps: [Step]) {
     for line in model.live {
       target = network.service_of(line.who.name, line.serial.name)?.target()
       expect target == some(Target { port: line.port.name, profile: line.profile.name })
+    }
+
+    expect switch_audit.use_up_offers(before, network)
+      and switch_audit.keep_their_places(before, network)
+    for serial in TestSerial.all {
+      expect network.offers.get(serial.name)?.to == model.offers.get(serial)?.0.name
+      expect network.is_being_taken_over(serial.name)
+        == (model.line_of(serial) is not none and model.offerer(serial) is none)
     }
 
     for port in TestPort.all {
@@ -143,6 +208,40 @@ test "it also agrees when a port starts out full" (port: TestPort, steps: List<S
     :commit(:b),
   ]
   compare_with_model(filling + steps)
+}
+
+// Each terminal is on offer to bolt, who may already be taking the first over.
+test "it also agrees when switches are under way" (
+  port: TestPort,
+  profile: TestProfile,
+  is_begun: Bool,
+  steps: List<Step>,
+) {
+  var opening = List<Step>()
+  for serial in TestSerial.all {
+    opening.extend([
+      :begin(:acme, serial, :activate(port, :slow)),
+      :commit(serial),
+      :offer(serial, :bolt),
+    ])
+  }
+
+  if is_begun { opening.push(:begin(:bolt, :a, :take_over(profile))) }
+  closing = TestSerial.all.flat_map(serial => [
+    Step.begin(:bolt, serial, :take_over(profile)),
+    :commit(serial),
+  ])
+  compare_with_model(opening + steps + closing)
+}
+
+test "an offer stands until the very moment that it expires" {
+  var network = small_network()
+  _ = network.begin("acme", "a", Wish.activate(:ids, :slow).action(), Moment.epoch())
+  _ = network.commit(network.take_pending("a"))
+  _ = network.make_offer("acme", "a", "bolt", Moment.epoch())
+  (action, end) = (Wish.take_over(:slow).action(), Moment.epoch() + 720h)
+  expect network.begin("bolt", "a", action, end) is :refused(:no_offer)
+  expect network.begin("bolt", "a", action, end - 1us) is :reserved(_)
 }
 
 // Returns whether the audit passes an edit that goes round this module's functions.
@@ -182,4 +281,20 @@ test "the audit notices an offer that isn't its terminal's" {
     Offer { ..offer, port: "legs" },
   )
   expect not passes_audit((network, _) => network.offers.put("a", wrong))
+}
+
+test "the audit notices a take-over that has no offer to its provider" {
+  to = each("bolt", "core")
+  passes = passes_audit((network, terminal) => {
+    _ = network.make_offer("acme", "a", to, Moment.epoch())
+    service = terminal.service
+    network.pending.put("a", Change {
+      provider: "bolt",
+      from: service,
+      to: service,
+      from_provider: "acme",
+    })
+  })
+
+  expect passes == (to == "bolt")
 }

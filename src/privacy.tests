@@ -5,8 +5,9 @@ import server/two_worlds
 import ./fake_controller { FakeController }
 import ./scenes {
   activate, add_provider, add_staff, make_key, move, put_port, reconfigure, remove, run_job,
-  script_with, set_up_network, with_server,
+  script_with, set_up_network, take_over, with_server,
 }
+import ./switch_scenes { offer, withdraw }
 
 with scenarios, Peers = FakeController()
 
@@ -19,15 +20,18 @@ const with_tokens: List<Str> = ["POST /login", "POST /password", "POST /keys"]
 
 // Pages that end on or just before a provider's last row, where a `next` could name another's.
 fn page_ends() -> List<Text> {
-  lists: List<Text> = ["/terminals?", "/jobs?", "/events?", "/events?after=8&", "/events?after=9&"]
+  lists: List<Text> = [
+    "/terminals?", "/jobs?", "/events?", "/events?after=8&", "/events?after=9&", "/offers?",
+  ]
   by_status = ["queued", "running", "succeeded", "failed"].map(status => "/jobs?status={status}&")
   (lists + by_status).flat_map(path => List.filled_by(4, i => "{path}limit={i + 1}"))
 }
 
-// Returns a provider that has a terminal on p1, and a job of each status.
+// Returns a provider that has a terminal on p1 that's on offer, and a job of each status.
 fn add_neighbor(operator: TestClient, name: Str) -> TestClient {
   provider = add_provider(operator, name)
   _ = run_job(provider, "good", activate("{name}1"))
+  _ = offer(provider, "{name}1", "acme")
   _ = run_job(provider, "bad", activate("BAD{name}"))
   for id in ["stuck", "behind"] { _ = provider.put("/jobs/{id}", activate("STUCK{name}")) }
   provider
@@ -36,25 +40,35 @@ fn add_neighbor(operator: TestClient, name: Str) -> TestClient {
 // Has the provider ask all that it can about acme's serials and job ids, short of activating them.
 fn probe(provider: TestClient) {
   for serial in ["SECRET1", "STUCK1"] {
-    for i, body in [move(serial, "p1"), reconfigure(serial, "pro"), remove(serial)] {
+    for i, body in [
+      move(serial, "p1"),
+      reconfigure(serial, "pro"),
+      remove(serial),
+      take_over(serial),
+    ] {
       _ = run_job(provider, "{serial}-{i}", body)
     }
+
+    _ = offer(provider, serial, "acme")
+    _ = withdraw(provider, serial)
   }
 
   _ = run_job(provider, "install", activate("{provider.name}2"))
 }
 
-test "no list, count or refusal shows that another provider has jobs and terminals" {
+test "no list, count or refusal shows that another provider has jobs, terminals and offers" {
   set_time_limit(5m)
   name = each("acm", "acme2")  // Its rows are stored just before acme's, or just after them.
   two_worlds.run(with_server, worlds => {
     operator = set_up_network()
     (acme, neighbor) = (add_provider(operator, "acme"), add_neighbor(operator, name))
     script = script_with(make_key(neighbor))
+    _ = add_provider(operator, "third")
     _ = worlds.secretly(owner: acme, outsiders: [neighbor, script, anonymous()], () => {
       _ = run_job(acme, "rejected", activate("BAD1", "p2"))
       for id in ["running", "queued"] { _ = acme.put("/jobs/{id}", activate("STUCK1", "p2")) }
-      run_job(acme, "install", activate("SECRET1", "p2"))
+      _ = run_job(acme, "install", activate("SECRET1", "p2"))
+      offer(acme, "SECRET1", "third")
     })
 
     for path in page_ends() { _ = neighbor.get(path) }
@@ -111,4 +125,44 @@ test "a serial that's taken doesn't show who has it, where, or whether it's in s
       expect run_job(bolt, "j{i}", body).text_at("failure.code") == "serial_taken"
     }
   }, except: with_tokens)
+}
+
+test "a switch doesn't show the new provider the old one's profile or job ids" {
+  set_time_limit(5m)
+  two_worlds.run(with_server, worlds => {
+    operator = set_up_network()
+    (acme, bolt) = (add_provider(operator, "acme"), add_provider(operator, "bolt"))
+    _ = worlds.secretly_either(
+      owner: acme,
+      outsiders: [bolt],
+      () => run_job(acme, "j1", activate("A1", "p1", "home")),
+      () => run_job(acme, "j2", activate("A1", "p1", "pro")),
+    )
+
+    _ = offer(acme, "A1", "bolt")
+    _ = bolt.get("/offers")
+    expect run_job(bolt, "t", take_over("A1", "home")).json_at("changed") == "true"
+  })
+}
+
+test "nor does it show the old provider the new one's" {
+  set_time_limit(5m)
+  two_worlds.run(
+    with_server,
+    worlds => {
+      operator = set_up_network()
+      (acme, bolt) = (add_provider(operator, "acme"), add_provider(operator, "bolt"))
+      _ = run_job(acme, "j1", activate("A1"))
+      _ = offer(acme, "A1", "bolt")
+      _ = worlds.secretly_either(
+        owner: bolt,
+        outsiders: [acme],
+        () => run_job(bolt, "t1", take_over("A1", "home")),
+        () => run_job(bolt, "t2", take_over("A1", "pro")),
+      )
+
+      expect acme.get("/events").contains("handed_over")
+    },
+    except: [may_tell],
+  )
 }
