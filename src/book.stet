@@ -391,5 +391,13 @@ fn Book.tell(edit self, provider: Str, take news: News) {
 
 // Returns 0 if the provider has had no events.
 pub fn Book.last_event(self, provider: Str) -> Int {
+  claim every number: Int {
+    if @events.row((provider, number)) is not none {
+      number <= result and @events.row((provider, result)) is not none
+    }
+  }
+
+  claim result == 0 or @events.row((provider, result)) is not none
+
   @events.all().under(provider).reversed().limit(1).keys().pop()?.1 else 0
 }

@@ -109,16 +109,17 @@ pub State is saved_state.Stored {
     places_are_kept = switch_audit.keep_their_places(was, now)
     tx.guard_rule("a switch keeps the terminal's place", places_are_kept)
 
-    told_once = switch_audit.are_told(before.book, was, after.book, now)
-      and switch_audit.are_all_that_is_told(before.book, was, after.book, now)
-    tx.guard_rule("the old provider is told once of each switch", told_once)
+    are_told = switch_audit.are_told(before.book, was, after.book, now)
+    only_once = switch_audit.are_all_that_is_told(before.book, was, after.book, now)
+    tx.guard_rule("the old provider is told once of each switch", are_told and only_once)
 
     // No route or job makes a sound state unsound, or breaks a rule about switches in one.
     if not tx.skips_proof {
       proved require if audit.is_sound(was) { audit.is_sound(now) }
       proved require if jobs_are_sound(before.book, was) { jobs_are_sound(after.book, now) }
       proved require if audit.is_sound(was) { offers_are_used and places_are_kept }
-      proved require if audit.is_sound(was) and jobs_are_sound(before.book, was) { told_once }
+      proved require if audit.is_sound(was) and jobs_are_sound(before.book, was) { are_told }
+      proved require if audit.is_sound(was) and jobs_are_sound(before.book, was) { only_once }
     }
   }
 }
