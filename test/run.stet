@@ -1,5 +1,6 @@
 // Fills several of the largest ports through the built server, over real sockets and files, and
-// kills it while jobs are still waiting. Then it fills a provider's quota of unfinished jobs.
+// kills it while jobs are still waiting. Then it switches every terminal to another provider, and
+// fills that one's quota of unfinished jobs.
 import exec
 import json { Json }
 import net
@@ -14,13 +15,15 @@ const quota = 100_000
 
 data Token is Json { token: Text }
 data Key is Json { key: Text }
-data Slot is Json { onu_id: Int, splitter_port: Int }
+data Slot is Json { serial: Text, onu_id: Int, splitter_port: Int }
 data Usage is Json { committed_mbps: Int, reserved_mbps: Int, slots: List<Slot> }
 data Failure is Json { code: Text }
 data Job is Json { failure: Failure? }
 data Jobs is Json { items: List<Job> }
 data Terminal is Json { serial: Text }
-data Terminals is Json { items: List<Terminal> }
+data Terminals is Json { items: List<Terminal>, next: Text? }
+data Event is Json { handed_over: Terminal? }
+data Feed is Json { items: List<Event>, latest: Int }
 
 pub fn check(holds: Bool, what: Str) {
   if not holds { panic("expected that {what}") }
@@ -71,10 +74,13 @@ pub fn set_up(url: Url, operator: web.Client) -> web.Client {
     .put("capacity_mbps", 1_000_000)
     .finish()
   for i in 0..port_count { put(operator, "/ports/p{i}", limits) }
+  add_provider(url, operator, "acme", "ann")
+}
 
-  _ = operator.post_json<json.RawJson>("/providers", `{"name":"acme"}`)
-  _ = operator.post_json<json.RawJson>("/providers/acme/staff", login("ann"))
-  key = log_in(url, "ann").post_json<Key>("/keys", `{"label":"a","password":"a long password"}`).key
+fn add_provider(url: Url, operator: web.Client, name: Str, staff: Str) -> web.Client {
+  _ = operator.post_json<json.RawJson>("/providers", json.object().put("name", name).finish())
+  _ = operator.post_json<json.RawJson>("/providers/{name}/staff", login(staff))
+  key = log_in(url, staff).post_json<Key>("/keys", `{"label":"a","password":"a long password"}`).key
   client_with(url, key)
 }
 
@@ -95,13 +101,16 @@ fn jobs(script: web.Client, status: Str) -> List<Job> {
   script.get_json<Jobs>("/jobs?status={status}").items
 }
 
-fn check_ports_fill(operator: web.Client, script: web.Client) {
+fn wait_for_jobs(script: web.Client) {
   deadline = Clock.monotonic() + 2m
   while not (jobs(script, "queued").is_empty() and jobs(script, "running").is_empty()) {
     check(Clock.monotonic() < deadline, "every job ends")
     _ = tasks.sleep(100ms)
   }
+}
 
+fn check_ports_fill(operator: web.Client, script: web.Client) {
+  wait_for_jobs(script)
   failures = jobs(script, "failed").filter_map(job => job.failure?.code)
   check(failures == List.filled(port_count, "no_splitter_port"), "one job fails on each port")
   for i in 0..port_count {
@@ -110,6 +119,39 @@ fn check_ports_fill(operator: web.Client, script: web.Client) {
     check(Set.of(usage.slots.map(slot => slot.onu_id)).size == splitter_ports, "IDs differ")
     check(Set.of(usage.slots.map(slot => slot.splitter_port)).size == splitter_ports, "legs differ")
   }
+}
+
+// Returns the serials in a list that takes two of the largest pages.
+fn serials_in(script: web.Client, list: Str) -> List<Text> {
+  first = script.get_json<Terminals>("/{list}?limit=1000")
+  second =
+    script.get_json<Terminals>("/{list}?limit=1000&from={first.next else panic("there's more")}")
+  (first.items + second.items).map(item => item.serial)
+}
+
+fn check_switch(operator: web.Client, giver: web.Client, taker: web.Client, to: Str) {
+  serials = serials_in(giver, "terminals")
+  offer = json.object().put("to", to).finish()
+  _ = tasks.map(serials, max_tasks: 32, serial => put(giver, "/terminals/{serial}/offer", offer))
+  check(serials_in(taker, "offers") == serials, "every offer is listed")
+
+  before = operator.get_json<Usage>("/ports/p0/usage")
+  seen = giver.get_json<Feed>("/events?limit=1").latest
+  _ = tasks.map(serials, max_tasks: 32, serial => {
+    order = json.object().put("action", "take_over").put("serial", serial).put("profile", "home")
+    put(taker, "/jobs/t{serial}", order.finish())
+  })
+
+  wait_for_jobs(taker)
+  check(serials_in(taker, "terminals") == serials, "every terminal is taken over")
+  check(operator.get_json<Usage>("/ports/p0/usage") == before, "each keeps its place")
+  events = [seen, seen + 1_000].flat_map(
+    after => giver.get_json<Feed>("/events?after={after}&limit=1000").items
+  )
+  check(
+    events.filter_map(event => event.handed_over?.serial).sorted() == serials,
+    "each is told once",
+  )
 }
 
 // The controller is down, so the first of these stays running and the rest wait behind it.
@@ -138,11 +180,18 @@ fn main() {
   _ = exec.stop(server, :kill, 0s)
   server = start(controller_port)
 
+  longest_name = "b".repeat(100)
+  taker = add_provider(url, operator, longest_name, "bob")
   _ = tasks.race(
-    () => check_ports_fill(operator, script) catch e { panic("a request failed: {e}") },
+    () => {
+      check_ports_fill(operator, script)
+      check_switch(operator, script, taker, longest_name)
+    } catch e {
+      panic("a request failed: {e}")
+    },
     () => controller.serve(controller_port) catch e { panic("the controller failed: {e}") },
   )
 
-  check_quota(script)
+  check_quota(taker)
   check(exec.stop(server, :term, 10s) is :exited(0), "the server stops cleanly")
 }
