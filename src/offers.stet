@@ -40,6 +40,8 @@ fn make_offer(provider: Provider, request: Request, serial: Serial, new: NewOffe
     }
 
     if state.network.is_being_taken_over(serial.text) { fail terminal_busy() }
+
+    // allow(slow-guard): it's only the lookups above again.
     offer = state.network.make_offer(provider.name, serial.text, new.to, tx.now)
     http.json_of(200, offer_view(serial.text, offer))
   })
@@ -49,6 +51,8 @@ fn withdraw_offer(provider: Provider, request: Request, serial: Serial) -> Respo
   database.write(request, provider.caller, (state, _) => {
     _ = error.found(state.network.service_of(provider.name, serial.text))
     if state.network.is_being_taken_over(serial.text) { fail terminal_busy() }
+
+    // allow(slow-guard): it's only the lookups above again.
     state.network.withdraw_offer(provider.name, serial.text)
     http.empty(204)
   })

@@ -99,10 +99,6 @@ pub State is saved_state.Stored {
     kept_were_offered = tx.keeps_rule("a take-over begins only on a standing offer", were_offered)
     proved require kept_were_offered
 
-    events_are_fixed = after.book.events.all_old_rows(before.book.events, _ => false)
-    kept_events_are_fixed = tx.keeps_rule("an event never changes", events_are_fixed)
-    proved require kept_events_are_fixed
-
     offers_are_used = switch_audit.use_up_offers(was, now)
     tx.guard_rule("a switch uses up the old provider's offer to the new", offers_are_used)
 
@@ -110,8 +106,7 @@ pub State is saved_state.Stored {
     tx.guard_rule("a switch keeps the terminal's place", places_are_kept)
 
     are_told = switch_audit.are_told(before.book, was, after.book, now)
-    only_once = switch_audit.are_all_that_is_told(before.book, was, after.book, now)
-    tx.guard_rule("the old provider is told once of each switch", are_told and only_once)
+    tx.guard_rule("the old provider is told of each switch", are_told)
 
     // No route or job makes a sound state unsound, or breaks a rule about switches in one.
     if not tx.skips_proof {
@@ -119,7 +114,12 @@ pub State is saved_state.Stored {
       proved require if jobs_are_sound(before.book, was) { jobs_are_sound(after.book, now) }
       proved require if audit.is_sound(was) { offers_are_used and places_are_kept }
       proved require if audit.is_sound(was) and jobs_are_sound(before.book, was) { are_told }
-      proved require if audit.is_sound(was) and jobs_are_sound(before.book, was) { only_once }
+
+      // These aren't checked at each save too, since reading its events back slows every job.
+      proved require switch_audit.events_are_kept(before.book, after.book)
+      proved require if audit.is_sound(was) and jobs_are_sound(before.book, was) {
+        switch_audit.are_all_that_is_told(before.book, was, after.book, now)
+      }
     }
   }
 }

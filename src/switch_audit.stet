@@ -40,15 +40,31 @@ pub fn are_told(old_book: Book, before: Network, book: Book, after: Network) -> 
   })
 }
 
-// No other event tells of one.
-pub fn are_all_that_is_told(old_book: Book, before: Network, book: Book, after: Network) -> Bool {
-  book.events.all_changes(old_book.events, ((provider, number), _, event) => {
-    some(:handed_over(told)) = event?.news else return true
-    number == old_book.last_event(provider) + 1
-      and before.terminals.get(told.serial)?.provider == some(provider)
-      and after.terminals.get(told.serial)?.provider == some(told.to)
-      and told.to != provider
-  })
+// Each new event that tells of a switch is true, and is its provider's only new event.
+pub spec fn are_all_that_is_told(
+  old_book: Book,
+  before: Network,
+  book: Book,
+  after: Network,
+) -> Bool {
+  every provider: Text, number: Int {
+    if old_book.events.row((provider, number)) is none
+        and book.events.row((provider, number))?.news is some(:handed_over(told)) {
+      before.terminals.row(told.serial)?.provider == some(provider)
+        and after.terminals.row(told.serial)?.provider == some(told.to)
+        and told.to != provider
+        and every other: Int {
+          other == number
+            or book.events.row((provider, other)) == old_book.events.row((provider, other))
+        }
+    }
+  }
+}
+
+pub spec fn events_are_kept(old_book: Book, book: Book) -> Bool {
+  every key: (Text, Int) {
+    old_book.events.row(key) is none or book.events.row(key) == old_book.events.row(key)
+  }
 }
 
 // Tests each terminal whose provider has changed, as it was and as it is.
