@@ -196,6 +196,7 @@ pub fn Book.start(edit self, edit network: Network, edit tx: Tx, key: JobKey) ->
   claim if is_sound(old network) { is_sound(network) }
   claim if jobs_are_sound(old self, old network) { jobs_are_sound(self, network) }
   claim identical(network.terminals, old network.terminals)
+  claim identical(network.offers, old network.offers)
   claim if result is none { identical(network, old network) }
 
   // What `begin` requires is always so, and no job overtakes another in its line.
@@ -326,6 +327,18 @@ pub fn Book.settle(edit self, edit network: Network, edit tx: Tx, key: JobKey, a
       } else {
         not is_anothers(old network, key.0, job.order.serial.text)
       }
+  }
+
+  // Of the jobs that are applied, just a reconfiguration leaves its terminal's offer standing.
+  claim if answer is :applied and jobs_are_sound(old self, old network) {
+    (old @jobs).row(key) is some(job)
+      and network.offers.differs_only_at(old network.offers, job.order.serial.text)
+      and network.offers.row(job.order.serial.text)
+        == if job.order.action.value is :reconfigure(_) {
+          (old network.offers).row(job.order.serial.text)
+        } else {
+          none
+        }
   }
 
   // However it ends, it hands its place to the next in line.
