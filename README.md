@@ -1,9 +1,10 @@
 # Open-Access Activation Service
 
 Retail providers that share one passive optical network queue their subscribers' activations,
-reconfigurations, moves and removals here. Each job reserves a terminal ID (ONU-ID), a splitter port
-and capacity, sends one command to the operator's line-terminal controller, and then commits or
-releases what it reserved. Providers take turns, so one's migration doesn't stall another's install.
+reconfigurations, moves, removals and switches of provider here. Each job reserves a terminal ID
+(ONU-ID), a splitter port and capacity, sends one command to the operator's line-terminal
+controller, and then commits or releases what it reserved. Providers take turns, so one's migration
+doesn't stall another's install.
 
 ## Running it
 
@@ -44,6 +45,29 @@ Ann makes a key, her script activates a terminal, and she watches:
     api $ANN GET '/events?after=0'
     api $KEY GET /jobs/order-1
 
+### Switching provider
+
+Ann's subscriber is leaving for beta, and will keep their line, its ID and its splitter port. Add
+beta:
+
+    api $OPERATOR POST /providers '{"name":"beta"}'
+    api $OPERATOR POST /providers/beta/staff '{"name":"bob","password":"a third password"}'
+    BOB=$(login bob 'a third password')
+
+Acme offers the terminal, and Bob sees the offer and takes it over:
+
+    api $KEY PUT /terminals/ALCL1234ABCD/offer '{"to":"beta"}'
+    api $BOB GET /offers
+    api $BOB PUT /jobs/switch-1 '{"action":"take_over","serial":"ALCL1234ABCD","profile":"home-100"}'
+    sleep 1
+    api $BOB GET /jobs/switch-1
+    api $BOB GET /terminals/ALCL1234ABCD
+
+Acme's next event tells it to stop billing. It has `handed_over` in place of `job`:
+
+    api $ANN GET '/events?after=3'
+    # {"items":[{"number":4,"handed_over":{"serial":"ALCL1234ABCD","to":"beta","at":"…"}}],"latest":4}
+
 ### Replacing an operator
 
 Restart with a new `OPERATOR_NAME` and `OPERATOR_PASSWORD`, which adds another operator. Log in as
@@ -51,10 +75,13 @@ that one, find the earlier one's `id` in `GET /operators`, and `DELETE /operator
 and password stop working at once, and no restart brings them back. Providers, staff and keys are
 untouched, so also remove any staff whose password that operator chose and may still know.
 
-Removing yourself or a later operator gets 403. Operators that were added before these routes existed
-count as added together, so only a new one can remove them.
+Removing yourself or a later operator gets 403. Operators that were added before these routes
+existed count as added together, so only a new one can remove them.
 
 ### Before you upgrade
+
+Take a backup, since a release from before switches can't read what this one saves. Tell providers
+that once they offer a terminal, their scripts may meet an event that has no `job`.
 
 A serial such as `483343541234ABCD`, whose first eight hex digits spell four capital letters or
 digits with at least one digit, is now the same serial as its short form, `H3CT1234ABCD`. Stored
@@ -73,29 +100,54 @@ A provider chooses each job's id, and sends one of these to `PUT /jobs/:id`:
 | `reconfigure` | `serial`, `profile` |
 | `move` | `serial`, `port` |
 | `remove` | `serial` |
+| `take_over` | `serial`, `profile` |
 
 A new job gets 202. The same job sent again gets 200 with its status now, and doesn't run again. A
 different job under that id gets 409, and one that names an unknown port or profile gets 422.
 
-Every accepted job counts toward its provider's daily limit, however it ends. At the limit, a new job
-gets 429 `daily_limit`, with the seconds until midnight UTC in `Retry-After`, and its id stays free.
-That comes before the 429 `too_many_jobs` for 100,000 unfinished jobs. The other replies are the same
-at the limit, and don't count.
+Every accepted job counts toward its provider's daily limit, however it ends. At the limit, a new
+job gets 429 `daily_limit`, with the seconds until midnight UTC in `Retry-After`, and its id stays
+free. That comes before the 429 `too_many_jobs` for 100,000 unfinished jobs. The other replies are
+the same at the limit, and don't count.
 
 `status` is `queued`, `running`, `succeeded` or `failed`. A job that succeeded has `changed`, which
 is false if there was nothing to do, and unless it's a removal, the terminal's `service`. One that
-failed has a `failure` with a `message` and a `code`: `already_active`, `not_active`, `serial_taken`,
-`no_capacity`, `no_onu_id`, `no_splitter_port`, or `rejected` by the controller. To try it again, use
-a new id.
+failed has a `failure` with a `message` and a `code`: `already_active`, `not_active`,
+`serial_taken`, `no_capacity`, `no_onu_id`, `no_splitter_port`, `no_offer`, `terminal_busy`, or
+`rejected` by the controller. To try it again, use a new id.
+
+## Offers and take-overs
+
+An offer isn't a job. It takes effect at once, reserves nothing and sends no command. It has
+`serial`, `port`, `from`, `to` and `expires_at`, which is 30 days on. It stands until it's used,
+withdrawn, replaced or expired, or a move or removal of its terminal is applied. Making or
+withdrawing one gets 404 unless the caller has the terminal in service, and one to the caller or to
+no provider gets 422 `bad_provider`.
+
+When a `take_over` starts, the first of these that applies decides:
+1. The caller already has the terminal. With that profile it succeeds with nothing changed, and with
+   another it fails with `already_active`.
+2. No offer to the caller stands: `no_offer`.
+3. The old provider has a job running on the terminal: `terminal_busy`.
+4. The new profile doesn't fit the port in place of the old: `no_capacity`.
+5. Otherwise it reserves any increase, and sends one command.
+
+While it runs, the terminal is still the old provider's. That one's jobs that would change it fail
+with `terminal_busy`, and replacing or withdrawing the offer gets 409 `terminal_busy`. The offer
+stays listed, and its expiry doesn't stop the job. If the controller rejects it, all is as it was.
+If it's applied, then in one step the terminal becomes the new provider's, the offer is used up, and
+the old provider gets a `handed_over` event.
 
 ## Routes
 
 | Who | Route | |
 |-|-|-|
 | A provider's staff or key | `PUT /jobs/:id`, `GET /jobs/:id`, `GET /jobs?status=` | Submit and poll |
-| | `GET /events?after=` | Each change of a job's status after that `number`, as `items`, and the `latest` number |
+| | `GET /events?after=` | Each change of a job's status, and each hand-over, after that `number`, as `items`, and the `latest` number |
 | | `GET /events/live` | A server-sent `changed` at once, and whenever there's more to read from /events |
 | | `GET /terminals`, `GET /terminals/:serial` | Its terminals in service |
+| | `PUT /terminals/:serial/offer` (`to`), `DELETE /terminals/:serial/offer` | Make or replace an offer, and withdraw it |
+| | `GET /offers` | The standing offers made by or to it, by serial |
 | | `GET /provider` | Its name |
 | A provider's staff | `POST /keys`, `GET /keys`, `DELETE /keys/:id` | Its scripts' keys |
 | The operator | `PUT /ports/:name`, `PUT /profiles/:name` | Define them |
@@ -103,7 +155,7 @@ a new id.
 | | `POST /providers`, `GET /providers` | |
 | | `POST` and `GET /providers/:name/staff`, `DELETE /providers/:name/staff/:id` | |
 | | `GET /operators`, `DELETE /operators/:id` | List them, and remove an earlier one |
-| All of those | `GET /ports`, `GET /profiles` | What's on offer |
+| All of those | `GET /ports`, `GET /profiles` | What can be ordered |
 | Anyone logged in | `POST /password` (`password`, `new_password`), `POST /logout` | |
 | Anyone | `POST /login`, `GET /healthz` | |
 
@@ -113,16 +165,19 @@ for up to 1,000 items. An error is `{"error": CODE, "message": …}`.
 ## The controller's protocol
 
 Each command is a `POST` to `/commands` under `CONTROLLER_URL`, with `CONTROLLER_TOKEN` as its
-bearer token. An activation has no `from`, and a removal has no `to`.
+bearer token. An activation has no `from`, and a removal has no `to`. Only a `take_over` has
+`from_provider`, which is the old provider. Its `from` and `to` have the same port, ID and splitter
+port, and may have the same profile too.
 
     {"id": "5f0c…", "action": "move", "provider": "acme", "serial": "ALCL1234ABCD",
      "from": {"port": "olt1-1", "onu_id": 0, "splitter_port": 1, "profile": "home-100", "mbps": 100},
      "to": {"port": "olt1-2", "onu_id": 4, "splitter_port": 5, "profile": "home-100", "mbps": 100}}
 
 The controller applies all of it or none, and responds within 10 s with a 200 and either
-`{"result": "applied"}` or `{"result": "rejected", "reason": "…"}`. The provider is shown the reason.
-After anything else, the service sends the same command again, for as long as it takes. **So the
-controller has to remember each `id`, and answer a repeat as it first did, without acting on it.**
+`{"result": "applied"}` or `{"result": "rejected", "reason": "…"}`. The provider is shown the
+reason, so one for a take-over mustn't quote the old profile. After anything else, the service sends
+the same command again, for as long as it takes. **So the controller has to remember each `id`, and
+answer a repeat as it first did, without acting on it.**
 
 The service knows only the terminals that its own jobs put in service. Nothing imports the
 controller's terminals or compares the two, so a job may be given an ID, a splitter port or capacity
@@ -147,23 +202,30 @@ only this service has written them:
 - A finished job that's submitted or started again changes no job, terminal or port, and yields no
   command. Nor is there a command for a new job that asks for what's already so.
 - Any other job reserves just the port and profile that it asks for, or else is refused for a reason
-  that's true. So one that fits is never refused.
+  that's true, and for a take-over, the first that applies.
 - Each reservation belongs to exactly one running job, of the same provider, and each running job
   has one. No job starts before the earlier ones of its provider and serial have ended.
 - The worker sends only the command that starting a job yields. That's the job's pending change,
   which is never edited, and is all that a terminal can be given.
 - The worker is never done with a job's command until it has an answer, and only a 200 is one.
 - If the answer is `applied`, the job's provider has the terminal as ordered. A job that fails
-  leaves every terminal as it was, and has nothing reserved once it's marked failed.
-- No job changes another provider's terminal, and only an activation can tell one from none.
+  leaves every terminal and offer as it was, and has nothing reserved once it's marked failed.
+- No job changes another provider's terminal, except a take-over that began while that provider's
+  offer to the taker stood. Without such an offer, only an activation can tell one from none.
+- An offer is from its terminal's provider, and expires 30 days after it's made. It outlasts a
+  reconfiguration, and no other job that's applied to its terminal, so it's used once at most.
+- A terminal has one provider throughout a switch, and keeps its port, ID and splitter port.
+- The change that switches a terminal gives the old provider one event, with the serial and the new
+  provider. No other change adds such an event, and no event is ever changed or removed.
 - The reply about one job or one terminal depends only on the provider's own record of it.
 
 The proofs stop at the HTTP on each side, and at the queue. They take as given which provider is
 calling, the order that was read from the request, and the answer that was read from the body of the
 controller's 200. They say nothing of a call that panics, or that a job ever gets to run.
 
-**Checked at every save,** as well: that the ports agree with the terminals, and the reservations
-with the running jobs, wherever a row has changed. A job's place in line is checked as it starts.
+**Checked at every save,** as well: that the ports and offers agree with the terminals, and the
+reservations with the running jobs, wherever a row has changed, and that a switch had its offer,
+kept its place and was told of. A job's place in line is checked as it starts.
 
 **Only tested:**
 - Reading requests, including a serial's spellings, refusing an unknown port or profile, and each
@@ -175,10 +237,12 @@ with the running jobs, wherever a row has changed. A job's place in line is chec
 - Who may call what, and that a stream ends with its key or its account.
 - Which operator may remove which, that a removed one can do nothing, and that one is always left.
 - That no list, count, `next` or refusal depends on another provider's data, apart from
-  `serial_taken` and what a shared port shows (see NOTES.md). Timing isn't compared.
+  `serial_taken`, an offer and what a shared port shows (see NOTES.md). Timing isn't compared.
 - Fair turns with up to ten backlogs, and how many commands are with the controller at once.
 - That a command which gets an error is sent again, and doesn't stall other providers meanwhile.
-- The events.
+- Jobs' events, the feed, the live stream and a hand-over's `at`.
+- The offers' routes and list, and that they use the server's clock.
+- That a switch shows neither provider the other's profile or job ids.
 - That through crashes, power failures, a bad disk and lost calls, accepted jobs of each kind are
   kept, run in order and end as the controller says. The tests try about a third of those faults,
   mostly one at a time.

@@ -13,6 +13,10 @@
 // - No provider passes its daily limit: the claims on `Book.submit`, and the rule that every new
 //   job is counted.
 // - A removed operator can do nothing, and one is always left: the roles in operators.stet.
+// - A terminal changes provider only by a standing offer, which is used once, and keeps its place,
+//   and the old provider is told once: the rules in switch_audit.stet, which state.stet applies.
+// - A switch shows neither provider the other's profile or job ids: `network.Offer` and
+//   `book.Handover` hold none.
 
 import client
 import cores
