@@ -1,11 +1,10 @@
 # Notes
 
 ## Open questions about the spec
-- May a provider keep an offer from being withdrawn? Today it nearly can, until the offer expires,
-  by queuing take-overs that the controller keeps rejecting: while each runs, the old provider gets
-  `terminal_busy`. Each counts toward the daily limit, and nothing else limits them.
-- Should the controller's reason for rejecting a take-over be hidden? Today the new provider is shown
-  it, as for any job, so a controller that quotes the command's `from` gives away the old profile.
+- Should a running job be cancellable? The ticket on cancelling covers a job "that hasn't finished",
+  but today one that's `running` gets 409 `too_late`, even while the controller is down. The
+  controller may have carried its command out, and has no way to take one back, so cancelling it
+  could break rules 2, 7 and 14.
 
 ## What must always hold
 1. A terminal has at most one terminal ID and one splitter port at a time, whichever way its serial
@@ -16,7 +15,8 @@
 5. By the time I'm told that my job failed, what it reserved is free again.
 6. No other provider can see or change my jobs and terminals, or stall my install with a backlog,
    except that one I offer a terminal to sees its serial and port, and may take it over.
-7. A job that was accepted is never lost, and ends as the controller says that it did.
+7. A job that was accepted is never lost, and once it's running, ends as the controller says that it
+   did.
 8. No provider has more jobs accepted in a UTC day than the limit, even if they're sent at once, and
    no provider's jobs use up another's allowance.
 9. A removed operator can do nothing, and no removal leaves the service without an operator.
@@ -26,6 +26,9 @@
     splitter port, and the port is never oversold.
 12. The old provider is told exactly once of each terminal that it hands over, even through a crash.
 13. In a switch, neither provider learns the other's profile or job ids from the service.
+14. A cancellation that was confirmed is never undone, even by a crash, and the controller never gets
+    that job's command.
+15. Cancelling one job never drops, holds up or reorders another.
 
 ## Other rules that a user would notice
 - A repeat is the same job id, for good. So an old activation that's sent again after a removal
@@ -36,12 +39,17 @@
   in both ports' usage, as reserved on the new one.
 - No answer from the controller isn't a failure, since it may have carried the command out. The job
   keeps its reservation and asks again until it's told, and nobody can cancel it meanwhile.
+- A job can be cancelled just while it's `queued`. It then counts toward the daily limit and keeps
+  its id, like any failed job, and is no longer unfinished. Cancelling isn't itself counted.
+- The jobs behind a cancelled one run against the terminal as it is, so a reconfiguration behind a
+  cancelled activation fails with `not_active`.
 - A shared port may show how full it is, by the ID and splitter port that a job gets and by its
   refusals, but never whose terminals are on it. Only an offer tells that, of its one terminal.
 - Capacity is one figure in Mbit/s, as a profile is. Upstream and downstream aren't counted apart.
 - Nothing imports or compares the controller's terminals.
-- One provider's jobs for one serial run in the order that they were accepted, even after one fails.
-  Jobs for different serials may run in any order, so wait for a removal before using what it frees.
+- One provider's jobs for one serial run in the order that they were accepted, even after one fails
+  or is cancelled. Jobs for different serials may run in any order, so wait for a removal before
+  using what it frees.
 - Up to eight commands are with the controller at once, at most four of them one provider's. When
   all eight places are taken, a job waits for its provider's turn. A command that gets no answer in
   10 s gives up its place, and is sent again after 1 s, doubling up to 30 s. The controller's
@@ -59,7 +67,9 @@
 - An offer expires by the server's clock, so one that has expired stands again if the clock is set
   back. It belongs to its provider, and outlasts the key or the person that made it.
 - An offer stays listed while its take-over runs, even past its expiry. A take-over that's only
-  queued holds nothing, so the offer can still be withdrawn or replaced.
+  queued holds nothing, so the offer can still be withdrawn or replaced. Cancelling it leaves the
+  offer as it was, and gives the old provider no event.
+- Take-overs that keep being rejected may keep a terminal busy until its offer expires.
 - An offer may be made while the provider's own job runs on the terminal, and ends if that's a move
   or a removal which is then applied. A move to the port that it's already on doesn't end one.
 - An offer to a bad provider gets 422, not 409, during a take-over. Offers don't count toward any
@@ -90,4 +100,5 @@
   warning if it has other accounts.
 - Which operator came later doesn't depend on the clock. It shows as a higher `role` in their login's
   reply, so an operator's is 1 or more.
-- The controller's reason for a rejection is cut to 1,000 bytes.
+- The controller's reason for a rejection is cut to 1,000 bytes, and is passed on even for a
+  take-over.
