@@ -18,7 +18,7 @@ pub type JobKey = (Text, Text)
 
 // `service` is what the terminal had when the job ended.
 pub data Success { changed: Bool, service: Service? }
-pub type Failure = refused(Refusal) | rejected_by_controller(reason: Text)
+pub type Failure = refused(Refusal) | rejected_by_controller(reason: Text) | cancelled
 pub type Status = queued | running | succeeded(Success) | failed(Failure)
 
 // A status without its details.
@@ -33,7 +33,7 @@ pub table Status.stage(self) -> Stage {
 
 pub fn Status.is_final(self) -> Bool { self is :succeeded(_) | :failed(_) }
 
-// `turn` is the job's place in its serial's line.
+// `turn` is the job's place in its serial's line. Cancelling a job leaves a gap in the turns.
 pub data Job { order: Order, turn: Int, status: Status, submitted_at: Moment, updated_at: Moment }
 
 // `stage` has the provider and the name of the job's stage.
@@ -83,7 +83,7 @@ pub fn Book.new() -> Book {
 }
 
 // The first job of each line has a run in this queue. Its owner is the provider, so providers take
-// turns.
+// turns. A cancelled job's run stays until it's tried, and then does nothing.
 pub data Runs {}
 pub data Run { provider: Text, id: Text }
 pub Run is Json { is_saved = true }
@@ -91,7 +91,7 @@ pub Run is Json { is_saved = true }
 pub Runs is jobs.Queue {
   name = "runs"
   Value = Run
-  max_backlog_from_jobs = system.no_limit  // `Quota.unfinished` limits it.
+  max_backlog_from_jobs = system.no_limit  // `Quota` limits it.
 }
 
 // Returns the midnight, in UTC, at which that day began.
@@ -186,6 +186,22 @@ pub fn Book.submit(
   :accepted(job)
 }
 
+pub type Cancellation = cancelled(Job) | too_late | unknown
+
+// A queued job has reserved and sent nothing. For a running one it's too late, since the controller
+// may have carried its command out.
+pub fn Book.cancel(edit self, edit tx: Tx, key: JobKey) -> Cancellation {
+  job = @jobs.get(key) else return :unknown
+  match job.status {
+    :queued => {
+      @finish(edit tx, key, job, :failed(:cancelled))
+      :cancelled(@jobs.get(key) else panic("a job is never removed"))
+    }
+    :failed(:cancelled) => :cancelled(job)
+    :running | :succeeded(_) | :failed(_) => :too_late
+  }
+}
+
 // What the controller is to do for a job.
 pub data Command { order: Order, change: Change }
 pub type Answer = applied | rejected(reason: Text)
@@ -260,7 +276,7 @@ pub fn Book.start(edit self, edit network: Network, edit tx: Tx, key: JobKey) ->
 
   job = @jobs.get(key) else panic("a job is never removed")
   (provider, serial) = (key.0, job.order.serial.text)
-  if job.status is :queued and @lines.has((provider, serial, job.turn - 1)) {
+  if job.status is :queued and @front_of(provider, serial)?.0 != some(job.turn) {
     panic("only the first job of a line has a run")
   }
 
@@ -367,12 +383,20 @@ pub fn Book.settle(edit self, edit network: Network, edit tx: Tx, key: JobKey, a
   @finish(edit tx, key, job, status)
 }
 
-// Also lets the serial's next job run.
+// Also takes the job out of its line, and if it was at the front, lets the next one run.
 fn Book.finish(edit self, edit tx: Tx, key: JobKey, job: Job, status: Status) {
   @set_status(edit tx, key, job, status)
   (provider, serial) = (key.0, job.order.serial.text)
   @lines.remove((provider, serial, job.turn))
-  if @lines.get((provider, serial, job.turn + 1)) is some(id) { add_run(edit tx, (provider, id)) }
+  if @front_of(provider, serial) is some((turn, id)) and turn > job.turn {
+    add_run(edit tx, (provider, id))
+  }
+}
+
+// Returns the turn and the id of a line's first job.
+fn Book.front_of(self, provider: Str, serial: Str) -> (Int, Text)? {
+  ((_, _, turn), id) = try @lines.all().under((provider, serial)).limit(1).to_list().pop()
+  (turn, id)
 }
 
 fn add_run(edit tx: Tx, key: JobKey) {

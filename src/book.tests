@@ -60,6 +60,60 @@ test "a job that asks for what's already so ends without a command" {
   expect book.lines.size() == 0
 }
 
+// Returns a book in which acme has this many removals of A1 in line, with ids from "0".
+fn with_line(edit tx: Tx, size: Int) -> Book {
+  var book = Book()
+  for i in 0..size { _ = book.submit(edit tx, ("acme", "{i}"), removal()) }
+  book
+}
+
+// Takes acme's runs out of the queue, and returns their jobs' ids.
+fn take_runs(edit tx: Tx) -> List<Text> {
+  var ids = List<Text>()
+  while Runs {}.first_for(tx, "acme") is some(run) {
+    ids.push(run.value.id)
+    Runs {}.cancel(edit tx, run)
+  }
+
+  ids
+}
+
+test "a line goes on past cancelled jobs, and only its front job gets a run" {
+  var network = Network(), tx = saved_state.fake_tx("", Moment.epoch())
+  var book = with_line(edit tx, 5)
+  expect take_runs(edit tx) == ["0"]
+  for id in ["2", "1"] { expect book.cancel(edit tx, ("acme", id)) is :cancelled(_) }
+  expect take_runs(edit tx).is_empty()
+
+  _ = book.start(edit network, edit tx, ("acme", "0"))
+  expect take_runs(edit tx) == ["3"]
+  expect book.cancel(edit tx, ("acme", "3")) is :cancelled(_)
+  expect take_runs(edit tx) == ["4"]
+
+  // The run that the cancelled job already had does nothing.
+  expect book.start(edit network, edit tx, ("acme", "3")) is none
+  expect take_runs(edit tx).is_empty() and book.lines.all().values() == ["4"]
+}
+
+test "cancelling a job again leaves alone the one that has since taken its turn" {
+  var tx = saved_state.fake_tx("", Moment.epoch())
+  var book = with_line(edit tx, 2)
+  first = book.cancel(edit tx, ("acme", "1"))
+  expect book.submit(edit tx, ("acme", "2"), removal()) is :accepted(job) and job.turn == 1
+  expect book.cancel(edit tx, ("acme", "1")) == first
+  expect book.lines.all().values() == ["0", "2"] and take_runs(edit tx) == ["0"]
+}
+
+test "a cancelled job still counts for its day, but not as unfinished" {
+  var tx = saved_state.fake_tx("", Moment.epoch())
+  var book = with_line(edit tx, 2)
+  quota = Quota { unfinished: 2 }
+  expect book.submit(edit tx, ("acme", "2"), removal(), quota) is :too_many
+  expect book.cancel(edit tx, ("acme", each("0", "1"))) is :cancelled(_)
+  expect book.accepted_on("acme", Moment.epoch()) == 2
+  expect book.submit(edit tx, ("acme", "2"), removal(), quota) is :accepted(_)
+}
+
 data Saved is Bytes { serial: Text }
 data Loaded is Bytes { serial: orders.Serial }
 

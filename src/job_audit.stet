@@ -16,7 +16,7 @@ pub spec fn jobs_are_sound(book: Book, network: Network) -> Bool {
     }
 }
 
-// A line has only its own provider's unfinished jobs for its serial, and its turns have no gaps.
+// A line has only its own provider's unfinished jobs for its serial.
 spec fn lines_are_sound(book: Book) -> Bool {
   every provider: Text, serial: Text, turn: Int {
     if book.lines.row((provider, serial, turn)) is some(id) {
@@ -25,11 +25,6 @@ spec fn lines_are_sound(book: Book) -> Bool {
         and job.order.serial.text == serial
         and job.turn == turn
         and turn >= 0
-        and every earlier: Int {
-          if earlier < turn and book.lines.row((provider, serial, earlier)) is not none {
-            book.lines.row((provider, serial, turn - 1)) is not none
-          }
-        }
     }
   }
 }

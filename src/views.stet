@@ -73,5 +73,6 @@ fn explain(failure: Failure) -> (Str, Str) {
     :refused(:shortage(:no_onu_id)) => ("no_onu_id", "The port has no free terminal ID.")
     :refused(:shortage(:no_splitter_port)) => ("no_splitter_port", "The splitter is full.")
     :rejected_by_controller(reason) => ("rejected", reason)
+    :cancelled => ("cancelled", "It was cancelled before it started.")
   }
 }
