@@ -14,6 +14,7 @@ shared type Forgetful {}
 
 Forgetful is Peers {
   fn respond(edit self, request: PeerRequest) -> FakeResponse {
+    if request.text_at("serial").starts_with("STUCK") { return FakeResponse { status: 500 } }
     result = if request.text_at("serial").starts_with("BAD") { "rejected" } else { "applied" }
     FakeResponse { body: "\{\"result\":\"{result}\"\}" }
   }
@@ -46,6 +47,13 @@ fn set_up_provider(name: Str) -> Customer {
     remove("{name}2"),
   ]
   for i, body in bodies { _ = run_job(script, "{name}-job-{i}", body) }
+
+  // It cancels one of two jobs that wait behind a command which gets no answer.
+  for id in ["stuck", "waiting", "mistake"] {
+    _ = script.put("/jobs/{name}-{id}", activate("STUCK{name}", "p2"))
+  }
+
+  expect scenes.cancel(script, "{name}-mistake").status() == 200
 
   // It takes one terminal over from a partner, and offers that partner another.
   partner = add_provider(operator, "{name}-partner")

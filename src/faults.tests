@@ -5,7 +5,7 @@ import server/scenarios { Peers, TestClient, power_loss, start, wait }
 import ./fake_controller { FakeController, Line }
 import ./scenes {
   activate, add_provider, finished, move, put_port, reconfigure, remove, run_job, set_up_network,
-  with_server,
+  statuses, with_server,
 }
 
 // It's slow enough that the second job arrives while the first is running.
@@ -66,13 +66,6 @@ fn expect_records(operator: TestClient, provider: TestClient, final: Line?) {
     expect usage.int_at("slots.size") == slots and usage.int_at("committed_mbps") == mbps
     expect usage.int_at("reserved_mbps") == 0
   }
-}
-
-// Returns each status that the feed reports of a job.
-fn statuses(provider: TestClient, id: Str) -> List<Text> {
-  feed = provider.get("/events")
-  jobs = List.filled_by(feed.int_at("items.size"), i => "items.{i}.job")
-  jobs.filter(job => feed.text_at("{job}.id") == id).map(job => feed.text_at("{job}.status"))
 }
 
 test "whatever fails, an upgrade is applied before the removal behind it" {

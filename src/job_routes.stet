@@ -1,4 +1,4 @@
-// The routes with which a provider submits jobs and polls them.
+// The routes with which a provider submits jobs, polls them and cancels them.
 import error
 import settings
 import server/http { Request, Response }
@@ -15,6 +15,7 @@ import ./views { JobView, job_view }
 pub fn add_routes(edit router: http.Router<Text>) {
   router.with(access.keys_too, group => {
     group.write("PUT /jobs/:id", submit)
+    group.write("POST /jobs/:id/cancel", cancel)
     group.read("GET /jobs/:id", show)
     group.read("GET /jobs", list)
   })
@@ -40,6 +41,16 @@ fn submit(provider: Provider, request: Request, id: Name, order: Order) -> Respo
 fn daily_limit(now: Moment) -> error.Error {
   refusal = error.new(429, "You've reached today's limit on new jobs.", code: "daily_limit")
   error.with_retry_after(refusal, day_of(now) + 24h - now)
+}
+
+fn cancel(provider: Provider, request: Request, id: Name) -> Response {
+  database.write(request, provider.caller, (state, tx) => {
+    match state.book.cancel(edit tx, (provider.name, id)) {
+      :cancelled(job) => http.json_of(200, job_view(id, job))
+      :too_late => fail error.conflict("This job has already started or ended.", code: "too_late")
+      :unknown => fail error.not_found()
+    }
+  })
 }
 
 fn show(provider: Provider, request: Request, id: Name) -> JobView {

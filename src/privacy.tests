@@ -4,7 +4,7 @@ import server/scenarios { Peers, TestClient, anonymous, set_peer, wait }
 import server/two_worlds
 import ./fake_controller { FakeController }
 import ./scenes {
-  activate, add_provider, add_staff, make_key, move, put_port, reconfigure, remove, run_job,
+  activate, add_provider, add_staff, cancel, make_key, move, put_port, reconfigure, remove, run_job,
   script_with, set_up_network, take_over, with_server,
 }
 import ./switch_scenes { offer, withdraw }
@@ -53,6 +53,7 @@ fn probe(provider: TestClient) {
     _ = withdraw(provider, serial)
   }
 
+  for id in ["rejected", "running", "queued", "behind"] { _ = cancel(provider, id) }
   _ = run_job(provider, "install", activate("{provider.name}2"))
 }
 
@@ -124,6 +125,8 @@ test "a serial that's taken doesn't show who has it, where, or whether it's in s
     for i, body in [activate("SECRET1", "p2", "home"), activate("SECRET1", "p3", "max")] {
       expect run_job(bolt, "j{i}", body).text_at("failure.code") == "serial_taken"
     }
+
+    _ = cancel(bolt, "j1")
   }, except: with_tokens)
 }
 
@@ -141,6 +144,7 @@ test "a switch doesn't show the new provider the old one's profile or job ids" {
 
     _ = offer(acme, "A1", "bolt")
     _ = bolt.get("/offers")
+    _ = cancel(bolt, "j1")
     expect run_job(bolt, "t", take_over("A1", "home")).json_at("changed") == "true"
   })
 }
@@ -162,6 +166,7 @@ test "nor does it show the old provider the new one's" {
       )
 
       expect acme.get("/events").contains("handed_over")
+      _ = cancel(acme, "t1")
     },
     except: [may_tell],
   )

@@ -108,3 +108,12 @@ pub fn run_job(provider: TestClient, id: Str, body: Str) -> Reply {
   expect provider.put("/jobs/{id}", body).status() == 202
   finished(provider, id)
 }
+
+pub fn cancel(provider: TestClient, id: Str) -> Reply { provider.post("/jobs/{id}/cancel", "") }
+
+// Returns each status that the feed reports of a job.
+pub fn statuses(provider: TestClient, id: Str) -> List<Text> {
+  feed = provider.get("/events")
+  jobs = List.filled_by(feed.int_at("items.size"), i => "items.{i}.job")
+  jobs.filter(job => feed.text_at("{job}.id") == id).map(job => feed.text_at("{job}.status"))
+}
