@@ -1,6 +1,7 @@
 // Fills several of the largest ports through the built server, over real sockets and files, and
-// kills it while jobs are still waiting. Then it switches every terminal to another provider, and
-// fills that one's quota of unfinished jobs.
+// kills it while jobs are still waiting. Then it switches every terminal to another provider, who
+// cancels a removal of them all, and fills its quota of unfinished jobs.
+import error
 import exec
 import json { Json }
 import net
@@ -18,7 +19,7 @@ data Key is Json { key: Text }
 data Slot is Json { serial: Text, onu_id: Int, splitter_port: Int }
 data Usage is Json { committed_mbps: Int, reserved_mbps: Int, slots: List<Slot> }
 data Failure is Json { code: Text }
-data Job is Json { failure: Failure? }
+data Job is Json { id: Text, failure: Failure? }
 data Jobs is Json { items: List<Job> }
 data Terminal is Json { serial: Text }
 data Terminals is Json { items: List<Terminal>, next: Text? }
@@ -121,16 +122,17 @@ fn check_ports_fill(operator: web.Client, script: web.Client) {
   }
 }
 
-// Returns the serials in a list that takes two of the largest pages.
+// Returns the serials in a list that takes up to two of the largest pages.
 fn serials_in(script: web.Client, list: Str) -> List<Text> {
   first = script.get_json<Terminals>("/{list}?limit=1000")
-  second =
-    script.get_json<Terminals>("/{list}?limit=1000&from={first.next else panic("there's more")}")
+  next = first.next else return first.items.map(item => item.serial)
+  second = script.get_json<Terminals>("/{list}?limit=1000&from={next}")
   (first.items + second.items).map(item => item.serial)
 }
 
 fn check_switch(operator: web.Client, giver: web.Client, taker: web.Client, to: Str) {
   serials = serials_in(giver, "terminals")
+  check(serials.size == port_count * splitter_ports, "every terminal is listed")
   offer = json.object().put("to", to).finish()
   _ = tasks.map(serials, max_tasks: 32, serial => put(giver, "/terminals/{serial}/offer", offer))
   check(serials_in(taker, "offers") == serials, "every offer is listed")
@@ -154,6 +156,33 @@ fn check_switch(operator: web.Client, giver: web.Client, taker: web.Client, to: 
   )
 }
 
+fn cancel(script: web.Client, id: Str) -> u16? {
+  script.send("/jobs/{id}/cancel", web.Request { method: "POST" }).status()
+}
+
+// Sends a removal of every terminal, and cancels each while later ones are still being sent.
+// Returns the serials whose cancellation was confirmed.
+fn cancel_migration(script: web.Client) -> List<Text> {
+  serials = serials_in(script, "terminals")
+  statuses = tasks.map(serials, max_tasks: 32, serial => {
+    put(
+      script,
+      "/jobs/r{serial}",
+      json.object().put("action", "remove").put("serial", serial).finish(),
+    )
+    cancel(script, "r{serial}")
+  })
+
+  check(statuses.all(status => status is some(200 | 409)), "each is cancelled or too late")
+  var spared = List<Text>()
+  for i, serial in serials {
+    if statuses[i] == some(200) { spared.push(serial) }
+  }
+
+  check(not spared.is_empty(), "some are cancelled")
+  spared
+}
+
 // The controller is down, so the first of these stays running and the rest wait behind it.
 fn check_quota(script: web.Client) {
   terminal = script.get_json<Terminals>("/terminals?limit=1").items[0]
@@ -166,6 +195,18 @@ fn check_quota(script: web.Client) {
   check(statuses.count(status => status == some(202)) == quota, "the whole quota is accepted")
   check(statuses.count(status => status == some(429)) == 1, "one more job gets 429")
   check(script.send("/jobs/q0", removal).status() == some(200), "a repeat is still answered")
+
+  waiting = jobs(script, "queued")[0].id
+  check(cancel(script, waiting) == some(200), "a job can be cancelled at the limit")
+  check(script.send("/jobs/another", removal).status() == some(202), "that makes room for one")
+  check(script.send("/jobs/extra", removal).status() == some(429), "and for no more")
+}
+
+fn with_controller(port: net.Port, work: concurrent fn() fails error.Error) {
+  _ = tasks.race(
+    () => work() catch e { panic("a request failed: {e}") },
+    () => controller.serve(port) catch e { panic("the controller failed: {e}") },
+  )
 }
 
 fn main() {
@@ -182,15 +223,16 @@ fn main() {
 
   longest_name = "b".repeat(100)
   taker = add_provider(url, operator, longest_name, "bob")
-  _ = tasks.race(
-    () => {
-      check_ports_fill(operator, script)
-      check_switch(operator, script, taker, longest_name)
-    } catch e {
-      panic("a request failed: {e}")
-    },
-    () => controller.serve(controller_port) catch e { panic("the controller failed: {e}") },
-  )
+  with_controller(controller_port, () => {
+    check_ports_fill(operator, script)
+    check_switch(operator, script, taker, longest_name)
+  })
+
+  spared = cancel_migration(taker)
+  _ = exec.stop(server, :kill, 0s)
+  server = start(controller_port)
+  with_controller(controller_port, () => wait_for_jobs(taker))
+  check(serials_in(taker, "terminals") == spared, "just the cancelled removals are left undone")
 
   check_quota(taker)
   check(exec.stop(server, :term, 10s) is :exited(0), "the server stops cleanly")
