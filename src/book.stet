@@ -191,6 +191,44 @@ pub type Cancellation = cancelled(Job) | too_late | unknown
 // A queued job has reserved and sent nothing. For a running one it's too late, since the controller
 // may have carried its command out.
 pub fn Book.cancel(edit self, edit tx: Tx, key: JobKey) -> Cancellation {
+  claim every network: Network {
+    if jobs_are_sound(old self, network) { jobs_are_sound(self, network) }
+  }
+
+  // Just a queued job is cancelled. Any other call changes nothing.
+  spec earlier = (old @jobs).row(key)
+  spec was_queued = earlier?.status is some(:queued)
+  claim match result {
+    :cancelled(job) => earlier?.status is some(:queued | :failed(:cancelled))
+      and @jobs.row(key) == some(job)
+      and job.status is :failed(:cancelled)
+    :too_late => earlier is some(job) and job.status is not :queued | :failed(:cancelled)
+    :unknown => earlier is none
+  }
+
+  claim if not was_queued { identical(self, old self) and identical(tx, old tx) }
+
+  // It leaves its line and stays counted. Every other job is as it was, and keeps its turn.
+  claim @jobs.differs_only_at(old @jobs, key) and identical(@daily_counts, old @daily_counts)
+  claim if was_queued and earlier is some(job) {
+    place = (key.0, job.order.serial.text, job.turn)
+    @lines.differs_only_at(old @lines, place) and @lines.row(place) is none
+  }
+
+  // Its provider gets one event, and nobody else gets any.
+  claim if was_queued and result is :cancelled(job) {
+    any number: Int {
+      @events.differs_only_at(old @events, (key.0, number))
+        and (old @events).row((key.0, number)) is none
+        and @events.row((key.0, number))?.news == some(:job(key.1, job))
+    }
+  }
+
+  // If it was at the front, the next in line gets a run at once. Otherwise no job does.
+  claim before add_run(_, queued) { is_next(old self, key, queued) }
+  claim add_run.calls.size <= 1
+  claim (add_run called) == (was_queued and leads_others(old self, key))
+
   job = @jobs.get(key) else return :unknown
   match job.status {
     :queued => {
@@ -259,10 +297,11 @@ pub fn Book.start(edit self, edit network: Network, edit tx: Tx, key: JobKey) ->
   }
 
   // A job that ends here hands its place to the next in line.
-  spec next = next_after(old self, key)
-  claim before add_run(_, queued) { next == some(queued) }
+  claim before add_run(_, queued) { is_next(old self, key, queued) }
   claim (add_run called)
-    == (next is not none and result is none and (old @jobs).row(key)?.status is some(:queued))
+    == (leads_others(old self, key)
+      and result is none
+      and (old @jobs).row(key)?.status is some(:queued))
 
   // A command is the job's order and the change that's pending, which is what `settle` commits.
   claim if result is some(command) {
@@ -358,9 +397,8 @@ pub fn Book.settle(edit self, edit network: Network, edit tx: Tx, key: JobKey, a
   }
 
   // However it ends, it hands its place to the next in line.
-  spec next = next_after(old self, key)
-  claim before add_run(_, queued) { next == some(queued) }
-  claim (add_run called) == (next is not none)
+  claim before add_run(_, queued) { is_next(old self, key, queued) }
+  claim (add_run called) == leads_others(old self, key)
 
   job = @jobs.get(key) else panic("a job is never removed")
   if job.status is not :running { panic("only a running job gets an answer") }
@@ -395,6 +433,13 @@ fn Book.finish(edit self, edit tx: Tx, key: JobKey, job: Job, status: Status) {
 
 // Returns the turn and the id of a line's first job.
 fn Book.front_of(self, provider: Str, serial: Str) -> (Int, Text)? {
+  claim if result is some((turn, id)) { @lines.row((provider, serial, turn)) == some(id) }
+  claim every other: Int {
+    if @lines.row((provider, serial, other)) is not none {
+      result is some((turn, _)) and turn <= other
+    }
+  }
+
   ((_, _, turn), id) = try @lines.all().under((provider, serial)).limit(1).to_list().pop()
   (turn, id)
 }
@@ -406,10 +451,24 @@ fn add_run(edit tx: Tx, key: JobKey) {
   Runs {}.add(edit tx, provider, Run { provider, id })
 }
 
-// The job that's next in line after this one.
-spec fn next_after(book: Book, key: JobKey) -> JobKey? {
-  job = try book.jobs.row(key)
-  (key.0, try book.lines.row((key.0, job.order.serial.text, try job.turn.checked_add(1))))
+// Whether the job is first in its line, and has another behind it.
+spec fn leads_others(book: Book, key: JobKey) -> Bool {
+  book.jobs.row(key) is some(job) and is_first(book, key.0, job) and any turn: Int {
+    turn > job.turn and book.lines.row((key.0, job.order.serial.text, turn)) is not none
+  }
+}
+
+// Whether `next` is behind the job in its line, with none between them.
+spec fn is_next(book: Book, key: JobKey, next: JobKey) -> Bool {
+  book.jobs.row(key) is some(job) and next.0 == key.0 and any turn: Int {
+    turn > job.turn
+      and book.lines.row((key.0, job.order.serial.text, turn)) == some(next.1)
+      and every between: Int {
+        if job.turn < between < turn {
+          book.lines.row((key.0, job.order.serial.text, between)) is none
+        }
+      }
+  }
 }
 
 fn Book.set_status(edit self, edit tx: Tx, key: JobKey, job: Job, status: Status) {

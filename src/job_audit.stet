@@ -56,6 +56,14 @@ spec fn runs_for(job: Job?, serial: Str) -> Bool {
   job is some(found) and found.status is :running and found.order.serial.text == serial
 }
 
+pub spec fn only_queued_are_cancelled(old_book: Book, book: Book) -> Bool {
+  every key: JobKey {
+    if book.jobs.row(key)?.status is some(:failed(:cancelled)) {
+      old_book.jobs.row(key)?.status is some(:queued | :failed(:cancelled))
+    }
+  }
+}
+
 // Tests, as the server runs, that each job and pending change that was edited has its counterpart.
 pub fn reservations_hold_since(
   old_book: Book,

@@ -115,6 +115,9 @@ pub State is saved_state.Stored {
       proved require if audit.is_sound(was) { offers_are_used and places_are_kept }
       proved require if audit.is_sound(was) and jobs_are_sound(before.book, was) { are_told }
 
+      // No job is ever put back in the queue, so one that's cancelled never had a command.
+      proved require job_audit.only_queued_are_cancelled(before.book, after.book)
+
       // These aren't checked at each save too, since reading its events back slows every job.
       proved require switch_audit.events_are_kept(before.book, after.book)
       proved require if audit.is_sound(was) and jobs_are_sound(before.book, was) {
