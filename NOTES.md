@@ -43,6 +43,9 @@
   its id, like any failed job, and is no longer unfinished. Cancelling isn't itself counted.
 - The jobs behind a cancelled one run against the terminal as it is, so a reconfiguration behind a
   cancelled activation fails with `not_active`.
+- A job that's cancelled at the front of its serial's line still takes one of its provider's turns,
+  which sends nothing and is over in under a millisecond. So after 100,000 such cancellations while
+  the controller is stuck, that provider's next job may wait up to a minute once it's back.
 - A shared port may show how full it is, by the ID and splitter port that a job gets and by its
   refusals, but never whose terminals are on it. Only an offer tells that, of its one terminal.
 - Capacity is one figure in Mbit/s, as a profile is. Upstream and downstream aren't counted apart.

@@ -80,8 +80,9 @@ existed count as added together, so only a new one can remove them.
 
 ### Before you upgrade
 
-Take a backup, since a release from before switches can't read what this one saves. Tell providers
-that once they offer a terminal, their scripts may meet an event that has no `job`.
+Take a backup, since a release from before switches can't read what this one saves, and nor can one
+from before cancelling once a job has been cancelled. Tell providers that once they offer a
+terminal, their scripts may meet an event that has no `job`.
 
 A serial such as `483343541234ABCD`, whose first eight hex digits spell four capital letters or
 digits with at least one digit, is now the same serial as its short form, `H3CT1234ABCD`. Stored
@@ -113,8 +114,34 @@ the same at the limit, and don't count.
 `status` is `queued`, `running`, `succeeded` or `failed`. A job that succeeded has `changed`, which
 is false if there was nothing to do, and unless it's a removal, the terminal's `service`. One that
 failed has a `failure` with a `message` and a `code`: `already_active`, `not_active`,
-`serial_taken`, `no_capacity`, `no_onu_id`, `no_splitter_port`, `no_offer`, `terminal_busy`, or
-`rejected` by the controller. To try it again, use a new id.
+`serial_taken`, `no_capacity`, `no_onu_id`, `no_splitter_port`, `no_offer`, `terminal_busy`,
+`cancelled`, or `rejected` by the controller. To try it again, use a new id.
+
+### Cancelling
+
+`POST /jobs/:id/cancel` takes no body, and works for any action and at either limit.
+
+| The job is | Reply |
+|-|-|
+| `queued` | 200 with the job, which is now `failed` with the code `cancelled`. Its provider gets one event |
+| Already cancelled | The same 200, and no event |
+| `running`, `succeeded`, or `failed` in another way | 409 `too_late`, and nothing changes |
+| Not one of the caller's | 404 |
+
+**A running job can't be cancelled,** even while the controller is down, since the controller may
+already have carried its command out. Wait for it to end, and undo it with a new job.
+
+A cancelled job is never sent, and a crash doesn't bring it back. Its id stays used. It still counts
+toward the daily limit, but not as unfinished, and cancelling isn't itself counted. The provider's
+other jobs for that serial still run, in order, so cancel any that depend on it first. Cancelling a
+take-over leaves the offer as it was, and gives the old provider no event.
+
+To stop a migration, cancel each job in `GET /jobs?status=queued`. This cancels up to 1,000 of a
+provider's queued jobs, whatever they're for:
+
+    for id in $(api $KEY GET '/jobs?status=queued&limit=1000' | grep -o '"id":"[^"]*"' | field id); do
+      api $KEY POST /jobs/$id/cancel
+    done
 
 ## Offers and take-overs
 
@@ -138,11 +165,17 @@ stays listed, and its expiry doesn't stop the job. If the controller rejects it,
 If it's applied, then in one step the terminal becomes the new provider's, the offer is used up, and
 the old provider gets a `handed_over` event.
 
+**Take-overs that keep being rejected may keep a terminal busy,** since its provider has already
+agreed to give it up. That provider can withdraw the offer only between them. So this can go on
+until the offer has expired and the last of them has ended, and only the taker's limits on jobs cap
+how many there are.
+
 ## Routes
 
 | Who | Route | |
 |-|-|-|
 | A provider's staff or key | `PUT /jobs/:id`, `GET /jobs/:id`, `GET /jobs?status=` | Submit and poll |
+| | `POST /jobs/:id/cancel` | Cancel a queued job |
 | | `GET /events?after=` | Each change of a job's status, and each hand-over, after that `number`, as `items`, and the `latest` number |
 | | `GET /events/live` | A server-sent `changed` at once, and whenever there's more to read from /events |
 | | `GET /terminals`, `GET /terminals/:serial` | Its terminals in service |
@@ -185,7 +218,8 @@ that's really in use, and only the controller can refuse it.
 - **On a network that's already in use,** give the service only empty ports. It would take any other
   for empty too, and can't move, reconfigure or remove the terminals that were there.
 - **After a restore from a backup,** it has forgotten every job since the backup. It hands out again
-  what those jobs took, shows the terminals that they removed, and takes their ids as new. Put the
+  what those jobs took, shows the terminals that they removed, and takes their ids as new. It has
+  forgotten cancellations too, so it runs every job that was queued at the backup. Put the
   controller back as it was at the backup before you start the service.
 
 ## What's proved and what's tested
@@ -210,6 +244,10 @@ only this service has written them:
 - The worker is never done with a job's command until it has an answer, and only a 200 is one.
 - If the answer is `applied`, the job's provider has the terminal as ordered. A job that fails
   leaves every terminal and offer as it was, and has nothing reserved once it's marked failed.
+- Cancelling a job succeeds just if it's queued or already cancelled, so no job that had a command
+  is ever cancelled. The first time, it leaves its line and its provider gets one event. No other
+  job, place in line or daily count changes, and if it was first in its line, the next is given to
+  the queue in the same change. Any other attempt changes nothing.
 - No job changes another provider's terminal, except a take-over that began while that provider's
   offer to the taker stood. Without such an offer, only an activation can tell one from none.
 - An offer is from its terminal's provider, and expires 30 days after it's made. It outlasts a
@@ -240,6 +278,8 @@ kept its place and was told of. A job's place in line is checked as it starts.
   `serial_taken`, an offer and what a shared port shows (see NOTES.md). Timing isn't compared.
 - Fair turns with up to ten backlogs, and how many commands are with the controller at once.
 - That a command which gets an error is sent again, and doesn't stall other providers meanwhile.
+- That a confirmed cancellation outlasts races, crashes and a bad disk, that the jobs behind it do
+  run, and that cancelling a take-over leaves the offer.
 - Jobs' events, the feed, the live stream and a hand-over's `at`.
 - The offers' routes and list, and that they use the server's clock.
 - That a switch shows neither provider the other's profile or job ids.

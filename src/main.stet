@@ -17,6 +17,9 @@
 //   and the old provider is told once: the rules in switch_audit.stet, which state.stet applies.
 // - A switch shows neither provider the other's profile or job ids: `network.Offer` and
 //   `book.Handover` hold none.
+// - A cancellation is never undone, and its job is never sent: the rules that only a queued job is
+//   cancelled, and that a finished job never changes.
+// - Cancelling drops, holds up and reorders no other job: the claims on `Book.cancel`.
 
 import client
 import cores
