@@ -224,65 +224,77 @@ that's really in use, and only the controller can refuse it.
 
 ## What's proved and what's tested
 
-**Proved** of the service's own records, given that the store works as its library says, and that
-only this service has written them:
+The proofs are about the service's own records. They assume that the store works as its library
+says, and that only this service has written to it. They take as given which provider is calling,
+what its request asks for, and what the controller's reply says. They say nothing of a call that
+panics, and don't cover the queue that runs the jobs.
+
+**Proved of ports:**
 - No two terminals on a port share an ID or a splitter port, and each is within the port's range.
-- A serial with no change under way holds only its terminal's one ID and splitter port.
-- The profiles committed and reserved on a port never add up to more than its capacity.
-- A new job that gets past the route's checks is accepted just if its provider is under both the
-  daily limit and the limit on unfinished jobs. It then adds one to that provider's count for the
-  day, and to no other. No job is added without being counted, and no count ever goes down.
-- No job is ever removed or given another order, and a finished job or a profile never changes.
-- A finished job that's submitted or started again changes no job, terminal or port, and yields no
-  command. Nor is there a command for a new job that asks for what's already so.
-- Any other job reserves just the port and profile that it asks for, or else is refused for a reason
-  that's true, and for a take-over, the first that applies.
-- Each reservation belongs to exactly one running job, of the same provider, and each running job
-  has one. No job starts before the earlier ones of its provider and serial have ended.
-- The worker sends only the command that starting a job yields. That's the job's pending change,
-  which is never edited, and is all that a terminal can be given.
-- The worker is never done with a job's command until it has an answer, and only a 200 is one.
-- If the answer is `applied`, the job's provider has the terminal as ordered. A job that fails
-  leaves every terminal and offer as it was, and has nothing reserved once it's marked failed.
-- Cancelling a job succeeds just if it's queued or already cancelled, so no job that had a command
-  is ever cancelled. The first time, it leaves its line and its provider gets one event. No other
-  job, place in line or daily count changes, and if it was first in its line, the next is given to
-  the queue in the same change. Any other attempt changes nothing.
+- A serial with no job running holds only its terminal's one ID and splitter port. That two
+  spellings of a serial count as one is only tested.
+- The profiles committed and reserved on a port never add up to more than its capacity. A profile
+  never changes.
+
+**Proved of jobs:**
+- A valid new job is accepted if its provider is under both of its limits on jobs, and otherwise
+  refused. Each accepted job adds one to its own provider's count for the day. No count goes down.
+- A job is never removed, and what it asks for never changes. Once it has finished, nothing about it
+  changes.
+- Repeating a finished job changes no job, terminal or port, and sends no command. A new job that
+  asks for what's already so sends none either.
+- Any other job that starts either reserves the port and profile that it asks for, or is refused for
+  a true reason. For a take-over, that's the first reason that applies.
+- Each running job has one reservation, and each reservation has one running job.
+- A job's command is the change that it reserved, and is the same at every try. Nothing else can
+  change a terminal.
+- A running job ends only when the controller answers it with a 200.
+- If the answer is `applied`, the provider's terminal is as the job asked. A job that fails leaves
+  every terminal and offer as it was, and has nothing reserved once it's marked failed.
+- A queued job can always be cancelled, and one that has started never can. Cancelling gives its
+  provider one event, and changes no other job, no other job's place in line and no daily count.
+  Cancelling again, or too late, changes nothing.
+
+**Proved of providers and switches:**
 - No job changes another provider's terminal, except a take-over that began while that provider's
-  offer to the taker stood. Without such an offer, only an activation can tell one from none.
-- An offer is from its terminal's provider, and expires 30 days after it's made. It outlasts a
-  reconfiguration, and no other job that's applied to its terminal, so it's used once at most.
+  offer to the taker stood. Without such an offer, only an activation's result shows that another
+  provider has the serial.
+- An offer is from its terminal's provider, and expires 30 days after it's made. Any job that the
+  controller applies to its terminal ends it, except a reconfiguration. So it's used once at most.
 - A terminal has one provider throughout a switch, and keeps its port, ID and splitter port.
-- The change that switches a terminal gives the old provider one event, with the serial and the new
-  provider. No other change adds such an event, and no event is ever changed or removed.
-- The reply about one job or one terminal depends only on the provider's own record of it.
+- Each switch gives the old provider exactly one `handed_over` event, with the serial and the new
+  provider. Nothing else gives one, and no event is ever changed or removed.
+- `GET /jobs/:id` and `GET /terminals/:serial` answer from the caller's own record of that job or
+  terminal alone. So another provider's job or terminal looks like one that doesn't exist.
 
-The proofs stop at the HTTP on each side, and at the queue. They take as given which provider is
-calling, the order that was read from the request, and the answer that was read from the body of the
-controller's 200. They say nothing of a call that panics, or that a job ever gets to run.
-
-**Checked at every save,** as well: that the ports and offers agree with the terminals, and the
-reservations with the running jobs, wherever a row has changed, and that a switch had its offer,
-kept its place and was told of. A job's place in line is checked as it starts.
+**Checked as the service runs:**
+- No job starts before its provider's earlier jobs for that serial have ended. That's checked each
+  time that one starts.
+- Every save checks again, for the rows that it changed, that ports and offers agree with terminals,
+  and reservations with running jobs. It also checks that a switch had its offer, kept the
+  terminal's place and gave its event.
 
 **Only tested:**
-- Reading requests, including a serial's spellings, refusing an unknown port or profile, and each
-  reply's status and fields.
+- That an accepted job gets to run, even behind a cancelled one, and that its command is sent again
+  until the controller answers.
+- Reading requests, refusing an unknown port or profile, and each reply's status and fields.
 - The commands' format, the reading of answers, and the 10 s limit.
-- That the daily limit is the one in `MAX_JOBS_PER_DAY`, that a day ends at midnight UTC, and that
-  the count holds through races, crashes and a clock that's set back.
+- That the two limits are `MAX_JOBS_PER_DAY` and 100,000 unfinished jobs, that a day ends at
+  midnight UTC, and that the count holds through races, crashes and a clock that's set back.
 - That a job gets the lowest free ID and splitter port.
 - Who may call what, and that a stream ends with its key or its account.
 - Which operator may remove which, that a removed one can do nothing, and that one is always left.
 - That no list, count, `next` or refusal depends on another provider's data, apart from
   `serial_taken`, an offer and what a shared port shows (see NOTES.md). Timing isn't compared.
 - Fair turns with up to ten backlogs, and how many commands are with the controller at once.
-- That a command which gets an error is sent again, and doesn't stall other providers meanwhile.
-- That a confirmed cancellation outlasts races, crashes and a bad disk, that the jobs behind it do
-  run, and that cancelling a take-over leaves the offer.
+- That a command which keeps failing doesn't stall other providers.
+- That a confirmed cancellation outlasts races, crashes and a bad disk, and that cancelling a
+  take-over leaves the offer.
 - Jobs' events, the feed, the live stream and a hand-over's `at`.
-- The offers' routes and list, and that they use the server's clock.
-- That a switch shows neither provider the other's profile or job ids.
+- That an offer is made, replaced and withdrawn as its provider asks, and dated by the server's
+  clock, and that `GET /offers` lists it.
+- That a switch shows neither provider the other's profile or job ids. But on a full port, the taker
+  can work out the old profile's speed from which take-overs get `no_capacity`.
 - That through crashes, power failures, a bad disk and lost calls, accepted jobs of each kind are
   kept, run in order and end as the controller says. The tests try about a third of those faults,
   mostly one at a time.
