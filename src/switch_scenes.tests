@@ -26,6 +26,29 @@ pub fn with_full_splitter(scene: fn(Cast)) {
   })
 }
 
+// Ports p1, p2 and p3 each have 256 splitter ports and 100,000 Mbit/s. Acme has A1 on p1 with
+// "home", and has offered it to beta.
+pub fn with_one_offer(scene: fn(Cast)) {
+  with_server(() => scene(set_up_one_offer()))
+}
+
+pub fn set_up_one_offer() -> Cast {
+  operator = log_in("operator")
+  for name in ["p1", "p2", "p3"] {
+    expect put_port(operator, name, 255, 256, 100_000, first_onu_id: 0).status() == 200
+  }
+
+  for (name, mbps) in [("home", 100), ("fast", 200)] {
+    _ = operator.put("/profiles/{name}", json.object().put("mbps", mbps).finish())
+  }
+
+  acme = add_provider(operator, "acme")
+  (beta, gamma) = (add_provider(operator, "beta"), add_provider(operator, "gamma"))
+  _ = run_job(acme, "A1", activate("A1"))
+  expect offer(acme, "A1", "beta").status() == 200
+  Cast { operator, acme, beta, gamma }
+}
+
 pub fn offer(provider: TestClient, serial: Str, to: Str) -> Reply {
   provider.put("/terminals/{serial}/offer", json.object().put("to", to).finish())
 }

@@ -1,0 +1,82 @@
+// When a command that got no answer is sent again, and what that leaves for other jobs.
+import server/scenarios { FakeResponse, Peers, TestClient, becomes_true, kill, start, wait }
+import ./cancel_scenes { status_of, submit }
+import ./fake_controller { FakeController, Try }
+import ./scenes { activate, take_over }
+import ./switch_scenes { handovers, with_one_offer }
+
+with scenarios, Peers = FakeController(delay: 1s, capacity_mbps: 100_000)
+
+fn busy() -> FakeResponse { FakeResponse { status: 503 } }
+
+fn late() -> FakeResponse {
+  FakeResponse { body: `{"result":"applied"}`, delay_ms: 12_000 }
+}
+
+// Each job's id is its serial, which is `prefix` and a number.
+fn submit_installs(provider: TestClient, prefix: Str, count: Int) {
+  for i in 0..count {
+    submit(provider, "{prefix}{i}", activate("{prefix}{i}", "p{2 + i % 2}"))
+  }
+}
+
+fn tries_of(serial: Str) -> List<Try> { Peers.tries.filter(it => it.serial == serial) }
+
+// A1's first command was its activation.
+fn take_over_tries() -> List<Try> { copy tries_of("A1")[1..] }
+
+fn expect_all_succeed(provider: TestClient, count: Int) {
+  expect becomes_true(30m, () => {
+    ["queued", "running"].all(
+      it => provider.get("/jobs?status={it}&limit=1").int_at("items.size") == 0
+    )
+  })
+
+  expect provider.get("/jobs?status=succeeded&limit=1000").int_at("items.size") == count
+}
+
+test "a take-over that's answered late is sent again ahead of 400 activations" {
+  with_one_offer(cast => {
+    Peers.respond_next("A1", [late()])
+    submit(cast.beta, "t", take_over("A1", "fast"))
+    submit_installs(cast.beta, "B", 400)
+    expect becomes_true(20s, () => status_of(cast.beta, "t") == "succeeded")
+    expect take_over_tries() is [first, second] and second.began - first.began < 20s
+
+    expect_all_succeed(cast.beta, 401)
+    expect handovers(cast.acme) == ["A1 beta"] and Peers.log.size == 402
+    expect Peers.most_for_one_provider == 4
+  })
+}
+
+test "so is one that gets three 503s, with a kill after the second" {
+  with_one_offer(cast => {
+    Peers.respond_next("A1", [busy(), busy(), busy()])
+    submit(cast.beta, "t", take_over("A1", "fast"))
+    submit_installs(cast.beta, "B", 400)
+    expect becomes_true(45s, () => take_over_tries().size == 2)
+    kill()
+    start([])
+
+    expect becomes_true(45s, () => status_of(cast.beta, "t") == "succeeded")
+    expect take_over_tries() is [first, _, _, last] and last.ends - first.began < 44s
+    expect_all_succeed(cast.beta, 401)
+  })
+}
+
+test "while many of a provider's commands keep failing, its other jobs get turns" {
+  (prefix, count) = each(("STUCK", 40), ("HUNG", 8))
+  with_one_offer(cast => {
+    Peers.set_delay(0s)
+    Peers.respond_to_stuck(busy())
+    for i in 0..count { submit(cast.acme, "j{i}", activate("{prefix}{i}", "p2")) }
+    wait(30s)
+
+    submit(cast.acme, "next", activate("A2", "p3"))
+    submit(cast.beta, "next", activate("B1", "p3"))
+    wait(5s)
+    expect status_of(cast.beta, "next") == "succeeded"
+    wait(55s)
+    expect status_of(cast.acme, "next") == "succeeded"
+  })
+}
