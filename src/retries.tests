@@ -80,3 +80,56 @@ test "while many of a provider's commands keep failing, its other jobs get turns
     expect status_of(cast.acme, "next") == "succeeded"
   })
 }
+
+type Mishap = busy | late | dropped | junk
+
+fn Mishap.response(self) -> FakeResponse {
+  match self {
+    :busy => busy()
+    :late => late()
+    :dropped => FakeResponse { status: 0 }
+    :junk => FakeResponse { body: "OK" }
+  }
+}
+
+type Position = Int where 0 <= it < 60
+type BacklogSize = Int where 60 <= it <= 200
+type Mishaps = List<Mishap> where 1 <= it.size <= 6
+
+// One job of the backlog, and what its first tries get.
+data Trouble { position: Position, mishaps: Mishaps }
+type Troubles = List<Trouble> where 1 <= it.size <= 3
+
+type DelayMs = Int where 500 <= it <= 1_000
+
+// The waits that NOTES.md gives.
+const waits: [Duration] = [1s, 2s, 4s, 8s, 16s, 30s]
+
+test "whatever its backlog, a provider with a few failing commands has each sent again on time" (
+  troubles: Troubles,
+  count: BacklogSize,
+  delay_ms: DelayMs,
+  has_rival: Bool,
+) {
+  set_time_limit(5m)
+  with_one_offer(cast => {
+    Peers.set_delay(Duration.from_ms(delay_ms))
+    for trouble in troubles {
+      Peers.respond_next("B{trouble.position}", trouble.mishaps.map(it => it.response()))
+    }
+
+    if has_rival { submit_installs(cast.gamma, "G", 60) }
+    submit_installs(cast.beta, "B", count)
+    expect_all_succeed(cast.beta, count)
+
+    for trouble in troubles {
+      tries = tries_of("B{trouble.position}")
+      for i in 1..tries.size {
+        due = tries[i - 1].ends + waits[i - 1]
+        expect due - 100ms <= tries[i].began <= due + 3s
+      }
+    }
+
+    expect Peers.most_for_one_provider <= 4
+  })
+}
