@@ -29,6 +29,7 @@
 14. A cancellation that was confirmed is never undone, even by a crash, and the controller never gets
     that job's command.
 15. Cancelling one job never drops, holds up or reorders another.
+16. The wait for a command's next try doesn't grow with my backlog.
 
 ## Other rules that a user would notice
 - A repeat is the same job id, for good. So an old activation that's sent again after a removal
@@ -57,8 +58,11 @@
   all eight places are taken, a job waits for its provider's turn. A command that gets no answer in
   10 s gives up its place, and is sent again after 1 s, doubling up to 30 s. The controller's
   `Retry-After` is ignored, since it may be about just one line card.
-- While many of a provider's commands keep failing, they're tried less often than that, and its own
-  other jobs may wait minutes behind them.
+- A command that's due again waits for a place, and at most four of its provider's new jobs go ahead
+  of it, unless many of that provider's commands keep failing. Then they share its turns with its
+  other jobs, so they're tried less often, and those jobs may wait minutes.
+- A provider's jobs start roughly oldest first. Once the oldest has waited a minute, every other one
+  is the newest, so that an install needn't wait for all of a migration.
 - A job gets the lowest free ID and splitter port. A reconfiguration or a take-over keeps both.
 - What's reserved counts as used. A job that finds no room fails at once, and doesn't wait for a
   reservation that might be released. A downgrade frees its capacity only once it's applied.

@@ -80,9 +80,10 @@ existed count as added together, so only a new one can remove them.
 
 ### Before you upgrade
 
-Take a backup, since a release from before switches can't read what this one saves, and nor can one
-from before cancelling once a job has been cancelled. Tell providers that once they offer a
-terminal, their scripts may meet an event that has no `job`.
+Take a backup, since an earlier release can't read what this one saves. At the first start, the jobs
+that are queued are moved to their providers' backlogs, about 2,000 a second, and a provider's
+commands wait until its own have been. Tell providers that once they offer a terminal, their scripts
+may meet an event that has no `job`.
 
 A serial such as `483343541234ABCD`, whose first eight hex digits spell four capital letters or
 digits with at least one digit, is now the same serial as its short form, `H3CT1234ABCD`. Stored
@@ -287,7 +288,8 @@ panics, and don't cover the queue that runs the jobs.
 - That no list, count, `next` or refusal depends on another provider's data, apart from
   `serial_taken`, an offer and what a shared port shows (see NOTES.md). Timing isn't compared.
 - Fair turns with up to ten backlogs, and how many commands are with the controller at once.
-- That a command which keeps failing doesn't stall other providers.
+- That a command is sent again within a few seconds of when it's due, whatever its provider's
+  backlog, and that commands which keep failing stall neither that provider nor others.
 - That a confirmed cancellation outlasts races, crashes and a bad disk, and that cancelling a
   take-over leaves the offer.
 - Jobs' events, the feed, the live stream and a hand-over's `at`.

@@ -1,10 +1,8 @@
 // Every job that a provider has submitted, and the order in which the unfinished ones run.
-import json { Json }
-import system
-import server/jobs
 import server/saved_state { Tx }
 import server/store
 import ./audit { is_sound }
+import ./backlog { Backlog }
 import ./job_audit { is_first, jobs_are_sound }
 import ./network { Change, Network, Refusal, Service }
 import ./orders { Order }
@@ -71,6 +69,8 @@ pub type Book {
   // How many jobs were accepted, by provider and `day_of`. Past days are kept, since the clock may
   // be set back into one.
   pub readonly daily_counts: store.Table<(Text, Moment), Int> = store.Table(),
+  // The first job of each line waits here for its run.
+  pub readonly backlog: Backlog = Backlog(),
 }
 
 pub Book is store.Tables { may edit }
@@ -80,18 +80,6 @@ pub fn Book.new() -> Book {
   claim every place: (Text, Text, Int) { result.lines.row(place) is none }
 
   Book {}
-}
-
-// The first job of each line has a run in this queue. Its owner is the provider, so providers take
-// turns. A cancelled job's run stays until it's tried, and then does nothing.
-pub data Runs {}
-pub data Run { provider: Text, id: Text }
-pub Run is Json { is_saved = true }
-
-pub Runs is jobs.Queue {
-  name = "runs"
-  Value = Run
-  max_backlog_from_jobs = system.no_limit  // `Quota` limits it.
 }
 
 // Returns the midnight, in UTC, at which that day began.
@@ -144,10 +132,10 @@ pub fn Book.submit(
     }
   }
 
-  // It gets a run at once, in its provider's turn, just if nothing is ahead of it.
-  claim before add_run(_, queued) { queued == key }
-  claim add_run.calls.size <= 1
-  claim (add_run called) == (result is :accepted(job) and is_first(self, key.0, job))
+  // It joins its provider's backlog at once, just if nothing is ahead of it.
+  claim before Book.enqueue(_, _, queued) { queued == key }
+  claim Book.enqueue.calls.size <= 1
+  claim (Book.enqueue called) == (result is :accepted(job) and is_first(self, key.0, job))
 
   claim every network: Network {
     if jobs_are_sound(old self, network) and network.knows(order.action.value) {
@@ -182,7 +170,7 @@ pub fn Book.submit(
     found.2 < turn and @lines.row((provider, serial, found.2)) is not none
   }
 
-  if last is none { add_run(edit tx, key) }
+  if last is none { @enqueue(edit tx, key) }
   :accepted(job)
 }
 
@@ -224,10 +212,10 @@ pub fn Book.cancel(edit self, edit tx: Tx, key: JobKey) -> Cancellation {
     }
   }
 
-  // If it was at the front, the next in line gets a run at once. Otherwise no job does.
-  claim before add_run(_, queued) { is_next(old self, key, queued) }
-  claim add_run.calls.size <= 1
-  claim (add_run called) == (was_queued and leads_others(old self, key))
+  // If it was at the front, the next in line joins the backlog at once. Otherwise no job does.
+  claim before Book.enqueue(_, _, queued) { is_next(old self, key, queued) }
+  claim Book.enqueue.calls.size <= 1
+  claim (Book.enqueue called) == (was_queued and leads_others(old self, key))
 
   job = @jobs.get(key) else return :unknown
   match job.status {
@@ -297,8 +285,8 @@ pub fn Book.start(edit self, edit network: Network, edit tx: Tx, key: JobKey) ->
   }
 
   // A job that ends here hands its place to the next in line.
-  claim before add_run(_, queued) { is_next(old self, key, queued) }
-  claim (add_run called)
+  claim before Book.enqueue(_, _, queued) { is_next(old self, key, queued) }
+  claim (Book.enqueue called)
     == (leads_others(old self, key)
       and result is none
       and (old @jobs).row(key)?.status is some(:queued))
@@ -397,8 +385,8 @@ pub fn Book.settle(edit self, edit network: Network, edit tx: Tx, key: JobKey, a
   }
 
   // However it ends, it hands its place to the next in line.
-  claim before add_run(_, queued) { is_next(old self, key, queued) }
-  claim (add_run called) == leads_others(old self, key)
+  claim before Book.enqueue(_, _, queued) { is_next(old self, key, queued) }
+  claim (Book.enqueue called) == leads_others(old self, key)
 
   job = @jobs.get(key) else panic("a job is never removed")
   if job.status is not :running { panic("only a running job gets an answer") }
@@ -427,7 +415,7 @@ fn Book.finish(edit self, edit tx: Tx, key: JobKey, job: Job, status: Status) {
   (provider, serial) = (key.0, job.order.serial.text)
   @lines.remove((provider, serial, job.turn))
   if @front_of(provider, serial) is some((turn, id)) and turn > job.turn {
-    add_run(edit tx, (provider, id))
+    @enqueue(edit tx, (provider, id))
   }
 }
 
@@ -444,11 +432,33 @@ fn Book.front_of(self, provider: Str, serial: Str) -> (Int, Text)? {
   (turn, id)
 }
 
-fn add_run(edit tx: Tx, key: JobKey) {
-  claim jobs.Queue.add(owner: key.0) called
+fn Book.enqueue(edit self, edit tx: Tx, key: JobKey) {
+  claim Backlog.add(key: key) called
 
-  (provider, id) = key
-  Runs {}.add(edit tx, provider, Run { provider, id })
+  @backlog.add(edit tx, key, @count_running(key.0))
+}
+
+// Call this after `start`, in the same change.
+pub fn Book.end_turn(edit self, edit tx: Tx, key: JobKey) {
+  if @backlog.called.has(key) { @backlog.pass(edit tx, key, @count_running(key.0)) }
+}
+
+// Whether a run for this job has come without the backlog. An earlier release gave every line's
+// first job a run at once, and those would hold up a command that's to be sent again.
+pub fn Book.is_out_of_turn(self, key: JobKey) -> Bool {
+  not @backlog.called.has(key) and @jobs.get(key)?.status is some(:queued)
+}
+
+// Call this in the change that removes the job's run, so that it never has two.
+pub fn Book.requeue_if_out_of_turn(edit self, edit tx: Tx, key: JobKey) {
+  claim (Book.enqueue(key: key) called)
+    == ((old @jobs).row(key)?.status is some(:queued) and (old @backlog).called.row(key) is none)
+
+  if @is_out_of_turn(key) { @enqueue(edit tx, key) }
+}
+
+fn Book.count_running(self, provider: Str) -> Int {
+  @jobs.count_by(it => it.stage, (provider, Stage.running.name))
 }
 
 // Whether the job is first in its line, and has another behind it.

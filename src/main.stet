@@ -20,6 +20,7 @@
 // - A cancellation is never undone, and its job is never sent: the rules that only a queued job is
 //   cancelled, and that a finished job never changes.
 // - Cancelling drops, holds up and reorders no other job: the claims on `Book.cancel`.
+// - The wait for a command's next try doesn't grow with a backlog: `room` in backlog.stet.
 
 import client
 import cores

@@ -2,7 +2,7 @@
 import server/scenarios { FakeResponse, Peers, TestClient, becomes_true, kill, start, wait }
 import ./cancel_scenes { status_of, submit }
 import ./fake_controller { FakeController, Try }
-import ./scenes { activate, take_over }
+import ./scenes { activate, reconfigure, take_over }
 import ./switch_scenes { handovers, with_one_offer }
 
 with scenarios, Peers = FakeController(delay: 1s, capacity_mbps: 100_000)
@@ -51,7 +51,7 @@ test "a take-over that's answered late is sent again ahead of 400 activations" {
 
 test "so is one that gets three 503s, with a kill after the second" {
   with_one_offer(cast => {
-    Peers.respond_next("A1", [busy(), busy(), busy()])
+    Peers.respond_next("A1", List.filled(3, FakeResponse { ..busy(), delay_ms: 1_000 }))
     submit(cast.beta, "t", take_over("A1", "fast"))
     submit_installs(cast.beta, "B", 400)
     expect becomes_true(45s, () => take_over_tries().size == 2)
@@ -78,6 +78,25 @@ test "while many of a provider's commands keep failing, its other jobs get turns
     expect status_of(cast.beta, "next") == "succeeded"
     wait(55s)
     expect status_of(cast.acme, "next") == "succeeded"
+  })
+}
+
+test "a backlog gets through beside twenty commands that hang" {
+  with_one_offer(cast => {
+    submit_installs(cast.beta, "HUNG", 20)
+    submit_installs(cast.beta, "B", 100)
+    wait(6m)
+    expect cast.beta.get("/terminals").int_at("items.size") == 100
+  })
+}
+
+test "an install doesn't wait for all of its own provider's backlog, once that's a minute old" {
+  with_one_offer(cast => {
+    submit_installs(cast.beta, "B", 400)
+    wait(61s)
+    submit(cast.beta, "urgent", activate("C1"))
+    wait(4s)
+    expect status_of(cast.beta, "urgent") == "succeeded" and Peers.log.size < 300
   })
 }
 
@@ -131,5 +150,16 @@ test "whatever its backlog, a provider with a few failing commands has each sent
     }
 
     expect Peers.most_for_one_provider <= 4
+  })
+}
+
+test "whatever fails, each job of a backlog is sent under one id, and ends" {
+  set_time_limit(5m)
+  with_one_offer(cast => {
+    submit_installs(cast.beta, "B", 6)
+    submit(cast.beta, "behind", reconfigure("B0", "fast"))
+    simulate(() => wait(1.5s))
+    expect_all_succeed(cast.beta, 7)
+    expect Peers.log.size == 8
   })
 }

@@ -28,9 +28,7 @@ pub fn with_full_splitter(scene: fn(Cast)) {
 
 // Ports p1, p2 and p3 each have 256 splitter ports and 100,000 Mbit/s. Acme has A1 on p1 with
 // "home", and has offered it to beta.
-pub fn with_one_offer(scene: fn(Cast)) {
-  with_server(() => scene(set_up_one_offer()))
-}
+pub fn with_one_offer(scene: fn(Cast)) { with_server(() => scene(set_up_one_offer())) }
 
 pub fn set_up_one_offer() -> Cast {
   operator = log_in("operator")

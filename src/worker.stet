@@ -6,7 +6,8 @@ import settings
 import server/jobs { Queue }
 import server/rules
 import server/saved_state { Tx }
-import ./book { Answer, Book, Run, Runs }
+import ./backlog { Run, Runs }
+import ./book { Answer, Book }
 import ./controller { Controller }
 import ./state { State, database }
 
@@ -16,18 +17,19 @@ const options = jobs.Options {
   give_up: :not_ever,
   // One provider's slow commands leave room for another's.
   max_concurrent: 8,
-  max_concurrent_per_owner: 4,
+  max_concurrent_per_owner: backlog.places,
 }
 
 pub fn run() {
   Runs {}.run(database, :one_peer, try_run, save_answer, options)
 }
 
-// Returns none if the job has ended without the controller. The reservation is on disk before the
-// command leaves, so a try after a crash sends the same command, under the same id.
+// Returns none if the job has ended without the controller, or is out of turn. The reservation is
+// on disk before the command leaves, so a try after a crash sends the same command, under the same
+// id.
 fn try_run(run: jobs.Job<Run>) -> Answer? {
   claim Controller.send.calls.size <= 1
-  claim before Book.start(_, _, _, key) { key == (run.value.provider, run.value.id) }
+  claim before Book.start(_, _, _, begun) { begun == (run.value.provider, run.value.id) }
   claim before Controller.send(_, id, sent) {
     id == run.idempotency_key and Book.start returned some(sent)
   }
@@ -40,11 +42,18 @@ fn try_run(run: jobs.Job<Run>) -> Answer? {
     }
   }
 
-  // A run is never dropped while its job still needs the controller.
-  claim if succeeds and result is none { Book.start returned none }
+  // A run is never dropped while its job still needs the controller. If the run is out of turn,
+  // `save_answer` puts the job in the backlog.
+  claim if succeeds and result is none {
+    Book.start returned none or Book.is_out_of_turn returned true
+  }
 
+  key = (run.value.provider, run.value.id)
   command = try database.change(rules.no_caller(), (state, tx) => {
-    state.book.start(edit state.network, edit tx, (run.value.provider, run.value.id))
+    if state.book.is_out_of_turn(key) { return none }
+    started = state.book.start(edit state.network, edit tx, key)
+    state.book.end_turn(edit tx, key)
+    started
   })
 
   settings.Given<Controller>.get().send(run.idempotency_key, command)
@@ -56,7 +65,13 @@ fn save_answer(edit state: State, edit tx: Tx, run: Run, answer: Answer?) {
     key == (run.provider, run.id) and answer == some(given)
   }
 
+  claim if answer is none {
+    Book.requeue_if_out_of_turn(key: (run.provider, run.id)) called
+  }
+
   if answer is some(given) {
     state.book.settle(edit state.network, edit tx, (run.provider, run.id), given)
+  } else {
+    state.book.requeue_if_out_of_turn(edit tx, (run.provider, run.id))
   }
 }
