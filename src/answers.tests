@@ -1,0 +1,54 @@
+// Which of the controller's replies end a job. controller.tests has more of them, without a server.
+import server/scenarios { FakeResponse, Peers, wait }
+import ./cancel_scenes { status_of, submit }
+import ./fake_controller { FakeController }
+import ./scenes { run_job, take_over }
+import ./switch_scenes { handovers, with_one_offer, withdraw }
+
+with scenarios, Peers = FakeController(capacity_mbps: 100_000)
+
+// Has every try of the take-over in the next few minutes get this reply.
+fn always_respond(take body: List<u8>, status: Int = 200) {
+  Peers.respond_next("A1", List.filled(100, FakeResponse { status, binary_body: body }))
+}
+
+const e_acute: [u8] = [0xE9]  // in Latin-1
+
+test "a rejection ends its job, whatever its reason is" {
+  (reason, message) = each(
+    (concat([`"refus`, e_acute, `"`]), "refus\u{FFFD}"),
+    (concat(["42"]), ""),
+    (concat([`{"code":7}`]), ""),
+  )
+  with_one_offer(cast => {
+    Peers.set_rejecting(true)
+    always_respond(concat([`{"result":"rejected","reason":`, reason, `}`]))
+    job = run_job(cast.beta, "t", take_over("A1", "fast"))
+    expect job.text_at("failure.code") == "rejected" and job.text_at("failure.message") == message
+
+    usage = cast.operator.get("/ports/p1/usage")
+    expect usage.int_at("committed_mbps") == 100 and usage.int_at("reserved_mbps") == 0
+    expect withdraw(cast.acme, "A1").status() == 204
+  })
+}
+
+test "a command that was applied ends its job, whatever else the reply says" {
+  field = each(concat([`"reason":0`]), concat([`"note":"caf`, e_acute, `"`]))
+  with_one_offer(cast => {
+    always_respond(concat([`{"result":"applied",`, field, `}`]))
+    expect run_job(cast.beta, "t", take_over("A1", "fast")).text_at("status") == "succeeded"
+    expect handovers(cast.acme) == ["A1 beta"]
+  })
+}
+
+test "after any other reply, the job keeps running and its command is sent again" {
+  (status, body) =
+    each((200, `{"result":"maybe"}`), (200, `{"result":"applied"`), (500, `{"result":"applied"}`))
+  with_one_offer(cast => {
+    always_respond(concat([body]), status)
+    submit(cast.beta, "t", take_over("A1", "fast"))
+    wait(5s)
+    expect status_of(cast.beta, "t") == "running"
+    expect Peers.tries.count(it => it.provider == "beta") == 3
+  })
+}
