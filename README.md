@@ -209,8 +209,12 @@ port, and may have the same profile too.
 
 The controller applies all of it or none, and responds within 10 s with a 200 and either
 `{"result": "applied"}` or `{"result": "rejected", "reason": "…"}`. The provider is shown the
-reason, so one for a take-over mustn't quote the old profile. After anything else, the service sends
-the same command again, for as long as it takes. **So the controller has to remember each `id`, and
+reason, so one for a take-over mustn't quote the old profile. A 200 with a JSON object whose
+`result` is one of those two ends the job, whatever its other fields hold. Bytes in its strings that
+aren't UTF-8 are read as U+FFFD, and a reason that isn't a string counts as none.
+
+After anything else, including two different results or a body of over 16 MiB, the service sends the
+same command again, for as long as it takes. **So the controller has to remember each `id`, and
 answer a repeat as it first did, without acting on it.**
 
 The service knows only the terminals that its own jobs put in service. Nothing imports the

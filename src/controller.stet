@@ -24,9 +24,6 @@ data Message is Json {
 
 data Line is Json { port: Text, onu_id: Int, splitter_port: Int, profile: Text, mbps: Int }
 
-type Result = applied | rejected
-data Reply is Json { result: Result, reason: Text? }
-
 const max_reason_bytes = 1_000
 
 // Inside a job, a call would otherwise get the try's whole minute, and other providers' jobs would
@@ -65,10 +62,25 @@ pub fn Controller.send(self, id: Str, command: Command) -> Answer {
     fail error.new(502, "the controller responded {status}")
   }
 
-  reply = sent.require_success(request).parse_json<Reply>()
-  match reply.result {
-    :applied => :applied
-    :rejected => :rejected((reply.reason else "").first_bytes(max_reason_bytes))
+  read_answer(sent.require_success(request).full_body())
+    else fail error.new(502, "the controller's reply doesn't say what it did")
+}
+
+// The controller answers a repeat as it first did, so refusing a reply for any field but `result`
+// would leave its job running for good.
+fn read_answer(body: [u8]) -> Answer? {
+  lenient = json.Options { allow_duplicates: true, keep_deeper_raw: true }
+  reply = json.parse_with(body.utf8_lossy(), lenient) catch _ { return none }
+  result = try reply.at("result").as_text()
+
+  // To choose between two different results would be a guess.
+  fields = (try reply.root().as_object()).list()
+  if fields.any(it => it.name == "result" and it.value.as_text() != some(result)) { return none }
+
+  match result {
+    "applied" => :applied
+    "rejected" => :rejected((reply.at("reason").as_text() else "").first_bytes(max_reason_bytes))
+    else => none
   }
 }
 

@@ -21,6 +21,7 @@
 //   cancelled, and that a finished job never changes.
 // - Cancelling drops, holds up and reorders no other job: the claims on `Book.cancel`.
 // - The wait for a command's next try doesn't grow with a backlog: `room` in backlog.stet.
+// - A job ends on the controller's answer, and never on a guess: `read_answer` in controller.stet.
 
 import client
 import cores
