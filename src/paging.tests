@@ -1,6 +1,7 @@
-import server/scenarios { Peers, Reply, anonymous }
+import server/scenarios { Peers, Reply, TestClient, anonymous, fill_in_path, served_routes }
 import ./fake_controller { FakeController }
-import ./switch_scenes { with_one_offer }
+import ./scenes { activate, add_staff, make_key, restart_as, run_job }
+import ./switch_scenes { Cast, offer, with_one_offer }
 
 with scenarios, Peers = FakeController(capacity_mbps: 100_000)
 
@@ -22,5 +23,78 @@ test "a list refuses a filter that it doesn't have, once the caller is let in" {
     expect cast.operator.get("/terminals?port=p2").status() == 403
     expect cast.acme.get("/providers?name=acme").status() == 403
     expect cast.acme.get("/jobs?status=succeeded&limit=1&from=").text_at("items.0.id") == "A1"
+  })
+}
+
+// Returns every route that replies with `items`, including any that's added later, and someone who
+// may call it.
+fn find_lists(cast: Cast) -> List<(Text, TestClient)> {
+  var lists = List<(Text, TestClient)>()
+  for (method, pattern) in served_routes() {
+    if method != "GET" or pattern == "/events/live" { continue }
+    path = fill_in_path(pattern, ["acme"])[0]
+    if [cast.acme, cast.operator].first_where(it => it.get(path).contains(`"items"`))
+        is some(caller) {
+      lists.push((path, caller))
+    }
+  }
+
+  expect lists.size >= 10
+  lists
+}
+
+table parameters_of(path: Str) -> [Str] {
+  "/events" => ["after", "limit"]
+  "/jobs"   => ["status", "from", "limit"]
+  else      => ["from", "limit"]
+}
+
+type ParameterName = Text where 1 <= it.size <= 200
+
+test "every list refuses and names every parameter but its own" (drawn: ParameterName) {
+  with_one_offer(cast => {
+    for (path, caller) in find_lists(cast) {
+      for name in [drawn[..], "after", "from", "status", "Limit", "limit[]"] {
+        if parameters_of(path).has(name) { continue }
+        sent = name.percent_encode()
+        for query in [
+          "{sent}=1",
+          "{sent}=",
+          sent,
+          "limit=1&{sent}=1&{sent}=2",
+          "limit=0&{sent}=1",
+        ] {
+          expect is_refused_for(caller.get("{path}?{query}"), name)
+        }
+      }
+    }
+  })
+}
+
+test "every list acts on the parameters that it takes" {
+  with_one_offer(cast => {
+    // Each list gets at least two items.
+    restart_as("second")
+    _ = run_job(cast.acme, "A2", activate("A2"))
+    _ = offer(cast.acme, "A2", "beta")
+    _ = add_staff(cast.operator, "acme", "ann")
+    for _ in 0..2 { _ = make_key(cast.acme) }
+
+    for (path, caller) in find_lists(cast) {
+      (all, first) = (caller.get("{path}?"), caller.get("{path}?%6Cimit=1&"))
+      expect first.int_at("items.size") == 1 and first.json_at("items.0") == all.json_at("items.0")
+      rest = if path == "/events" { "after=1" } else { "from={first.text_at("next")}" }
+      expect caller.get("{path}?{rest}").json_at("items.0") == all.json_at("items.1")
+    }
+  })
+}
+
+test "a route that isn't a list still ignores its query" {
+  with_one_offer(cast => {
+    for path in ["/provider", "/jobs/A1", "/terminals/A1", "/healthz"] {
+      expect cast.acme.get("{path}?port=p2").status() == 200
+    }
+
+    expect cast.operator.get("/ports/p1/usage?port=p2").status() == 200
   })
 }
