@@ -31,6 +31,7 @@
 15. Cancelling one job never drops, holds up or reorders another.
 16. The wait for a command's next try doesn't grow with my backlog.
 17. A job ends once the controller has said what it did, and never on a guess.
+18. A list never looks filtered when it isn't.
 
 ## Other rules that a user would notice
 - A repeat is the same job id, for good. So an old activation that's sent again after a removal

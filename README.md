@@ -193,8 +193,10 @@ how many there are.
 | Anyone logged in | `POST /password` (`password`, `new_password`), `POST /logout` | |
 | Anyone | `POST /login`, `GET /healthz` | |
 
-Any other list is `{"items": […], "next": …}`. Pass `next` as `?from=` for the following page, and `?limit=`
-for up to 1,000 items. An error is `{"error": CODE, "message": …}`.
+Every list but `GET /events` is `{"items": […], "next": …}`. Pass `next` as `?from=` for the
+following page. Each list takes `?limit=`, for up to 1,000 items. Once the caller is let in, a list
+refuses any parameter that it doesn't have with 400 `bad_request`, and names one such in `field`.
+An error is `{"error": CODE, "message": …}`.
 
 ## The controller's protocol
 
@@ -283,6 +285,7 @@ panics, and don't cover the queue that runs the jobs.
 - That an accepted job gets to run, even behind a cancelled one, and that its command is sent again
   until the controller answers.
 - Reading requests, refusing an unknown port or profile, and each reply's status and fields.
+- That every list refuses a parameter that it doesn't have.
 - The commands' format, the reading of answers, and the 10 s limit.
 - That the two limits are `MAX_JOBS_PER_DAY` and 100,000 unfinished jobs, that a day ends at
   midnight UTC, and that the count holds through races, crashes and a clock that's set back.

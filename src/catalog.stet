@@ -2,12 +2,12 @@
 import error
 import format
 import json { Json }
-import server/http { Request, Response, SignedIn, Staff }
+import server/http { Later, Request, Response, SignedIn, Staff }
 import server/verbs { Verbs }
 import ./access
 import ./names { Name }
 import ./network { Profile }
-import ./paging { Listing, Wanted, listing }
+import ./paging { Listing, Wanted, listing, read_query }
 import ./ports { Limits, Mbps }
 import ./state { database }
 
@@ -38,7 +38,12 @@ fn define_profile(
   })
 }
 
-fn list_profiles(_: SignedIn<Text>, request: Request, wanted: Wanted) -> Listing<ProfileView> {
+fn list_profiles(
+  _: SignedIn<Text>,
+  request: Request,
+  query: Later<Wanted>,
+) -> Listing<ProfileView> {
+  wanted = read_query(request, query)
   database.read(request, state => {
     listing(state.network.profiles.all().page(wanted.from, wanted.limit, (name, profile) => {
       ProfileView { name, mbps: profile.mbps }
@@ -59,7 +64,8 @@ fn define_port(operator: Staff<Text>, request: Request, name: Name, limits: Limi
   })
 }
 
-fn list_ports(_: SignedIn<Text>, request: Request, wanted: Wanted) -> Listing<PortView> {
+fn list_ports(_: SignedIn<Text>, request: Request, query: Later<Wanted>) -> Listing<PortView> {
+  wanted = read_query(request, query)
   database.read(request, state => {
     listing(state.network.ports.all().page(wanted.from, wanted.limit, (name, port) => {
       PortView { name, limits: format.Flat(port.limits) }

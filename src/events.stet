@@ -3,13 +3,13 @@
 // been away.
 import error
 import json { Json }
-import server/http { Request }
+import server/http { Later, Request }
 import server/store
 import server/updates
 import server/verbs { Verbs }
 import ./access { Provider }
 import ./book { Event }
-import ./paging { PageSize }
+import ./paging { PageSize, read_query }
 import ./state { database }
 import ./views { JobView, job_view }
 
@@ -25,7 +25,8 @@ data HandoverView is Json { serial: Text, to: Text, at: Moment }
 data EventView is Json { number: Int, job: JobView? = none, handed_over: HandoverView? = none }
 data Feed is Json { items: List<EventView>, latest: Int }
 
-fn list(provider: Provider, request: Request, wanted: Wanted) -> Feed {
+fn list(provider: Provider, request: Request, query: Later<Wanted>) -> Feed {
+  wanted = read_query(request, query)
   database.read(request, state => {
     latest = state.book.last_event(provider.name)
     error.check(0 <= wanted.after <= latest, "No event has that number.", code: "unknown_event")

@@ -1,13 +1,13 @@
 // The routes with which a provider submits jobs, polls them and cancels them.
 import error
 import settings
-import server/http { Request, Response }
+import server/http { Later, Request, Response }
 import server/verbs { Verbs }
 import ./access { Provider }
 import ./book { Stage, day_of }
 import ./names { Name }
 import ./orders { Order }
-import ./paging { Listing, PageSize, listing }
+import ./paging { Listing, PageSize, listing, read_query }
 import ./quotas { Quota }
 import ./state { State, database }
 import ./views { JobView, job_view }
@@ -63,7 +63,8 @@ pub fn own_job(state: State, provider: Str, id: Str) -> JobView {
 
 data Search is http.Query { status: Stage?, from: Text = "", limit: PageSize = 100 }
 
-fn list(provider: Provider, request: Request, search: Search) -> Listing<JobView> {
+fn list(provider: Provider, request: Request, query: Later<Search>) -> Listing<JobView> {
+  search = read_query(request, query)
   database.read(request, state => {
     jobs = state.book.jobs
     if search.status is some(stage) {

@@ -2,12 +2,13 @@
 import json { Json }
 import server/account
 import server/api_keys
-import server/http { Request, Response }
+import server/http { Later, Request, Response }
 import server/members
 import server/saved_state { Tx }
+import server/store
 import server/verbs { Verbs }
 import ./access { Provider }
-import ./paging { Listing }
+import ./paging { Listing, Wanted, listing, read_query }
 import ./state { database }
 
 pub fn add_routes(edit router: http.Router<Text>) {
@@ -32,9 +33,20 @@ fn create(provider: Provider, request: Request, new: NewKey) -> Response {
   )
 }
 
-// The library limits a provider to 100 keys, so they fit on one page.
-fn list(provider: Provider) -> Listing<api_keys.Key> {
-  Listing { items: api_keys.list(database.members(), :team(provider.name)), next: none }
+fn list(provider: Provider, request: Request, query: Later<Wanted>) -> Listing<api_keys.Key> {
+  wanted = read_query(request, query)
+  listing(find_keys(provider.name).all().page(wanted.from, wanted.limit, (_, key) => key))
+}
+
+// Returns them oldest first, in a table so that they're paged as other lists are. The library
+// limits a provider to 100.
+fn find_keys(provider: Str) -> store.Table<(Moment, Text), api_keys.Key> {
+  var found = store.Table<(Moment, Text), api_keys.Key>()
+  for key in api_keys.list(database.members(), :team(provider)) {
+    found.insert((key.created_at, key.id), key)
+  }
+
+  found
 }
 
 fn revoke(provider: Provider, request: Request, id: Str) -> Response {

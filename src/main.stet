@@ -22,6 +22,7 @@
 // - Cancelling drops, holds up and reorders no other job: the claims on `Book.cancel`.
 // - The wait for a command's next try doesn't grow with a backlog: `room` in backlog.stet.
 // - A job ends on the controller's answer, and never on a guess: `read_answer` in controller.stet.
+// - A list never looks filtered when it isn't: `paging.read_query`.
 
 import client
 import cores

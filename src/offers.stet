@@ -2,12 +2,12 @@
 // job.
 import error
 import json { Json }
-import server/http { Request, Response }
+import server/http { Later, Request, Response }
 import server/verbs { Verbs }
 import ./access { Provider }
 import ./network { Offer }
 import ./orders { Serial }
-import ./paging { Listing, Wanted, listing }
+import ./paging { Listing, Wanted, listing, read_query }
 import ./state { database }
 
 pub fn add_routes(edit router: http.Router<Text>) {
@@ -62,7 +62,8 @@ fn terminal_busy() -> error.Error {
   error.conflict("This terminal is being taken over.", code: "terminal_busy")
 }
 
-fn list(provider: Provider, request: Request, wanted: Wanted) -> Listing<OfferView> {
+fn list(provider: Provider, request: Request, query: Later<Wanted>) -> Listing<OfferView> {
+  wanted = read_query(request, query)
   now = Clock.now()
   database.read(request, state => {
     rows = state.network.offers.all_with_key(it => it.party, provider.name)

@@ -3,11 +3,11 @@
 // the clock does, and the latest operator always remains.
 import error
 import json { Json }
-import server/http { Request, Response, Staff }
+import server/http { Later, Request, Response, Staff }
 import server/members { Member }
 import server/store
 import server/verbs { Verbs }
-import ./paging { Listing, Wanted, listing }
+import ./paging { Listing, Wanted, listing, read_query }
 import ./state { database }
 
 // The library calls those who have at least this role `Staff`. Here they're the operators, and a
@@ -39,7 +39,8 @@ fn find_operators() -> store.Table<Text, Member> {
 
 data OperatorView is Json { id: Text, name: Text }
 
-fn list(_: Staff<Text>, wanted: Wanted) -> Listing<OperatorView> {
+fn list(_: Staff<Text>, request: Request, query: Later<Wanted>) -> Listing<OperatorView> {
+  wanted = read_query(request, query)
   listing(find_operators()
     .all()
     .page(wanted.from, wanted.limit, (id, operator) => OperatorView { id, name: operator.name }))

@@ -1,13 +1,13 @@
 // The routes with which the operator adds providers, and adds and removes their staff.
 import error
 import json { Json }
-import server/http { Created, Reply, Request, Response, Staff }
+import server/http { Created, Later, Reply, Request, Response, Staff }
 import server/members
 import server/verbs { Verbs }
 import ./access { Provider }
 import ./keys
 import ./names { Name }
-import ./paging { Listing, Wanted, listing }
+import ./paging { Listing, Wanted, listing, read_query }
 import ./state { Employee, ProviderRow, database }
 
 pub fn add_routes(edit router: http.Router<Text>) {
@@ -33,7 +33,8 @@ fn add_provider(operator: Staff<Text>, request: Request, new: NewProvider) -> Re
   })
 }
 
-fn list_providers(_: Staff<Text>, request: Request, wanted: Wanted) -> Listing<ProviderView> {
+fn list_providers(_: Staff<Text>, request: Request, query: Later<Wanted>) -> Listing<ProviderView> {
+  wanted = read_query(request, query)
   database.read(request, state => {
     listing(state.providers.all()
       .page(wanted.from, wanted.limit, (name, _) => ProviderView { name }))
@@ -53,7 +54,13 @@ fn add_staff(operator: Staff<Text>, request: Request, name: Name, new: NewStaff)
   })
 }
 
-fn list_staff(_: Staff<Text>, request: Request, name: Name, wanted: Wanted) -> Listing<StaffView> {
+fn list_staff(
+  _: Staff<Text>,
+  request: Request,
+  name: Name,
+  query: Later<Wanted>,
+) -> Listing<StaffView> {
+  wanted = read_query(request, query)
   database.read(request, state => {
     _ = error.found(state.providers.get(name))
     rows = state.staff.all_with_key(it => it.provider, name)

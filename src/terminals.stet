@@ -2,13 +2,13 @@
 import error
 import format { Flat }
 import json { Json }
-import server/http { Request, Staff }
+import server/http { Later, Request, Staff }
 import server/verbs { Verbs }
 import ./access { Provider }
 import ./names { Name }
 import ./network
 import ./orders { Serial }
-import ./paging { Listing, Wanted, listing }
+import ./paging { Listing, Wanted, listing, read_query }
 import ./state { State, database }
 import ./views { ServiceView, service_view }
 
@@ -31,7 +31,8 @@ pub fn own_terminal(state: State, provider: Str, serial: Serial) -> TerminalView
   TerminalView { serial: serial.text, service: Flat(service_view(service)) }
 }
 
-fn list(provider: Provider, request: Request, wanted: Wanted) -> Listing<TerminalView> {
+fn list(provider: Provider, request: Request, query: Later<Wanted>) -> Listing<TerminalView> {
+  wanted = read_query(request, query)
   database.read(request, state => {
     rows = state.network.terminals.all_with_key(it => it.provider, provider.name)
     listing(rows.page(wanted.from, wanted.limit, (serial, terminal) => {
