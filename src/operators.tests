@@ -1,6 +1,7 @@
 import tasks
 import server/scenarios {
-  Reply, TestClient, anonymous, fill_in_path, move_clock, power_loss, served_routes, start, wait,
+  Reply, TestClient, anonymous, checkpoint, fill_in_path, move_clock, power_loss, served_routes,
+  start, wait,
 }
 import server/saved_state
 import server/saved_state_disk
@@ -58,6 +59,21 @@ test "only operators use these routes, and only on operators" {
     }
 
     expect try_login("acme").status() == 200 and listed(operator) == ["operator"]
+  })
+}
+
+// Restarts the service, and returns whether it warns about the operator's name.
+fn restart_warns(name: Str) -> Bool {
+  since = checkpoint()
+  restart_as(name)
+  since.was_logged("no working admin has the admin's name")
+}
+
+test "a restart warns about the operator's name only once that operator has been removed" {
+  with_server(() => {
+    for name in ["operator", "second", "operator", "second"] { expect not restart_warns(name) }
+    expect log_in("second").delete("/operators/{id_of("operator")}").status() == 204
+    expect restart_warns("operator") and try_login("operator").status() == 401
   })
 }
 
