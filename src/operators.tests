@@ -223,3 +223,30 @@ test "operators from an earlier release can't remove each other, but a new one c
     expect_shut_out(bo)
   })
 }
+
+// The operators are added in this order, and "acme" is one of a provider's staff.
+const account_names: [Str] = ["operator", "ann@example.com", "third", "acme"]
+
+test "a restart warns just if its name isn't a working operator's, and adds nobody" (
+  removes_first: Bool,
+  removes_second: Bool,
+) {
+  with_server(() => {
+    _ = add_provider(log_in("operator"), "acme")
+    for name in account_names[1..3] { expect not restart_warns(name) }
+    last = log_in("third")
+    for i, is_removed in [removes_first, removes_second] {
+      if is_removed {
+        expect last.delete("/operators/{id_of(account_names[i])}").status() == 204
+      }
+    }
+
+    working = listed(last)
+    for name in account_names {
+      for spelling in [copy name, name.upper_ascii(), " {name} "] {
+        expect restart_warns(spelling) == not working.has(name)
+        expect listed(last) == working
+      }
+    }
+  })
+}
