@@ -105,8 +105,9 @@
 - The operator chooses a staff member's first password, and so can act for any provider. Someone
   who forgets theirs is removed and added again.
 - A new `OPERATOR_PASSWORD` doesn't change the operator's password. Each `OPERATOR_NAME` is used only
-  once. One that's taken, or a password that's too weak, adds nobody, and the service starts with a
-  warning if it has other accounts.
+  once. The name of a removed operator or of a provider's staff, or a password that's too weak, adds
+  nobody, and the service starts with a warning if it has other accounts. A working operator's name
+  gives no warning.
 - Which operator came later doesn't depend on the clock. It shows as a higher `role` in their login's
   reply, so an operator's is 1 or more.
 - The controller's reason for a rejection is cut to 1,000 bytes, and is passed on even for a

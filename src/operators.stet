@@ -21,6 +21,10 @@ pub fn add_routes(edit router: http.Router<Text>) {
 
 // The library uses each name only once, so this doesn't bring back an operator who was removed.
 pub fn add_from_settings() {
+  // The library would warn of an operator who's there already, since they have a lower role.
+  named = database.members().by_name((Env.get("OPERATOR_NAME") else "").trim())
+  if named is some(member) and is_operator(member) { return }
+
   role = find_operators().all().values().map(operator => operator.role + 1).max() else lowest_role
   members.add_admin_from_env("OPERATOR_NAME", "OPERATOR_PASSWORD", database, role)
 }
