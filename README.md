@@ -92,6 +92,34 @@ service under such a hex spelling,** and wait for every job that names one to en
 after the upgrade. One that's left keeps its ID, splitter port and capacity, but no new job can name
 it, and activating its serial would give it a second ID.
 
+### Restoring a backup
+
+The service can't tell that it has been restored, and forgets all that happened after the backup.
+- **Access that was ended comes back:** revoked keys, removed staff and operators, old passwords,
+  and logins that had ended.
+- **Withdrawn offers come back,** as do those that were replaced or used.
+- **Later jobs are forgotten.** It hands out again what they took, shows the terminals that they
+  removed or handed over, and takes their ids as new.
+- **Cancellations are forgotten.** As soon as it starts, it runs every job that was queued at the
+  backup, including a take-over whose offer was withdrawn since.
+- **Event numbers are used again,** for different events.
+
+So before you let providers in:
+1. Put the controller back as it was at the backup, including the command ids that it remembers.
+2. Start the service where only you can reach it, with an `OPERATOR_NAME` that has never been used
+   and a new password. As that operator, remove every earlier one who had been removed or had
+   changed their password.
+3. Remove the staff who had been removed. Remove those who had changed their password too, and add
+   them again with a new one. The keys that they made end with them.
+4. Ask each provider which keys it had revoked, and which offers it had withdrawn or replaced. Add
+   yourself to its staff, revoke those from `GET /keys` and withdraw those from `GET /offers`, and
+   remove that account again. If in doubt, end them all, since they can be made again.
+5. Tell each provider when the backup was taken, and that **it has to read its events again from
+   the last number that it had read before then, or from `?after=0`** if it doesn't know that.
+   Reading on from a later number, or from `latest`, can skip events with no error, even a
+   `handed_over`. It should also check `GET /terminals` against its own records, since later jobs
+   and hand-overs have been undone.
+
 ## Jobs
 
 A provider chooses each job's id, and sends one of these to `PUT /jobs/:id`:
@@ -224,10 +252,8 @@ controller's terminals or compares the two, so a job may be given an ID, a split
 that's really in use, and only the controller can refuse it.
 - **On a network that's already in use,** give the service only empty ports. It would take any other
   for empty too, and can't move, reconfigure or remove the terminals that were there.
-- **After a restore from a backup,** it has forgotten every job since the backup. It hands out again
-  what those jobs took, shows the terminals that they removed, and takes their ids as new. It has
-  forgotten cancellations too, so it runs every job that was queued at the backup. Put the
-  controller back as it was at the backup before you start the service.
+- **After a restore from a backup,** it has forgotten what the controller did since. See "Restoring
+  a backup" above.
 
 ## What's proved and what's tested
 
