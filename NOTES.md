@@ -1,10 +1,7 @@
 # Notes
 
 ## Open questions about the spec
-- Should a running job be cancellable? The ticket on cancelling covers a job "that hasn't finished",
-  but today one that's `running` gets 409 `too_late`, even while the controller is down. The
-  controller may have carried its command out, and has no way to take one back, so cancelling it
-  could break rules 2, 7 and 14.
+None.
 
 ## What must always hold
 1. A terminal has at most one terminal ID and one splitter port at a time, whichever way its serial
@@ -25,7 +22,8 @@
 11. Through a switch, however it ends, the terminal has exactly one provider and keeps its ID and
     splitter port, and the port is never oversold.
 12. The old provider is told exactly once of each terminal that it hands over, even through a crash.
-13. In a switch, neither provider learns the other's profile or job ids from the service.
+13. In a switch, neither provider learns the other's profile or job ids from the service, except
+    that a take-over that doesn't fit gets `no_capacity`, which can show the old profile's speed.
 14. A cancellation that was confirmed is never undone, even by a crash, and the controller never gets
     that job's command.
 15. Cancelling one job never drops, holds up or reorders another.
@@ -44,6 +42,7 @@
   keeps its reservation and asks again until it's told, and nobody can cancel it meanwhile.
 - A job can be cancelled just while it's `queued`. It then counts toward the daily limit and keeps
   its id, like any failed job, and is no longer unfinished. Cancelling isn't itself counted.
+- Queued jobs keep starting while the controller is down, a few a second, and then can't be cancelled.
 - The jobs behind a cancelled one run against the terminal as it is, so a reconfiguration behind a
   cancelled activation fails with `not_active`.
 - A job that's cancelled at the front of its serial's line still takes one of its provider's turns,
@@ -55,7 +54,8 @@
 - Nothing imports or compares the controller's terminals.
 - One provider's jobs for one serial run in the order that they were accepted, even after one fails
   or is cancelled. Jobs for different serials may run in any order, so wait for a removal before
-  using what it frees.
+  using what it frees. A migration by removal and activation, in place of moves, may leave many
+  subscribers off for minutes, and for good if a removal runs and its activation is cancelled.
 - Up to eight commands are with the controller at once, at most four of them one provider's. When
   all eight places are taken, a job waits for its provider's turn. A command that gets no answer in
   10 s gives up its place, and is sent again after 1 s, doubling up to 30 s. The controller's
@@ -110,5 +110,8 @@
   gives no warning.
 - Which operator came later doesn't depend on the clock. It shows as a higher `role` in their login's
   reply, so an operator's is 1 or more.
+- `GET /healthz` says `ok` even while nothing can be saved.
+- A copy of a killed service's data that was cut short starts without its last changes, which may
+  include cancellations.
 - The controller's reason for a rejection is cut to 1,000 bytes, and is passed on even for a
   take-over.

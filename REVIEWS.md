@@ -1,5 +1,8 @@
 # Reviews
 
+Of what's below, the late retry, the unreadable answer, the ignored filter and the false warning are
+fixed, and README.md covers a restore. The owner has accepted the other gaps as limits.
+
 ## 2027-01-07, of a3c123c
 **No bug found.** Eight gaps that could hurt a user are below, for the owner to decide.
 

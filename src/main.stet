@@ -16,7 +16,7 @@
 // - A terminal changes provider only by a standing offer, which is used once, and keeps its place,
 //   and the old provider is told once: the rules in switch_audit.stet, which state.stet applies.
 // - A switch shows neither provider the other's profile or job ids: `network.Offer` and
-//   `book.Handover` hold none.
+//   `book.Handover` hold none. `no_capacity` can still show the old profile's speed.
 // - A cancellation is never undone, and its job is never sent: the rules that only a queued job is
 //   cancelled, and that a finished job never changes.
 // - Cancelling drops, holds up and reorders no other job: the claims on `Book.cancel`.
