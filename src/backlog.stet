@@ -42,6 +42,9 @@ pub fn Backlog.new() -> Backlog { Backlog {} }
 
 // Here and below, `running` is how many of the provider's jobs are running.
 pub fn Backlog.add(edit self, edit tx: Tx, key: JobKey, running: Int) {
+  claim @called.row(key) is not none
+    or any place: Int { @waiting.row((key.0, place))?.id == some(key.1) }
+
   (provider, id) = key
   last = @waiting.all().under(provider).reversed().limit(1).keys().pop()?.1 else 0
   @waiting.insert((provider, last + 1), Waiting { id, since: tx.now })
@@ -57,14 +60,29 @@ pub fn Backlog.pass(edit self, edit tx: Tx, key: JobKey, running: Int) {
 fn Backlog.call_next(edit self, edit tx: Tx, provider: Str, running: Int) {
   claim before jobs.Queue.add(_, _, owner, _) { owner == provider }
 
+  // A job stops waiting only when it's called, and then it gets a run.
+  claim waits_or_is_called(old self, self, provider)
+  claim after Backlog.take_next returned some(_) { jobs.Queue.add called }
+
   // While any of its jobs waits, a provider has a run to come, whose try will call the next.
   claim @called.count_in(:under(provider)) > 0
     or every place: Int { @waiting.row((provider, place)) is none }
 
   while @called.count_under(provider) < room(running) {
+    invariant waits_or_is_called(old self, self, provider)
+
     id = @take_next(provider, tx.now) else break
     @called.insert((provider, id), tx.now)
     Runs {}.add(edit tx, provider, Run { provider, id })
+  }
+}
+
+spec fn waits_or_is_called(was: Backlog, now: Backlog, provider: Text) -> Bool {
+  every place: Int {
+    if was.waiting.row((provider, place)) is some(job) {
+      now.waiting.row((provider, place)) == some(job)
+        or now.called.row((provider, job.id)) is not none
+    }
   }
 }
 
@@ -73,6 +91,12 @@ fn Backlog.call_next(edit self, edit tx: Tx, provider: Str, running: Int) {
 fn Backlog.take_next(edit self, provider: Str, now: Moment) -> Text? {
   claim if result is none {
     every place: Int { @waiting.row((provider, place)) is none }
+  }
+
+  claim every place: Int {
+    if (old @waiting).row((provider, place)) is some(job) {
+      @waiting.row((provider, place)) == some(job) or result == some(job.id)
+    }
   }
 
   oldest = try @waiting.all().under(provider).limit(1).to_list().pop()
