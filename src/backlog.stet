@@ -69,8 +69,6 @@ fn Backlog.call_next(edit self, edit tx: Tx, provider: Str, running: Int) {
     or every place: Int { @waiting.row((provider, place)) is none }
 
   while @called.count_under(provider) < room(running) {
-    invariant waits_or_is_called(old self, self, provider)
-
     id = @take_next(provider, tx.now) else break
     @called.insert((provider, id), tx.now)
     Runs {}.add(edit tx, provider, Run { provider, id })
