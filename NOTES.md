@@ -8,28 +8,34 @@ None.
    is spelled.
 2. No two terminals on a port share an ID or a splitter port, and each is within the port's range.
 3. Sending a finished job again changes nothing, and sends nothing to the controller.
-4. The profiles on a port never add up to more than its capacity.
+4. The profiles on a port never add up to more than its capacity, even during a switch.
 5. By the time I'm told that my job failed, what it reserved is free again.
-6. No other provider can see or change my jobs and terminals, or stall my install with a backlog,
-   except that one I offer a terminal to sees its serial and port, and may take it over.
-7. A job that was accepted is never lost, and once it's running, ends as the controller says that it
-   did.
+6. No other provider can see or change my jobs and terminals, except that one I offer a terminal to
+   sees its serial and port, and may take it over. Even then, neither of us learns the other's
+   profile or job ids from the service, except that a take-over that doesn't fit gets `no_capacity`,
+   which can show the old profile's speed.
+7. A job that was accepted is never lost. Once it's running, it ends when the controller has said
+   what it did, as the controller says, and never on a guess.
 8. No provider has more jobs accepted in a UTC day than the limit, even if they're sent at once, and
    no provider's jobs use up another's allowance.
 9. A removed operator can do nothing, and no removal leaves the service without an operator.
 10. A terminal changes provider only by its provider's standing offer to the one who takes it, and an
     offer is used once at most.
 11. Through a switch, however it ends, the terminal has exactly one provider and keeps its ID and
-    splitter port, and the port is never oversold.
+    splitter port.
 12. The old provider is told exactly once of each terminal that it hands over, even through a crash.
-13. In a switch, neither provider learns the other's profile or job ids from the service, except
-    that a take-over that doesn't fit gets `no_capacity`, which can show the old profile's speed.
+13. No other provider can stall my install with a backlog.
 14. A cancellation that was confirmed is never undone, even by a crash, and the controller never gets
     that job's command.
-15. Cancelling one job never drops, holds up or reorders another.
-16. The wait for a command's next try doesn't grow with my backlog.
-17. A job ends once the controller has said what it did, and never on a guess.
-18. A list never looks filtered when it isn't.
+15. Cancelling one job never drops, holds up or reorders another, except that a job that's cancelled
+    at the front of its line still takes one of its provider's turns. That sends nothing, and is over
+    in under a millisecond. So after 100,000 such cancellations while the controller is stuck, that
+    provider's next job may wait up to a minute once it's back.
+16. The wait for a command's next try doesn't grow with my backlog. Once it's due, it waits for a
+    place at the controller, and at most four of my new jobs go ahead of it. The exception is when
+    many of my commands keep failing. Then they share my turns with my other jobs, so they're tried
+    less often, and those jobs may wait minutes.
+17. A list never looks filtered when it isn't.
 
 ## Other rules that a user would notice
 - A repeat is the same job id, for good. So an old activation that's sent again after a removal
@@ -45,9 +51,6 @@ None.
 - Queued jobs keep starting while the controller is down, a few a second, and then can't be cancelled.
 - The jobs behind a cancelled one run against the terminal as it is, so a reconfiguration behind a
   cancelled activation fails with `not_active`.
-- A job that's cancelled at the front of its serial's line still takes one of its provider's turns,
-  which sends nothing and is over in under a millisecond. So after 100,000 such cancellations while
-  the controller is stuck, that provider's next job may wait up to a minute once it's back.
 - A shared port may show how full it is, by the ID and splitter port that a job gets and by its
   refusals, but never whose terminals are on it. Only an offer tells that, of its one terminal.
 - Capacity is one figure in Mbit/s, as a profile is. Upstream and downstream aren't counted apart.
@@ -60,9 +63,6 @@ None.
   all eight places are taken, a job waits for its provider's turn. A command that gets no answer in
   10 s gives up its place, and is sent again after 1 s, doubling up to 30 s. The controller's
   `Retry-After` is ignored, since it may be about just one line card.
-- A command that's due again waits for a place, and at most four of its provider's new jobs go ahead
-  of it, unless many of that provider's commands keep failing. Then they share its turns with its
-  other jobs, so they're tried less often, and those jobs may wait minutes.
 - A provider's jobs start roughly oldest first. Once the oldest has waited a minute, every other one
   is the newest, so that an install needn't wait for all of a migration.
 - A job gets the lowest free ID and splitter port. A reconfiguration or a take-over keeps both.
