@@ -25,7 +25,7 @@ test "each provider has its own quota, and a repeat doesn't count" {
 
   expect book.submit(edit tx, ("acme", "3"), removal(), quota) is :too_many
   expect book.submit(edit tx, ("acme", "2"), removal(), quota) is :repeat(_)
-  expect book.submit(edit tx, ("bolt", "3"), removal(), quota) is :accepted(_)
+  expect book.submit(edit tx, ("beta", "3"), removal(), quota) is :accepted(_)
 }
 
 test "the daily limit is the answer if both limits apply, and neither refusal counts" {

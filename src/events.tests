@@ -19,8 +19,8 @@ fn news(staff: TestClient, after: Int) -> List<Text> {
 test "staff are told of each status of each of their own jobs, as it comes" {
   with_server(() => {
     operator = set_up_network()
-    (acme, bolt) = (add_provider(operator, "acme"), add_provider(operator, "bolt"))
-    (live, other) = (acme.stream("/events/live"), bolt.stream("/events/live"))
+    (acme, beta) = (add_provider(operator, "acme"), add_provider(operator, "beta"))
+    (live, other) = (acme.stream("/events/live"), beta.stream("/events/live"))
     expect live.read_for(1s).size == 1 and other.read_for(1s).size == 1
 
     set_peer("controller", :slow(2s))
@@ -34,7 +34,7 @@ test "staff are told of each status of each of their own jobs, as it comes" {
 
     expect acme.put("/jobs/good", activate("A2")).status() == 200
     expect live.read_for(5s).is_empty() and news(acme, 6).is_empty()
-    expect other.read_for(5s).is_empty() and news(bolt, 0).is_empty()
+    expect other.read_for(5s).is_empty() and news(beta, 0).is_empty()
   })
 }
 

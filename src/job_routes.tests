@@ -25,13 +25,13 @@ test "a script submits a job, which outlasts a power failure, and its staff can 
 test "an id stands for one job of one provider" {
   with_server(() => {
     operator = set_up_network()
-    (acme, bolt) = (add_provider(operator, "acme"), add_provider(operator, "bolt"))
+    (acme, beta) = (add_provider(operator, "acme"), add_provider(operator, "beta"))
     expect acme.put("/jobs/j1", activate("A1")).status() == 202
     expect acme.put("/jobs/j1", activate("a1")).status() == 200
     expect acme.put("/jobs/j1", remove("A1")).text_at("error") == "id_taken"
 
-    expect bolt.get("/jobs/j1").status() == 404
-    expect bolt.put("/jobs/j1", activate("B1")).status() == 202
+    expect beta.get("/jobs/j1").status() == 404
+    expect beta.put("/jobs/j1", activate("B1")).status() == 202
     expect acme.get("/jobs/j1").text_at("serial") == "A1"
   })
 }
@@ -57,10 +57,10 @@ test "a job that could never run is refused, and doesn't use up its id" {
 test "a provider lists its own jobs, or those that have one status" {
   with_server(() => {
     operator = set_up_network()
-    (acme, bolt) = (add_provider(operator, "acme"), add_provider(operator, "acme2"))
+    (acme, neighbor) = (add_provider(operator, "acme"), add_provider(operator, "acme2"))
     _ = run_job(acme, "good", activate("A1"))
     _ = run_job(acme, "bad", activate("BAD1"))
-    _ = run_job(bolt, "other", activate("BAD2"))
+    _ = run_job(neighbor, "other", activate("BAD2"))
 
     expect acme.get("/jobs").int_at("items.size") == 2
     failed = acme.get("/jobs?status=failed")

@@ -4,7 +4,7 @@ import ./scenes { add_provider, add_staff, log_in, make_key, script_with, with_s
 test "a key acts for its provider until that provider revokes it" with scenarios {
   with_server(() => {
     operator = log_in("operator")
-    (acme, bolt) = (add_provider(operator, "acme"), add_provider(operator, "bolt"))
+    (acme, beta) = (add_provider(operator, "acme"), add_provider(operator, "beta"))
     expect acme.post("/keys", `{"label":"a","password":"a wrong guess"}`).status() == 403
 
     key = make_key(acme)
@@ -13,9 +13,9 @@ test "a key acts for its provider until that provider revokes it" with scenarios
     expect script.get("/ports").status() == 200
     expect script.get("/keys").status() == 401 and make_key(script).status() == 401
     expect acme.get("/keys").int_at("items.size") == 1
-    expect bolt.get("/keys").int_at("items.size") == 0
+    expect beta.get("/keys").int_at("items.size") == 0
 
-    expect bolt.delete("/keys/{key.text_at("id")}").status() == 404
+    expect beta.delete("/keys/{key.text_at("id")}").status() == 404
     expect acme.delete("/keys/{key.text_at("id")}").status() == 204
     expect script.get("/provider").status() == 401
   })

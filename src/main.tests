@@ -12,7 +12,7 @@ with scenarios, Peers = FakeController()
 
 // Has two providers submit a job each at the same time, and returns how the two jobs end, sorted.
 fn race(operator: TestClient, first: Str, second: Str) -> List<Text> {
-  providers = [add_provider(operator, "acme"), add_provider(operator, "bolt")]
+  providers = [add_provider(operator, "acme"), add_provider(operator, "beta")]
   bodies = [first, second]
   simulate(only: [], () => {
     _ = tasks.map_index(2, i => providers[i].put("/jobs/j", bodies[i]))
@@ -106,13 +106,13 @@ fn with_backlog(operator: TestClient) -> TestClient {
 test "one provider's bulk migration doesn't stall another's single install" {
   with_server(() => {
     operator = set_up_network()
-    bolt = add_provider(operator, "bolt")
+    beta = add_provider(operator, "beta")
     set_peer("controller", :slow(5s))
     acme = with_backlog(operator)
 
-    _ = bolt.put("/jobs/j", activate("B1"))
+    _ = beta.put("/jobs/j", activate("B1"))
     wait(6s)
-    expect bolt.get("/jobs/j").text_at("status") == "succeeded" and Peers.log.size < 20
+    expect beta.get("/jobs/j").text_at("status") == "succeeded" and Peers.log.size < 20
     expect becomes_true(3m, () => Peers.log.size == 101)
     expect finished(acme, "j99").text_at("status") == "succeeded"
   })
@@ -121,10 +121,10 @@ test "one provider's bulk migration doesn't stall another's single install" {
 test "nor does it after an outage and a restart" {
   with_server(() => {
     operator = set_up_network()
-    bolt = add_provider(operator, "bolt")
+    beta = add_provider(operator, "beta")
     set_peer("controller", :down)
     _ = with_backlog(operator)
-    _ = bolt.put("/jobs/j", activate("B1"))
+    _ = beta.put("/jobs/j", activate("B1"))
     wait(5m)
     kill()
     set_peer("controller", :slow(5s))
@@ -132,18 +132,18 @@ test "nor does it after an outage and a restart" {
 
     // It may have up to 30 s left to wait for its next try. The backlog takes two minutes.
     wait(40s)
-    expect bolt.get("/jobs/j").text_at("status") == "succeeded" and Peers.log.size < 40
+    expect beta.get("/jobs/j").text_at("status") == "succeeded" and Peers.log.size < 40
   })
 }
 
 test "commands that the controller never answers don't stall other jobs" {
   with_server(() => {
     operator = set_up_network()
-    (acme, bolt) = (add_provider(operator, "acme"), add_provider(operator, "bolt"))
+    (acme, beta) = (add_provider(operator, "acme"), add_provider(operator, "beta"))
     for i in 0..10 { _ = acme.put("/jobs/j{i}", activate("STUCK{i}", "p2")) }
     wait(5m)
 
-    for i, provider in [acme, bolt] {
+    for i, provider in [acme, beta] {
       _ = provider.put("/jobs/next", activate("B{i}"))
       wait(2s)
       expect provider.get("/jobs/next").text_at("status") == "succeeded"

@@ -13,7 +13,7 @@ table TestProfile | mbps: Mbps {
   fast            | 70
 }
 
-type Who = acme | bolt | core
+type Who = acme | beta | gamma
 type TestSerial = a | b | c
 
 type Wish =
@@ -210,7 +210,7 @@ test "it also agrees when a port starts out full" (port: TestPort, steps: List<S
   compare_with_model(filling + steps)
 }
 
-// Each terminal is on offer to bolt, who may already be taking the first over.
+// Each terminal is on offer to beta, who may already be taking the first over.
 test "it also agrees when switches are under way" (
   port: TestPort,
   profile: TestProfile,
@@ -222,13 +222,13 @@ test "it also agrees when switches are under way" (
     opening.extend([
       :begin(:acme, serial, :activate(port, :slow)),
       :commit(serial),
-      :offer(serial, :bolt),
+      :offer(serial, :beta),
     ])
   }
 
-  if is_begun { opening.push(:begin(:bolt, :a, :take_over(profile))) }
+  if is_begun { opening.push(:begin(:beta, :a, :take_over(profile))) }
   closing = TestSerial.all.flat_map(serial => [
-    Step.begin(:bolt, serial, :take_over(profile)),
+    Step.begin(:beta, serial, :take_over(profile)),
     :commit(serial),
   ])
   compare_with_model(opening + steps + closing)
@@ -238,10 +238,10 @@ test "an offer stands until the very moment that it expires" {
   var network = small_network()
   _ = network.begin("acme", "a", Wish.activate(:ids, :slow).action(), Moment.epoch())
   _ = network.commit(network.take_pending("a"))
-  _ = network.make_offer("acme", "a", "bolt", Moment.epoch())
+  _ = network.make_offer("acme", "a", "beta", Moment.epoch())
   (action, end) = (Wish.take_over(:slow).action(), Moment.epoch() + 720h)
-  expect network.begin("bolt", "a", action, end) is :refused(:no_offer)
-  expect network.begin("bolt", "a", action, end - 1us) is :reserved(_)
+  expect network.begin("beta", "a", action, end) is :refused(:no_offer)
+  expect network.begin("beta", "a", action, end - 1us) is :reserved(_)
 }
 
 // Returns whether the audit passes an edit that goes round this module's functions.
@@ -266,17 +266,17 @@ test "the audit notices a port that disagrees with the terminals" {
   })
 
   expect not passes_audit((network, terminal) => {
-    network.pending.put("a", Change { provider: "bolt", from: terminal.service, to: none })
+    network.pending.put("a", Change { provider: "beta", from: terminal.service, to: none })
   })
 }
 
 test "the audit notices an offer that isn't its terminal's" {
-  offer = Offer { port: "ids", from: "acme", to: "bolt", expires_at: Moment.epoch() }
+  offer = Offer { port: "ids", from: "acme", to: "beta", expires_at: Moment.epoch() }
   expect passes_audit((network, _) => network.offers.put("a", offer))
   expect not passes_audit((network, _) => network.offers.put("b", offer))
 
   wrong = each(
-    Offer { ..offer, from: "third" },
+    Offer { ..offer, from: "gamma" },
     Offer { ..offer, to: "acme" },
     Offer { ..offer, port: "legs" },
   )
@@ -284,17 +284,17 @@ test "the audit notices an offer that isn't its terminal's" {
 }
 
 test "the audit notices a take-over that has no offer to its provider" {
-  to = each("bolt", "core")
+  to = each("beta", "gamma")
   passes = passes_audit((network, terminal) => {
     _ = network.make_offer("acme", "a", to, Moment.epoch())
     service = terminal.service
     network.pending.put("a", Change {
-      provider: "bolt",
+      provider: "beta",
       from: service,
       to: service,
       from_provider: "acme",
     })
   })
 
-  expect passes == (to == "bolt")
+  expect passes == (to == "beta")
 }

@@ -177,7 +177,7 @@ test "the list has pages, which skip a provider's staff and outlast a removal" {
     first = logged_in("operator")
     _ = add_provider(first.client, "acme")
     (second, third) = (added("second"), added("third"))
-    _ = add_provider(third.client, "bolt")
+    _ = add_provider(third.client, "beta")
     page = third.client.get("/operators?limit=2")
     expect page.int_at("items.size") == 2 and page.text_at("items.1.id") == second.id
 

@@ -64,12 +64,12 @@ test "no list, count or refusal shows that another provider has jobs, terminals 
     operator = set_up_network()
     (acme, neighbor) = (add_provider(operator, "acme"), add_neighbor(operator, name))
     script = script_with(make_key(neighbor))
-    _ = add_provider(operator, "third")
+    _ = add_provider(operator, "gamma")
     _ = worlds.secretly(owner: acme, outsiders: [neighbor, script, anonymous()], () => {
       _ = run_job(acme, "rejected", activate("BAD1", "p2"))
       for id in ["running", "queued"] { _ = acme.put("/jobs/{id}", activate("STUCK1", "p2")) }
       _ = run_job(acme, "install", activate("SECRET1", "p2"))
-      offer(acme, "SECRET1", "third")
+      offer(acme, "SECRET1", "gamma")
     })
 
     for path in page_ends() { _ = neighbor.get(path) }
@@ -84,10 +84,10 @@ test "sharing a port doesn't show another provider's serial, profile, staff or k
     with_server,
     worlds => {
       operator = set_up_network()
-      (acme, bolt) = (add_provider(operator, "acme"), add_provider(operator, "bolt"))
+      (acme, beta) = (add_provider(operator, "acme"), add_provider(operator, "beta"))
       _ = worlds.secretly_either(
         owner: acme,
-        outsiders: [bolt],
+        outsiders: [beta],
         () => {
           _ = add_staff(operator, "acme", "ann")
           _ = make_key(acme)
@@ -96,8 +96,8 @@ test "sharing a port doesn't show another provider's serial, profile, staff or k
         () => run_job(acme, "j1", activate("SECRET2", "p1", "pro")),
       )
 
-      probe(bolt)
-      expect run_job(bolt, "big", activate("B1", "p1", "max")).text_at("failure.code")
+      probe(beta)
+      expect run_job(beta, "big", activate("B1", "p1", "max")).text_at("failure.code")
         == "no_capacity"
     },
     except: [may_tell],
@@ -108,25 +108,25 @@ test "a serial that's taken doesn't show who has it, where, or whether it's in s
   set_time_limit(5m)
   two_worlds.run(with_server, worlds => {
     operator = set_up_network()
-    (acme, bolt) = (add_provider(operator, "acme"), add_provider(operator, "bolt"))
-    third = add_provider(operator, "third")
+    (acme, beta) = (add_provider(operator, "acme"), add_provider(operator, "beta"))
+    gamma = add_provider(operator, "gamma")
     _ = put_port(operator, "p3")
     _ = worlds.secretly_either(
       owner: acme,
-      outsiders: [bolt],
+      outsiders: [beta],
       () => run_job(acme, "j1", activate("SECRET1", "p2", "home")),
       () => {
         set_peer("controller", :down)
-        third.put("/jobs/j1", activate("SECRET1", "p3", "pro"))
+        gamma.put("/jobs/j1", activate("SECRET1", "p3", "pro"))
       },
     )
 
     wait(1s)
     for i, body in [activate("SECRET1", "p2", "home"), activate("SECRET1", "p3", "max")] {
-      expect run_job(bolt, "j{i}", body).text_at("failure.code") == "serial_taken"
+      expect run_job(beta, "j{i}", body).text_at("failure.code") == "serial_taken"
     }
 
-    _ = cancel(bolt, "j1")
+    _ = cancel(beta, "j1")
   }, except: with_tokens)
 }
 
@@ -134,18 +134,18 @@ test "a switch doesn't show the new provider the old one's profile or job ids" {
   set_time_limit(5m)
   two_worlds.run(with_server, worlds => {
     operator = set_up_network()
-    (acme, bolt) = (add_provider(operator, "acme"), add_provider(operator, "bolt"))
+    (acme, beta) = (add_provider(operator, "acme"), add_provider(operator, "beta"))
     _ = worlds.secretly_either(
       owner: acme,
-      outsiders: [bolt],
+      outsiders: [beta],
       () => run_job(acme, "j1", activate("A1", "p1", "home")),
       () => run_job(acme, "j2", activate("A1", "p1", "pro")),
     )
 
-    _ = offer(acme, "A1", "bolt")
-    _ = bolt.get("/offers")
-    _ = cancel(bolt, "j1")
-    expect run_job(bolt, "t", take_over("A1", "home")).json_at("changed") == "true"
+    _ = offer(acme, "A1", "beta")
+    _ = beta.get("/offers")
+    _ = cancel(beta, "j1")
+    expect run_job(beta, "t", take_over("A1", "home")).json_at("changed") == "true"
   })
 }
 
@@ -155,14 +155,14 @@ test "nor does it show the old provider the new one's" {
     with_server,
     worlds => {
       operator = set_up_network()
-      (acme, bolt) = (add_provider(operator, "acme"), add_provider(operator, "bolt"))
+      (acme, beta) = (add_provider(operator, "acme"), add_provider(operator, "beta"))
       _ = run_job(acme, "j1", activate("A1"))
-      _ = offer(acme, "A1", "bolt")
+      _ = offer(acme, "A1", "beta")
       _ = worlds.secretly_either(
-        owner: bolt,
+        owner: beta,
         outsiders: [acme],
-        () => run_job(bolt, "t1", take_over("A1", "home")),
-        () => run_job(bolt, "t2", take_over("A1", "pro")),
+        () => run_job(beta, "t1", take_over("A1", "home")),
+        () => run_job(beta, "t2", take_over("A1", "pro")),
       )
 
       expect acme.get("/events").contains("handed_over")

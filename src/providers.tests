@@ -5,13 +5,13 @@ test "staff act for their own provider until they're removed" with scenarios {
   with_server(() => {
     operator = log_in("operator")
     acme = scenes.add_provider(operator, "acme")
-    _ = scenes.add_provider(operator, "bolt")
+    _ = scenes.add_provider(operator, "beta")
     expect acme.get("/provider").text_at("name") == "acme"
     expect operator.get("/provider").status() == 403
     expect operator.get("/providers").int_at("items.size") == 2
 
     id = operator.get("/providers/acme/staff").text_at("items.0.id")
-    expect operator.delete("/providers/bolt/staff/{id}").status() == 404
+    expect operator.delete("/providers/beta/staff/{id}").status() == 404
     expect operator.delete("/providers/acme/staff/{id}").status() == 204
     expect acme.get("/provider").status() == 401
     expect operator.get("/providers/acme/staff").int_at("items.size") == 0

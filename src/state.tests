@@ -45,7 +45,7 @@ test "a reservation can't be left half ended" {
 }
 
 const key = ("acme", "j1")
-const rival = ("bolt", "j1")
+const rival = ("beta", "j1")
 
 // Returns a State in which each of these jobs is queued to activate the serial.
 fn with_queued(keys: [JobKey], serial: Str = "A") -> State {
@@ -151,13 +151,13 @@ test "a job can't be added without being counted, nor a day's count be taken bac
   expect broken_rule(before, with_jobs_on([1])) == "a day's count never goes down"
 }
 
-const taking = ("bolt", "t")
+const taking = ("beta", "t")
 
-// Returns a State in which acme has offered A to bolt, who has queued a job to take it over.
+// Returns a State in which acme has offered A to beta, who has queued a job to take it over.
 fn with_offer(offered_at: Moment = Moment.epoch()) -> State {
   var state = settled(started(with_queued([key]), key), key, :applied)
   var tx = saved_state.fake_tx("", Moment.epoch())
-  _ = state.network.make_offer("acme", "A", "bolt", offered_at)
+  _ = state.network.make_offer("acme", "A", "beta", offered_at)
   _ = state.book.submit(edit tx, taking, json.decode<Order>(scenes.take_over("A")))
   state
 }
@@ -169,7 +169,7 @@ test "a take-over can't begin on an offer that has expired, is another's or isn'
 
   var (withdrawn, replaced) = (copy offered, copy offered)
   withdrawn.network.withdraw_offer("acme", "A")
-  _ = replaced.network.make_offer("acme", "A", "third", Moment.epoch())
+  _ = replaced.network.make_offer("acme", "A", "gamma", Moment.epoch())
   for before in [with_offer(Moment.epoch() - 720h), withdrawn, replaced] {
     expect broken_rule(before, running) == "a take-over begins only on a standing offer"
   }
@@ -181,14 +181,14 @@ test "a switch can't leave its offer to be used again, or give the terminal anot
   expect broken_rule(running, switched) is none
 
   var offered_on = copy switched
-  _ = offered_on.network.make_offer("bolt", "A", "third", Moment.epoch())
+  _ = offered_on.network.make_offer("beta", "A", "gamma", Moment.epoch())
   expect broken_rule(running, offered_on) == "a switch uses up the old provider's offer to the new"
 
-  // Here bolt has A with the second ID and splitter port.
+  // Here beta has A with the second ID and splitter port.
   var elsewhere = with_queued([])
   for serial in ["B", "A"] {
     target = Target { port: "p", profile: "home" }
-    _ = elsewhere.network.begin("bolt", serial, :activate(target), Moment.epoch())
+    _ = elsewhere.network.begin("beta", serial, :activate(target), Moment.epoch())
     _ = elsewhere.network.commit(elsewhere.network.take_pending(serial))
   }
 

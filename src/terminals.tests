@@ -16,18 +16,18 @@ fn usage(operator: TestClient, port: Str) -> (Int, Int) {
 test "a provider sees its own terminals, and can take one that another has removed" {
   with_server(() => {
     operator = set_up_network()
-    (acme, bolt) = (add_provider(operator, "acme"), add_provider(operator, "bolt"))
+    (acme, beta) = (add_provider(operator, "acme"), add_provider(operator, "beta"))
     _ = run_job(acme, "j1", activate("A1"))
     expect acme.get("/terminals/a1").body
       == `{"serial":"A1","port":"p1","onu_id":1,"splitter_port":1,"profile":"home","mbps":100}`
-    expect bolt.get("/terminals/A1").status() == 404
-    expect bolt.get("/terminals").int_at("items.size") == 0
-    expect bolt.get("/ports/p1/usage").status() == 403
+    expect beta.get("/terminals/A1").status() == 404
+    expect beta.get("/terminals").int_at("items.size") == 0
+    expect beta.get("/ports/p1/usage").status() == 403
 
     _ = run_job(acme, "j2", remove("A1"))
-    _ = run_job(bolt, "j1", activate("A1"))
+    _ = run_job(beta, "j1", activate("A1"))
     expect acme.get("/terminals").int_at("items.size") == 0
-    expect bolt.get("/terminals").text_at("items.0.serial") == "A1"
+    expect beta.get("/terminals").text_at("items.0.serial") == "A1"
   })
 }
 

@@ -50,14 +50,14 @@ test "several backlogs share the controller, and an install waits for just one c
   (count, restarts) = (each(2, 4, 10), each(false, true))
   with_server(() => {
     operator = set_up_network()
-    bolt = add_provider(operator, "bolt")
+    beta = add_provider(operator, "beta")
     providers = add_backlogs(operator, count, 24)
     if restarts {
       kill()
       start([])
     }
 
-    expect time_to_install(bolt, "B1") < 11s
+    expect time_to_install(beta, "B1") < 11s
     wait(10s)
 
     // The first had a head start of one round.
@@ -69,10 +69,10 @@ test "several backlogs share the controller, and an install waits for just one c
 test "several backlogs of commands that fail don't hold up an install" {
   with_server(() => {
     operator = set_up_network()
-    bolt = add_provider(operator, "bolt")
+    beta = add_provider(operator, "beta")
     _ = add_backlogs(operator, 4, 24, "STUCK")
     for serial in ["B1", "B2"] {
-      expect time_to_install(bolt, serial) < 6s
+      expect time_to_install(beta, serial) < 6s
       wait(2m)
     }
   })
@@ -81,10 +81,10 @@ test "several backlogs of commands that fail don't hold up an install" {
 test "commands that hang in every place give way to an install after their 10 s" {
   with_server(() => {
     operator = set_up_network()
-    bolt = add_provider(operator, "bolt")
+    beta = add_provider(operator, "beta")
     _ = add_backlogs(operator, 4, 24, "HUNG")
     for serial in ["B1", "B2"] {
-      expect time_to_install(bolt, serial) < 16s
+      expect time_to_install(beta, serial) < 16s
       wait(2m)
     }
   })
@@ -93,11 +93,11 @@ test "commands that hang in every place give way to an install after their 10 s"
 test "a command that's told to come back in an hour doesn't hold up another provider's install" {
   with_server(() => {
     operator = set_up_network()
-    bolt = add_provider(operator, "bolt")
+    beta = add_provider(operator, "beta")
     Peers.respond_to_stuck(FakeResponse { status: 503, headers: [("retry-after", "3600")] })
     _ = add_backlogs(operator, 1, 1, "STUCK")
     wait(1s)
-    expect time_to_install(bolt, "B1") < 6s
+    expect time_to_install(beta, "B1") < 6s
   })
 }
 
@@ -116,10 +116,10 @@ test "whatever one command gets in place of an answer, it's asked again and hold
   headers = each(hints)
   with_server(() => {
     operator = set_up_network()
-    (acme, bolt) = (add_provider(operator, "acme"), add_provider(operator, "bolt"))
+    (acme, beta) = (add_provider(operator, "acme"), add_provider(operator, "beta"))
     Peers.respond_to_stuck(FakeResponse { status, headers })
     _ = acme.put("/jobs/stuck", activate("STUCK1"))
-    for i, provider in [bolt, acme, bolt] {
+    for i, provider in [beta, acme, beta] {
       wait(10s)
       expect time_to_install(provider, "B{i}") < 6s
     }

@@ -28,15 +28,15 @@ test "one serial's jobs reach the controller in the order that they were submitt
 test "a command says whose terminal it is, where that was and where it goes" {
   with_server(() => {
     operator = set_up_network()
-    (acme, bolt) = (add_provider(operator, "acme"), add_provider(operator, "bolt"))
+    (acme, beta) = (add_provider(operator, "acme"), add_provider(operator, "beta"))
     _ = run_job(acme, "j1", activate("A1", "p2"))
-    _ = run_job(bolt, "j1", activate("b1", "p1", "pro"))
+    _ = run_job(beta, "j1", activate("b1", "p1", "pro"))
 
     since = checkpoint()
-    job = run_job(bolt, "j2", move("b1", "p2"))
+    job = run_job(beta, "j2", move("b1", "p2"))
     command = last_as_reply(since.outgoing_calls("POST"))
     expect command.text_at("action") == "move" and command.text_at("serial") == "B1"
-    expect command.text_at("provider") == "bolt" and not command.contains("from_provider")
+    expect command.text_at("provider") == "beta" and not command.contains("from_provider")
     expect command.json_at("from")
       == `{"port":"p1","onu_id":1,"splitter_port":1,"profile":"pro","mbps":600}`
     expect command.json_at("to")
@@ -98,19 +98,19 @@ test "a new job that asks for what's already so sends nothing" {
 test "a job that can't be done says why, and sends nothing" {
   with_server(() => {
     operator = set_up_network()
-    (acme, bolt) = (add_provider(operator, "acme"), add_provider(operator, "bolt"))
+    (acme, beta) = (add_provider(operator, "acme"), add_provider(operator, "beta"))
     _ = put_port(operator, "one-id", last_onu_id: 1)
     _ = put_port(operator, "one-leg", splitter_ports: 1)
     for i, port in ["p1", "one-id", "one-leg"] { _ = run_job(acme, "j{i}", activate("A{i}", port)) }
 
     expect failure_of(acme, "a", activate("A0", "p2")) == "already_active"
-    expect failure_of(bolt, "b", activate("A0", "p2")) == "serial_taken"
-    expect failure_of(bolt, "c", move("A0", "p2")) == "not_active"
-    expect failure_of(bolt, "d", reconfigure("A0", "pro")) == "not_active"
-    expect failure_of(bolt, "e", activate("B1", "p1", "max")) == "no_capacity"
-    expect failure_of(bolt, "f", activate("B1", "one-id")) == "no_onu_id"
-    expect failure_of(bolt, "g", activate("B1", "one-leg")) == "no_splitter_port"
-    expect run_job(bolt, "h", remove("A0")).json_at("changed") == "false"
+    expect failure_of(beta, "b", activate("A0", "p2")) == "serial_taken"
+    expect failure_of(beta, "c", move("A0", "p2")) == "not_active"
+    expect failure_of(beta, "d", reconfigure("A0", "pro")) == "not_active"
+    expect failure_of(beta, "e", activate("B1", "p1", "max")) == "no_capacity"
+    expect failure_of(beta, "f", activate("B1", "one-id")) == "no_onu_id"
+    expect failure_of(beta, "g", activate("B1", "one-leg")) == "no_splitter_port"
+    expect run_job(beta, "h", remove("A0")).json_at("changed") == "false"
     expect Peers.log.size == 3
   })
 }
