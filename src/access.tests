@@ -3,11 +3,12 @@ import json
 import server/access_test { Customer }
 import server/request_search
 import server/scenarios { FakeResponse, PeerRequest, Peers }
+import ./job_helpers { activate, cancel, move, reconfigure, remove, run_job, take_over }
+import ./offer_helpers { offer }
 import ./scenes {
-  activate, add_provider, add_staff, log_in, make_key, move, reconfigure, remove, run_job,
-  restart_as, script_with, set_up_network, with_first_operator,
+  add_provider, add_staff, log_in, make_key, restart_as, script_with, set_up_network,
+  with_first_operator,
 }
-import ./switch_scenes
 
 // Each test starts many servers, so this controller remembers nothing.
 shared type Forgetful {}
@@ -53,14 +54,14 @@ fn set_up_provider(name: Str) -> Customer {
     _ = script.put("/jobs/{name}-{id}", activate("STUCK{name}", "p2"))
   }
 
-  expect scenes.cancel(script, "{name}-mistake").status() == 200
+  expect cancel(script, "{name}-mistake").status() == 200
 
   // It takes one terminal over from a partner, and offers that partner another.
   partner = add_provider(operator, "{name}-partner")
   _ = run_job(partner, "install", activate("{name}3"))
-  _ = switch_scenes.offer(partner, "{name}3", name)
-  _ = run_job(script, "{name}-switch", scenes.take_over("{name}3"))
-  _ = switch_scenes.offer(script, serial, "{name}-partner")
+  _ = offer(partner, "{name}3", name)
+  _ = run_job(script, "{name}-switch", take_over("{name}3"))
+  _ = offer(script, serial, "{name}-partner")
 
   spare_id = add_staff(operator, name, "{name}-spare").text_at("id")
   spare_key = make_key(staff)

@@ -1,9 +1,9 @@
 // Which of the controller's replies end a job. controller.tests has more of them, without a server.
 import server/scenarios { FakeResponse, Peers, wait }
-import ./cancel_scenes { status_of, submit }
 import ./fake_controller { FakeController }
-import ./scenes { run_job, take_over }
-import ./switch_scenes { handovers, with_one_offer, withdraw }
+import ./job_helpers { run_job, status_of, submit, take_over }
+import ./offer_helpers { handovers, withdraw }
+import ./scenes { one_offer, with_cast }
 
 with scenarios, Peers = FakeController(capacity_mbps: 100_000)
 
@@ -20,7 +20,7 @@ test "a rejection ends its job, whatever its reason is" {
     (concat(["42"]), ""),
     (concat([`{"code":7}`]), ""),
   )
-  with_one_offer(cast => {
+  with_cast(one_offer, cast => {
     Peers.set_rejecting(true)
     always_respond(concat([`{"result":"rejected","reason":`, reason, `}`]))
     job = run_job(cast.beta, "t", take_over("A1", "fast"))
@@ -34,7 +34,7 @@ test "a rejection ends its job, whatever its reason is" {
 
 test "a command that was applied ends its job, whatever else the reply says" {
   field = each(concat([`"reason":0`]), concat([`"note":"caf`, e_acute, `"`]))
-  with_one_offer(cast => {
+  with_cast(one_offer, cast => {
     always_respond(concat([`{"result":"applied",`, field, `}`]))
     expect run_job(cast.beta, "t", take_over("A1", "fast")).text_at("status") == "succeeded"
     expect handovers(cast.acme) == ["A1 beta"]
@@ -44,7 +44,7 @@ test "a command that was applied ends its job, whatever else the reply says" {
 test "after any other reply, the job keeps running and its command is sent again" {
   (status, body) =
     each((200, `{"result":"maybe"}`), (200, `{"result":"applied"`), (500, `{"result":"applied"}`))
-  with_one_offer(cast => {
+  with_cast(one_offer, cast => {
     always_respond(concat([body]), status)
     submit(cast.beta, "t", take_over("A1", "fast"))
     wait(5s)

@@ -5,14 +5,13 @@ import server/rules
 import server/saved_state_disk
 import server/scenarios { FakeResponse, Peers, kill, peer_address, start, wait }
 import ./backlog { Runs }
-import ./cancel_scenes { status_of, submit }
 import ./fake_controller { FakeController }
+import ./job_helpers { activate, cancel, move, remove, status_of, submit, take_over }
 import ./main
 import ./network { Profile }
 import ./ports { Limits }
-import ./scenes
+import ./scenes { one_offer, set_up_cast }
 import ./state { database }
-import ./switch_scenes
 
 fn removal() -> Order { json.decode<Order>(`{"action":"remove","serial":"A1"}`) }
 
@@ -134,11 +133,11 @@ test "a job that was saved under a long spelling keeps it, and can still be repe
 
   var book = Book(), tx = saved_state.fake_tx("", Moment.epoch())
   _ = book.submit(edit tx, ("acme", "1"), Order { ..removal(), serial: loaded.serial })
-  again = json.decode<Order>(scenes.remove(each(long, "H3CT1234ABCD")))
+  again = json.decode<Order>(remove(each(long, "H3CT1234ABCD")))
   expect book.submit(edit tx, ("acme", "1"), again) is :repeat(job)
     and job.order.serial.text == long
 
-  other = json.decode<Order>(each(scenes.remove("H3CT1234ABCE"), scenes.move(long, "p")))
+  other = json.decode<Order>(each(remove("H3CT1234ABCE"), move(long, "p")))
   expect book.submit(edit tx, ("acme", "1"), other) is :id_taken
 }
 
@@ -171,11 +170,11 @@ test "an earlier release's backlog runs, once each, and holds up no command that
     "CONTROLLER_TOKEN=controller-token",
   ]
   scenarios.run(upgraded, settings: settings, () => {
-    beta = switch_scenes.set_up_one_offer().beta
+    beta = set_up_cast(one_offer).beta
     Peers.respond_next("A1", List.filled(3, FakeResponse { status: 503, delay_ms: 1_000 }))
-    submit(beta, "t", scenes.take_over("A1", "fast"))
-    for i in 0..200 { submit(beta, "j{i}", scenes.activate("B{i}", "p2")) }
-    expect scenes.cancel(beta, "j100").status() == 200
+    submit(beta, "t", take_over("A1", "fast"))
+    for i in 0..200 { submit(beta, "j{i}", activate("B{i}", "p2")) }
+    expect cancel(beta, "j100").status() == 200
 
     // The later starts come while the first is still moving those runs to the backlog.
     for _ in 0..each(1, 3) {

@@ -1,19 +1,17 @@
 // Cancelling a job, from the request to what the controller gets.
 import server/scenarios { Peers, becomes_true, kill, set_peer, start, wait }
-import ./cancel_scenes {
-  hold, is_cancelled, is_too_late, last_event, status_of, submit, with_one_terminal,
-}
 import ./fake_controller { FakeController, Line }
-import ./scenes {
-  activate, cancel, finished, make_key, move, reconfigure, remove, run_job, script_with, statuses,
-  take_over,
+import ./job_helpers {
+  activate, cancel, finished, hold, is_cancelled, is_too_late, last_event, move, outcome,
+  reconfigure, remove, status_of, statuses, submit, take_over,
 }
-import ./switch_scenes { offer, offers_of, outcome }
+import ./offer_helpers { offer }
+import ./scenes { make_key, one_terminal, script_with, with_cast }
 
 with scenarios, Peers = FakeController(delay: 5s)
 
 test "a queued job that's cancelled is never sent, and keeps its id" {
-  with_one_terminal(cast => {
+  with_cast(one_terminal, cast => {
     acme = each(cast.acme, script_with(make_key(cast.acme)))
     hold(acme, "j1", reconfigure("A1", "fast"))
     submit(acme, "j2", remove("A1"))
@@ -38,7 +36,7 @@ test "a queued job that's cancelled is never sent, and keeps its id" {
 }
 
 test "the jobs on each side of a cancelled one run in order" {
-  with_one_terminal(cast => {
+  with_cast(one_terminal, cast => {
     acme = cast.acme
     hold(acme, "j1", reconfigure("A1", "fast"))
     submit(acme, "j2", move("A1", "p2"))
@@ -56,7 +54,7 @@ test "the jobs on each side of a cancelled one run in order" {
 }
 
 test "only a job's provider can cancel it, and not once it has ended" {
-  with_one_terminal(cast => {
+  with_cast(one_terminal, cast => {
     acme = cast.acme
     hold(acme, "j1", reconfigure("A1", "fast"))
     submit(acme, "j2", remove("A1"))
@@ -73,7 +71,7 @@ test "only a job's provider can cancel it, and not once it has ended" {
 }
 
 test "it's too late to cancel a running job, even if the controller gives no answer" {
-  with_one_terminal(cast => {
+  with_cast(one_terminal, cast => {
     set_peer("controller", each(:ok, :down, :stall, :late(2s)))
     hold(cast.acme, "j1", reconfigure("A1", "fast"))
     wait(3s)
@@ -87,7 +85,7 @@ test "it's too late to cancel a running job, even if the controller gives no ans
 }
 
 test "jobs that were cancelled while they waited for a place stay so after a kill" {
-  with_one_terminal(cast => {
+  with_cast(one_terminal, cast => {
     acme = cast.acme
     serials = List.filled_by(6, i => "B{i + 1}")
     for serial in serials { submit(acme, serial, activate(serial, "p1", "slow")) }
@@ -108,7 +106,7 @@ test "jobs that were cancelled while they waited for a place stay so after a kil
 }
 
 test "cancelling a take-over leaves the offer, and tells the old provider nothing" {
-  with_one_terminal(cast => {
+  with_cast(one_terminal, cast => {
     (acme, beta) = (cast.acme, cast.beta)
     seen = last_event(acme)
     made = offer(acme, "A1", "beta")
@@ -126,7 +124,7 @@ test "cancelling a take-over leaves the offer, and tells the old provider nothin
 }
 
 test "cancelling works at the daily limit, and gives none of it back" {
-  with_one_terminal(cast => {
+  with_cast(one_terminal, cast => {
     start(["MAX_JOBS_PER_DAY=3"])
     hold(cast.acme, "j1", reconfigure("A1", "fast"))
     submit(cast.acme, "j2", remove("A1"))

@@ -2,9 +2,12 @@
 import tasks
 import time
 import server/scenarios { Peers, TestClient, checkpoint, kill, power_loss, start, wait }
-import ./cancel_scenes { hold, is_cancelled, is_too_late, status_of, submit, with_one_terminal }
 import ./fake_controller { FakeController }
-import ./scenes { activate, cancel, finished, move, reconfigure, remove, statuses }
+import ./job_helpers {
+  activate, cancel, finished, hold, is_cancelled, is_too_late, move, reconfigure, remove, status_of,
+  statuses, submit,
+}
+import ./scenes { one_terminal, with_cast }
 
 with scenarios, Peers = FakeController(delay: 1s)
 
@@ -36,7 +39,7 @@ fn expect_one_end(acme: TestClient, ahead: List<Text>) -> Bool {
 
 test "whatever fails, a cancellation that was confirmed is kept, and the job behind it runs" {
   set_time_limit(5m)
-  with_one_terminal(cast => {
+  with_cast(one_terminal, cast => {
     acme = cast.acme
     is_at_front = each(false, true)
     if is_at_front { fill_places(acme) } else { hold(acme, "j1", reconfigure("A1", "fast")) }
@@ -58,7 +61,7 @@ test "whatever fails, a cancellation that was confirmed is kept, and the job beh
 }
 
 test "of a job's start and its cancellation, just one happens" {
-  with_one_terminal(cast => {
+  with_cast(one_terminal, cast => {
     acme = cast.acme
     hold(acme, "j1", reconfigure("A1", "fast"))
     submit(acme, "cut", remove("A1"))
@@ -74,7 +77,7 @@ test "of a job's start and its cancellation, just one happens" {
 }
 
 test "when neighbors in a line are cancelled at once, the job behind them runs once" {
-  with_one_terminal(cast => {
+  with_cast(one_terminal, cast => {
     acme = cast.acme
     fill_places(acme)
     ids = ["first", "cut", "third"]
@@ -87,7 +90,7 @@ test "when neighbors in a line are cancelled at once, the job behind them runs o
 }
 
 test "the jobs that are left of a cancelled migration don't wait for it" {
-  with_one_terminal(cast => {
+  with_cast(one_terminal, cast => {
     acme = cast.acme
     fill_places(acme)
     for i in 0..40 { submit(acme, "m{i}", activate("M{i}")) }
@@ -111,7 +114,7 @@ data Sent { id: Text, serial: Text, is_removal: Bool, is_cancelled: Bool = false
 // There are more serials than places, so a job may wait behind another or for a place.
 test "whatever is cancelled, the other jobs do just what they'd have done alone" (steps: Steps) {
   set_time_limit(5m)
-  with_one_terminal(cast => {
+  with_cast(one_terminal, cast => {
     acme = cast.acme
     fill_places(acme)
     var sent = List<Sent>()

@@ -4,10 +4,8 @@ import server/scenarios {
   Peers, TestClient, checkpoint, kill, move_clock, power_loss, program_is_running, start, wait,
 }
 import ./fake_controller { FakeController }
-import ./scenes {
-  activate, add_provider, finished, make_key, move, remove, run_job, script_with, set_up_network,
-  with_server,
-}
+import ./job_helpers { activate, finished, move, remove, run_job }
+import ./scenes { add_provider, make_key, script_with, set_up_network, with_server }
 
 with scenarios, Peers = FakeController()
 

@@ -1,10 +1,11 @@
 import server/scenarios { Peers, TestClient, kill, set_peer, start }
 import ./fake_controller { FakeController }
+import ./job_helpers { activate, finished, remove, run_job, take_over }
+import ./offer_helpers { handovers, offer }
 import ./scenes {
-  activate, add_provider, finished, make_key, remove, run_job, script_with, set_up_network,
-  take_over, with_server,
+  add_provider, add_staff, full_splitter, log_in, make_key, script_with, set_up_network, with_cast,
+  with_server,
 }
-import ./switch_scenes { handovers, offer, with_full_splitter }
 
 with scenarios, Peers = FakeController()
 
@@ -39,7 +40,7 @@ test "staff are told of each status of each of their own jobs, as it comes" {
 }
 
 test "the old provider is woken by one event for a hand-over, as the job succeeds" {
-  with_full_splitter(cast => {
+  with_cast(full_splitter, cast => {
     _ = run_job(cast.acme, "j", remove("A1"))
     seen = cast.acme.get("/events").int_at("latest")
     (live, other) = (cast.acme.stream("/events/live"), cast.gamma.stream("/events/live"))
@@ -82,8 +83,8 @@ test "someone who's removed sees no more" {
   with_server(() => {
     operator = set_up_network()
     acme = add_provider(operator, "acme")
-    ann_id = scenes.add_staff(operator, "acme", "ann").text_at("id")
-    ann = scenes.log_in("ann")
+    ann_id = add_staff(operator, "acme", "ann").text_at("id")
+    ann = log_in("ann")
     live = ann.stream("/events/live")
     expect live.read_for(1s).size == 1
 
@@ -98,8 +99,8 @@ test "a key's open stream tells of nothing once the key has ended, and another k
   with_server(() => {
     operator = set_up_network()
     acme = add_provider(operator, "acme")
-    ann_id = scenes.add_staff(operator, "acme", "ann").text_at("id")
-    key = make_key(scenes.log_in("ann"))
+    ann_id = add_staff(operator, "acme", "ann").text_at("id")
+    key = make_key(log_in("ann"))
     ended = script_with(key).stream("/events/live")
     kept = script_with(make_key(acme)).stream("/events/live")
     expect ended.read_for(1s).size == 1 and kept.read_for(1s).size == 1

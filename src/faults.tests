@@ -3,10 +3,8 @@
 import json
 import server/scenarios { Peers, TestClient, power_loss, start, wait }
 import ./fake_controller { FakeController, Line }
-import ./scenes {
-  activate, add_provider, finished, move, put_port, reconfigure, remove, run_job, set_up_network,
-  statuses, with_server,
-}
+import ./job_helpers { activate, finished, move, reconfigure, remove, run_job, statuses }
+import ./scenes { add_provider, put_port, set_up_network, with_server }
 
 // It's slow enough that the second job arrives while the first is running.
 with scenarios, Peers = FakeController(delay: 200ms)

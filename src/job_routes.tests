@@ -1,9 +1,7 @@
 import server/scenarios { Peers, power_loss, start }
 import ./fake_controller { FakeController }
-import ./scenes {
-  activate, add_provider, make_key, move, reconfigure, remove, run_job, script_with, set_up_network,
-  with_server,
-}
+import ./job_helpers { activate, move, reconfigure, remove, run_job }
+import ./scenes { add_provider, make_key, script_with, set_up_network, with_server }
 
 with scenarios, Peers = FakeController()
 

@@ -3,10 +3,8 @@
 import tasks
 import server/scenarios { Peers, TestClient, becomes_true, kill, set_peer, start, wait }
 import ./fake_controller { FakeController }
-import ./scenes {
-  activate, add_provider, finished, move, put_port, reconfigure, remove, run_job, set_up_network,
-  with_server,
-}
+import ./job_helpers { activate, finished, move, run_job }
+import ./scenes { add_provider, put_port, set_up_network, with_server }
 
 with scenarios, Peers = FakeController()
 

@@ -1,14 +1,13 @@
 import server/scenarios { Peers, day, power_loss, set_peer, start, wait }
 import ./fake_controller { FakeController }
-import ./scenes {
-  activate, finished, log_in, make_key, move, put_port, reconfigure, remove, run_job, script_with,
-}
-import ./switch_scenes { offer, offers_of, set_clock, with_full_splitter, withdraw }
+import ./job_helpers { activate, finished, move, reconfigure, remove, run_job }
+import ./offer_helpers { offer, offers_of, withdraw }
+import ./scenes { full_splitter, log_in, make_key, put_port, script_with, set_clock, with_cast }
 
 with scenarios, Peers = FakeController()
 
 test "an offer shows to its two providers, outlasts a power failure and does nothing else" {
-  with_full_splitter(cast => {
+  with_cast(full_splitter, cast => {
     caller = each(cast.acme, script_with(make_key(cast.acme)))
     usage = cast.operator.get("/ports/p1/usage").body
     set_clock("2027-03-01T12:00:00Z")
@@ -27,7 +26,7 @@ test "an offer shows to its two providers, outlasts a power failure and does not
 }
 
 test "only a terminal's provider may offer it or withdraw the offer, and only to another provider" {
-  with_full_splitter(cast => {
+  with_cast(full_splitter, cast => {
     _ = offer(cast.acme, "A3", "beta")
     for to in ["acme", "nobody", "Beta", "", "no body", "b".repeat(60_000)] {
       refused = offer(cast.acme, "A3", to)
@@ -48,7 +47,7 @@ test "only a terminal's provider may offer it or withdraw the offer, and only to
 }
 
 test "an offer can be replaced, and withdrawn even if there's none" {
-  with_full_splitter(cast => {
+  with_cast(full_splitter, cast => {
     for to in ["beta", "gamma"] { expect offer(cast.acme, "A3", to).status() == 200 }
     expect offers_of(cast.acme) == ["A3 p1 acme gamma"] and offers_of(cast.beta).is_empty()
     for _ in 0..2 { expect withdraw(cast.acme, "A3").status() == 204 }
@@ -57,12 +56,12 @@ test "an offer can be replaced, and withdrawn even if there's none" {
 }
 
 test "an offer ends when a move or a removal is applied, and outlasts any other job" {
-  with_full_splitter(cast => {
+  with_cast(full_splitter, cast => {
     _ = put_port(cast.operator, "dark")
     _ = offer(cast.acme, "A3", "beta")
     others = [
       reconfigure("A3", "fast"),
-      reconfigure("A3", "giga"),
+      reconfigure("A3", "max"),
       move("A3", "dark"),
       move("A3", "p1"),
     ]
@@ -80,7 +79,7 @@ test "an offer ends when a move or a removal is applied, and outlasts any other 
 }
 
 test "offers by and to a provider are paged together by serial, without those that have expired" {
-  with_full_splitter(cast => {
+  with_cast(full_splitter, cast => {
     for serial in ["A0", "B1"] { _ = run_job(cast.beta, serial, activate(serial, "p2")) }
     _ = offer(cast.acme, "A1", "beta")
     _ = offer(cast.beta, "B1", "acme")

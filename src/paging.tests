@@ -1,7 +1,8 @@
 import server/scenarios { Peers, Reply, TestClient, anonymous, fill_in_path, served_routes }
 import ./fake_controller { FakeController }
-import ./scenes { activate, add_staff, make_key, restart_as, run_job }
-import ./switch_scenes { Cast, offer, with_one_offer }
+import ./job_helpers { activate, run_job }
+import ./offer_helpers { offer }
+import ./scenes { Cast, add_staff, make_key, one_offer, restart_as, with_cast }
 
 with scenarios, Peers = FakeController(capacity_mbps: 100_000)
 
@@ -12,7 +13,7 @@ fn is_refused_for(reply: Reply, field: Str) -> Bool {
 }
 
 test "a list refuses a filter that it doesn't have, once the caller is let in" {
-  with_one_offer(cast => {
+  with_cast(one_offer, cast => {
     expect is_refused_for(cast.acme.get("/terminals?port=p2"), "port")
     expect is_refused_for(cast.acme.get("/jobs?stauts=queued"), "stauts")
     expect is_refused_for(cast.acme.get("/offers?to=beta"), "to")
@@ -22,7 +23,7 @@ test "a list refuses a filter that it doesn't have, once the caller is let in" {
     expect anonymous().get("/terminals?port=p2").status() == 401
     expect cast.operator.get("/terminals?port=p2").status() == 403
     expect cast.acme.get("/providers?name=acme").status() == 403
-    expect cast.acme.get("/jobs?status=succeeded&limit=1&from=").text_at("items.0.id") == "A1"
+    expect cast.acme.get("/jobs?status=succeeded&limit=1&from=").text_at("items.0.id") == "a"
   })
 }
 
@@ -52,7 +53,7 @@ table parameters_of(path: Str) -> [Str] {
 type ParameterName = Text where 1 <= it.size <= 200
 
 test "every list refuses and names every parameter but its own" (drawn: ParameterName) {
-  with_one_offer(cast => {
+  with_cast(one_offer, cast => {
     for (path, caller) in find_lists(cast) {
       for name in [drawn[..], "after", "from", "status", "Limit", "limit[]"] {
         if parameters_of(path).has(name) { continue }
@@ -72,7 +73,7 @@ test "every list refuses and names every parameter but its own" (drawn: Paramete
 }
 
 test "every list acts on the parameters that it takes" {
-  with_one_offer(cast => {
+  with_cast(one_offer, cast => {
     // Each list gets at least two items.
     restart_as("second")
     _ = run_job(cast.acme, "A2", activate("A2"))
@@ -90,8 +91,8 @@ test "every list acts on the parameters that it takes" {
 }
 
 test "a route that isn't a list still ignores its query" {
-  with_one_offer(cast => {
-    for path in ["/provider", "/jobs/A1", "/terminals/A1", "/healthz"] {
+  with_cast(one_offer, cast => {
+    for path in ["/provider", "/jobs/a", "/terminals/A1", "/healthz"] {
       expect cast.acme.get("{path}?port=p2").status() == 200
     }
 

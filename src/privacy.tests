@@ -3,11 +3,11 @@
 import server/scenarios { Peers, TestClient, anonymous, set_peer, wait }
 import server/two_worlds
 import ./fake_controller { FakeController }
+import ./job_helpers { activate, cancel, move, reconfigure, remove, run_job, take_over }
+import ./offer_helpers { offer, withdraw }
 import ./scenes {
-  activate, add_provider, add_staff, cancel, make_key, move, put_port, reconfigure, remove, run_job,
-  script_with, set_up_network, take_over, with_server,
+  add_provider, add_staff, make_key, put_port, script_with, set_up_network, with_server,
 }
-import ./switch_scenes { offer, withdraw }
 
 with scenarios, Peers = FakeController()
 

@@ -1,9 +1,9 @@
 // When a command that got no answer is sent again, and what that leaves for other jobs.
 import server/scenarios { FakeResponse, Peers, TestClient, becomes_true, kill, start, wait }
-import ./cancel_scenes { status_of, submit }
 import ./fake_controller { FakeController, Try }
-import ./scenes { activate, reconfigure, take_over }
-import ./switch_scenes { handovers, with_one_offer }
+import ./job_helpers { activate, reconfigure, status_of, submit, take_over }
+import ./offer_helpers { handovers }
+import ./scenes { one_offer, with_cast }
 
 with scenarios, Peers = FakeController(delay: 1s, capacity_mbps: 100_000)
 
@@ -36,7 +36,7 @@ fn expect_all_succeed(provider: TestClient, count: Int) {
 }
 
 test "a take-over that's answered late is sent again ahead of 400 activations" {
-  with_one_offer(cast => {
+  with_cast(one_offer, cast => {
     Peers.respond_next("A1", [late()])
     submit(cast.beta, "t", take_over("A1", "fast"))
     submit_installs(cast.beta, "B", 400)
@@ -50,7 +50,7 @@ test "a take-over that's answered late is sent again ahead of 400 activations" {
 }
 
 test "so is one that gets three 503s, with a kill after the second" {
-  with_one_offer(cast => {
+  with_cast(one_offer, cast => {
     Peers.respond_next("A1", List.filled(3, FakeResponse { ..busy(), delay_ms: 1_000 }))
     submit(cast.beta, "t", take_over("A1", "fast"))
     submit_installs(cast.beta, "B", 400)
@@ -66,7 +66,7 @@ test "so is one that gets three 503s, with a kill after the second" {
 
 test "while many of a provider's commands keep failing, its other jobs get turns" {
   (prefix, count) = each(("STUCK", 40), ("HUNG", 8))
-  with_one_offer(cast => {
+  with_cast(one_offer, cast => {
     Peers.set_delay(0s)
     Peers.respond_to_stuck(busy())
     for i in 0..count { submit(cast.acme, "j{i}", activate("{prefix}{i}", "p2")) }
@@ -82,7 +82,7 @@ test "while many of a provider's commands keep failing, its other jobs get turns
 }
 
 test "a backlog gets through beside twenty commands that hang" {
-  with_one_offer(cast => {
+  with_cast(one_offer, cast => {
     submit_installs(cast.beta, "HUNG", 20)
     submit_installs(cast.beta, "B", 100)
     wait(6m)
@@ -91,7 +91,7 @@ test "a backlog gets through beside twenty commands that hang" {
 }
 
 test "an install doesn't wait for all of its own provider's backlog, once that's a minute old" {
-  with_one_offer(cast => {
+  with_cast(one_offer, cast => {
     submit_installs(cast.beta, "B", 400)
     wait(61s)
     submit(cast.beta, "urgent", activate("C1"))
@@ -131,7 +131,7 @@ test "whatever its backlog, a provider with a few failing commands has each sent
   has_rival: Bool,
 ) {
   set_time_limit(5m)
-  with_one_offer(cast => {
+  with_cast(one_offer, cast => {
     Peers.set_delay(Duration.from_ms(delay_ms))
     for trouble in troubles {
       Peers.respond_next("B{trouble.position}", trouble.mishaps.map(it => it.response()))
@@ -155,7 +155,7 @@ test "whatever its backlog, a provider with a few failing commands has each sent
 
 test "whatever fails, each job of a backlog is sent under one id, and ends" {
   set_time_limit(5m)
-  with_one_offer(cast => {
+  with_cast(one_offer, cast => {
     submit_installs(cast.beta, "B", 6)
     submit(cast.beta, "behind", reconfigure("B0", "fast"))
     simulate(() => wait(1.5s))

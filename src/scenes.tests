@@ -1,7 +1,13 @@
-// Helpers for the tests that run the real server on a simulated network, disk and clock.
+// Sets up a scene, which is a test that runs the real server on a simulated network, disk and
+// clock. The helpers for what a scene does next are in job_helpers.tests and offer_helpers.tests.
 import json
-import server/scenarios { Reply, TestClient, anonymous, as_user, becomes_true, peer_address }
+import time
+import server/scenarios {
+  Reply, TestClient, anonymous, as_user, checkpoint, move_clock, peer_address,
+}
+import ./job_helpers { activate, run_job }
 import ./main
+import ./offer_helpers { offer }
 
 pub fn with_server(scene: fn()) { with_first_operator("operator", scene) }
 
@@ -19,6 +25,11 @@ pub fn with_first_operator(name: Str, scene: fn()) {
 // Restarts the service with this operator's name and password.
 pub fn restart_as(name: Str) {
   scenarios.start(["OPERATOR_NAME={name}", "OPERATOR_PASSWORD={name} password"])
+}
+
+// A scene reads the clock in whole milliseconds, so this may set it up to 1 ms late.
+pub fn set_clock(to: Str) {
+  move_clock((time.parse(to) else panic("it isn't a time")) - Moment.from_ms(checkpoint().at))
 }
 
 pub fn log_in(name: Str) -> TestClient {
@@ -64,11 +75,72 @@ pub fn script_with(key: Reply) -> TestClient {
   as_user("script").with_header("authorization", "Bearer {key.text_at("key")}")
 }
 
-// Defines ports p1 and p2, of 1,000 Mbit/s each, and three profiles. Returns the operator.
-pub fn set_up_network() -> TestClient {
+pub data PortPlan {
+  name: Text,
+  splitter_ports: Int,
+  capacity_mbps: Int,
+  first_onu_id: Int = 0,
+  last_onu_id: Int = 127,
+}
+
+// What a scene starts with.
+pub data Layout {
+  ports: List<PortPlan>,
+  // Acme has activated this many of A1, A2 and A3 on p1 with "home", as jobs "a", "b" and "c".
+  terminals: Int = 0,
+  offers_a1_to_beta: Bool = false,
+}
+
+const two_ports = Layout {
+  ports: ["p1", "p2"].map(name => PortPlan {
+    name,
+    splitter_ports: 64,
+    capacity_mbps: 1_000,
+    first_onu_id: 1,
+    last_onu_id: 128,
+  }),
+}
+
+pub const one_terminal = Layout {
+  ports: ["p1", "p2"].map(name => PortPlan { name, splitter_ports: 8, capacity_mbps: 1_000 }),
+  terminals: 1,
+}
+
+// The terminals have IDs 0 to 2 and splitter ports 1 to 3, and leave 100 Mbit/s free on p1.
+pub const full_splitter = Layout {
+  ports: ["p1", "p2"].map(name => PortPlan { name, splitter_ports: 3, capacity_mbps: 400 }),
+  terminals: 3,
+}
+
+// The fake controller has to be given this capacity too.
+pub const large_ports = Layout {
+  ports: ["p1", "p2", "p3"].map(name => {
+    PortPlan { name, splitter_ports: 256, capacity_mbps: 100_000, last_onu_id: 255 }
+  }),
+}
+
+pub const one_offer = Layout { ..large_ports, terminals: 1, offers_a1_to_beta: true }
+
+const profiles: [(Str, Int)] = [
+  ("slow", 50),
+  ("home", 100),
+  ("fast", 200),
+  ("pro", 600),
+  ("max", 1_000),
+]
+
+// Defines the profiles and the layout's ports, and returns the operator.
+pub fn set_up_network(layout: Layout = two_ports) -> TestClient {
   operator = log_in("operator")
-  for name in ["p1", "p2"] { expect put_port(operator, name).status() == 200 }
-  for (name, mbps) in [("home", 100), ("pro", 600), ("max", 1_000)] {
+  for port in layout.ports {
+    defined = put_port(
+      operator, port.name, port.last_onu_id, port.splitter_ports, port.capacity_mbps,
+      port.first_onu_id,
+    )
+    expect defined.status() == 200
+  }
+
+  for (name, mbps) in profiles {
     expect operator.put("/profiles/{name}", json.object().put("mbps", mbps).finish()).status()
       == 200
   }
@@ -76,44 +148,28 @@ pub fn set_up_network() -> TestClient {
   operator
 }
 
-pub fn activate(serial: Str, port: Str = "p1", profile: Str = "home") -> Text {
-  order("activate", serial).put("port", port).put("profile", profile).finish()
+// The operator, and one of the staff of each of three providers.
+pub data Cast { operator: TestClient, acme: TestClient, beta: TestClient, gamma: TestClient }
+
+pub fn set_up_cast(layout: Layout) -> Cast {
+  operator = set_up_network(layout)
+  acme = add_provider(operator, "acme")
+  (beta, gamma) = (add_provider(operator, "beta"), add_provider(operator, "gamma"))
+  for i in 0..layout.terminals { _ = run_job(acme, ["a", "b", "c"][i], activate("A{i + 1}")) }
+  if layout.offers_a1_to_beta { expect offer(acme, "A1", "beta").status() == 200 }
+  Cast { operator, acme, beta, gamma }
 }
 
-pub fn reconfigure(serial: Str, profile: Str) -> Text {
-  order("reconfigure", serial).put("profile", profile).finish()
-}
+pub fn with_cast(layout: Layout, scene: fn(Cast)) { with_server(() => scene(set_up_cast(layout))) }
 
-pub fn take_over(serial: Str, profile: Str = "home") -> Text {
-  order("take_over", serial).put("profile", profile).finish()
-}
-
-pub fn move(serial: Str, port: Str) -> Text { order("move", serial).put("port", port).finish() }
-pub fn remove(serial: Str) -> Text { order("remove", serial).finish() }
-
-fn order(action: Str, serial: Str) -> json.Writer {
-  json.object().put("action", action).put("serial", serial)
-}
-
-// Waits for a job to end, and returns it.
-pub fn finished(provider: TestClient, id: Str) -> Reply {
-  expect becomes_true(
-    5m,
-    () => provider.get("/jobs/{id}").text_at("status") is "succeeded" | "failed",
+// Returns p1's committed and reserved capacity, and whose A3 is there.
+pub fn Cast.usage(self) -> (Int, Int, Text) {
+  reply = @operator.get("/ports/p1/usage")
+  last = reply.int_at("slots.size") - 1
+  expect reply.text_at("slots.{last}.serial") == "A3"
+  (
+    reply.int_at("committed_mbps"),
+    reply.int_at("reserved_mbps"),
+    reply.text_at("slots.{last}.provider"),
   )
-  provider.get("/jobs/{id}")
-}
-
-pub fn run_job(provider: TestClient, id: Str, body: Str) -> Reply {
-  expect provider.put("/jobs/{id}", body).status() == 202
-  finished(provider, id)
-}
-
-pub fn cancel(provider: TestClient, id: Str) -> Reply { provider.post("/jobs/{id}/cancel", "") }
-
-// Returns each status that the feed reports of a job.
-pub fn statuses(provider: TestClient, id: Str) -> List<Text> {
-  feed = provider.get("/events")
-  jobs = List.filled_by(feed.int_at("items.size"), i => "items.{i}.job")
-  jobs.filter(job => feed.text_at("{job}.id") == id).map(job => feed.text_at("{job}.status"))
 }

@@ -2,10 +2,10 @@
 // would notice if a rule were weakened or removed.
 import json
 import ./book { Answer, JobKey }
+import ./job_helpers { activate, remove, take_over }
 import ./network { Profile }
 import ./orders { Order, Target }
 import ./ports { Limits, Mbps }
-import ./scenes
 
 fn broken_rule(before: State, after: State) -> Text? {
   var tx = saved_state.fake_tx("", Moment.epoch())
@@ -51,7 +51,7 @@ const rival = ("beta", "j1")
 fn with_queued(keys: [JobKey], serial: Str = "A") -> State {
   var state = with_profile(100), tx = saved_state.fake_tx("", Moment.epoch())
   expect state.network.define_port("p", limits)
-  order = json.decode<Order>(scenes.activate(serial, "p"))
+  order = json.decode<Order>(activate(serial, "p"))
   for queued in keys {
     expect state.book.submit(edit tx, queued, order) is :accepted(_)
   }
@@ -138,7 +138,7 @@ fn with_jobs_on(days: [Int]) -> State {
   var state = State {}
   for i, day in days {
     var tx = saved_state.fake_tx("", Moment.epoch() + 24h * day)
-    _ = state.book.submit(edit tx, ("acme", "j{i}"), json.decode<Order>(scenes.remove("A")))
+    _ = state.book.submit(edit tx, ("acme", "j{i}"), json.decode<Order>(remove("A")))
   }
 
   state
@@ -158,7 +158,7 @@ fn with_offer(offered_at: Moment = Moment.epoch()) -> State {
   var state = settled(started(with_queued([key]), key), key, :applied)
   var tx = saved_state.fake_tx("", Moment.epoch())
   _ = state.network.make_offer("acme", "A", "beta", offered_at)
-  _ = state.book.submit(edit tx, taking, json.decode<Order>(scenes.take_over("A")))
+  _ = state.book.submit(edit tx, taking, json.decode<Order>(take_over("A")))
   state
 }
 

@@ -3,8 +3,9 @@
 import tasks
 import server/scenarios { Peers, power_loss, start, wait }
 import ./fake_controller { FakeController }
-import ./scenes { activate, finished, reconfigure, remove, run_job, take_over }
-import ./switch_scenes { Cast, handovers, offer, offers_of, with_full_splitter, withdraw }
+import ./job_helpers { finished, reconfigure, remove, take_over }
+import ./offer_helpers { handovers, offer, offers_of, withdraw }
+import ./scenes { Cast, full_splitter, with_cast }
 
 with scenarios, Peers = FakeController(delay: 200ms)
 
@@ -27,7 +28,7 @@ fn expect_owner(cast: Cast, owner: Str) {
 
 test "whatever fails, a take-over ends as the controller says, and the old provider is told once" {
   set_time_limit(5m)
-  with_full_splitter(cast => {
+  with_cast(full_splitter, cast => {
     _ = offer(cast.acme, "A3", "beta")
     is_rejected = each(false, true)
     Peers.set_rejecting(is_rejected)
@@ -53,7 +54,7 @@ test "whatever fails, a take-over ends as the controller says, and the old provi
 
 test "whatever fails, an offer or a withdrawal that was confirmed is kept" {
   set_time_limit(5m)
-  with_full_splitter(cast => {
+  with_cast(full_splitter, cast => {
     _ = offer(cast.acme, "A2", "beta")
     (made, withdrawn) = simulate(() => (offer(cast.acme, "A3", "beta"), withdraw(cast.acme, "A2")))
     power_loss()
@@ -66,7 +67,7 @@ test "whatever fails, an offer or a withdrawal that was confirmed is kept" {
 }
 
 test "of a take-over and a change to its offer, just one succeeds" {
-  with_full_splitter(cast => {
+  with_cast(full_splitter, cast => {
     _ = offer(cast.acme, "A3", "beta")
     is_withdrawal = each(true, false)
     delay = each(0ms, 100ms)
@@ -92,7 +93,7 @@ test "of a take-over and a change to its offer, just one succeeds" {
 }
 
 test "of a take-over and the old provider's job, one goes ahead and the other finds it busy" {
-  with_full_splitter(cast => {
+  with_cast(full_splitter, cast => {
     _ = offer(cast.acme, "A3", "beta")
     providers = each([cast.acme, cast.beta], [cast.beta, cast.acme])
     own = each(reconfigure("A3", "fast"), remove("A3"))
@@ -113,7 +114,7 @@ test "of a take-over and the old provider's job, one goes ahead and the other fi
 }
 
 test "of three take-overs at once, those that fit succeed, and each is told of" {
-  with_full_splitter(cast => {
+  with_cast(full_splitter, cast => {
     takers = [(cast.beta, "A1", "fast"), (cast.gamma, "A2", "fast"), (cast.beta, "A3", "home")]
     for (taker, serial, _) in takers { _ = offer(cast.acme, serial, taker.name) }
     simulate(only: [], () => {

@@ -1,15 +1,14 @@
 // Switches from start to end, on a full splitter.
 import server/scenarios { Peers, checkpoint, kill, last_as_reply, set_peer, start, wait }
 import ./fake_controller { FakeController }
-import ./scenes { activate, finished, log_in, move, reconfigure, remove, run_job, take_over }
-import ./switch_scenes {
-  handovers, offer, offers_of, outcome, set_clock, with_full_splitter, withdraw,
-}
+import ./job_helpers { activate, finished, move, outcome, reconfigure, remove, run_job, take_over }
+import ./offer_helpers { handovers, offer, offers_of, withdraw }
+import ./scenes { full_splitter, log_in, set_clock, with_cast }
 
 with scenarios, Peers = FakeController()
 
 test "a terminal that's taken over keeps its ID and splitter port, though lower ones are free" {
-  with_full_splitter(cast => {
+  with_cast(full_splitter, cast => {
     _ = run_job(cast.acme, "j", remove("A1"))
     _ = offer(cast.acme, "a3", "beta")
     since = checkpoint()
@@ -30,10 +29,9 @@ test "a terminal that's taken over keeps its ID and splitter port, though lower 
 }
 
 test "the new profile has to fit in place of the old, and needs no free splitter port" {
-  with_full_splitter(cast => {
+  with_cast(full_splitter, cast => {
     _ = offer(cast.acme, "A3", "beta")
-    expect outcome(cast.beta, "t1", take_over("A3", "giga")) == "no_capacity"
-      and Peers.log.size == 3
+    expect outcome(cast.beta, "t1", take_over("A3", "max")) == "no_capacity" and Peers.log.size == 3
     unknown = cast.beta.put("/jobs/t2", take_over("A3", "gold"))
     expect unknown.status() == 422 and unknown.text_at("error") == "not_offered"
     expect outcome(cast.beta, "t2", take_over("A3", "fast")) == "changed"
@@ -42,7 +40,7 @@ test "the new profile has to fit in place of the old, and needs no free splitter
 }
 
 test "a take-over without an offer fails alike, whether the serial is another's or nobody's" {
-  with_full_splitter(cast => {
+  with_cast(full_splitter, cast => {
     failures = ["A3", "Z9"].map(serial => run_job(cast.beta, serial, take_over(serial)))
     expect failures[0].text_at("failure.code") == "no_offer"
     expect failures[0].json_at("failure") == failures[1].json_at("failure")
@@ -56,7 +54,7 @@ test "a take-over without an offer fails alike, whether the serial is another's 
 }
 
 test "while a take-over runs the terminal is the old provider's, and a rejection leaves it so" {
-  with_full_splitter(cast => {
+  with_cast(full_splitter, cast => {
     (acme, beta) = (cast.acme, cast.beta)
     _ = offer(acme, "A3", "beta")
     set_peer("controller", :stall)
@@ -68,7 +66,7 @@ test "while a take-over runs the terminal is the old provider's, and a rejection
     expect slot.int_at("slots.2.committed_mbps") == 100
       and slot.int_at("slots.2.reserved_mbps") == 100
 
-    for i, body in [remove("A3"), move("A3", "p2"), reconfigure("A3", "giga")] {
+    for i, body in [remove("A3"), move("A3", "p2"), reconfigure("A3", "max")] {
       expect outcome(acme, "busy{i}", body) == "terminal_busy"
     }
 
@@ -97,12 +95,12 @@ test "while a take-over runs the terminal is the old provider's, and a rejection
 }
 
 test "a take-over can't start during the old provider's job, and a downgrade frees capacity last" {
-  with_full_splitter(cast => {
+  with_cast(full_splitter, cast => {
     _ = offer(cast.acme, "A3", "beta")
     set_peer("controller", :slow(5s))
     _ = cast.acme.put("/jobs/up", reconfigure("A3", "fast"))
     wait(1s)
-    for profile in ["slow", "giga"] {
+    for profile in ["slow", "max"] {
       expect outcome(cast.beta, profile, take_over("A3", profile)) == "terminal_busy"
     }
 
@@ -119,7 +117,7 @@ test "a take-over can't start during the old provider's job, and a downgrade fre
 }
 
 test "a terminal can be handed back, and neither an old job nor an old offer takes it again" {
-  with_full_splitter(cast => {
+  with_cast(full_splitter, cast => {
     (acme, beta) = (cast.acme, cast.beta)
     _ = offer(acme, "A3", "beta")
     first = run_job(beta, "t1", take_over("A3"))
@@ -141,7 +139,7 @@ test "a terminal can be handed back, and neither an old job nor an old offer tak
 type Ending = withdrawn | replaced | removed | moved | move_rejected
 
 test "an offer that has ended can't be used, but a rejected move doesn't end one" {
-  with_full_splitter(cast => {
+  with_cast(full_splitter, cast => {
     _ = offer(cast.acme, "A3", "beta")
     ending = each(Ending.all)
     match ending {
@@ -163,7 +161,7 @@ test "an offer that has ended can't be used, but a rejected move doesn't end one
 }
 
 test "an offer expires after 30 days, but not for a take-over that has started" {
-  with_full_splitter(cast => {
+  with_cast(full_splitter, cast => {
     set_clock("2027-03-01T12:00:00Z")
     for serial in ["A2", "A3"] { _ = offer(cast.acme, serial, "beta") }
     set_clock("2027-03-31T11:00:00Z")

@@ -1,9 +1,7 @@
 import server/scenarios { Peers, TestClient, set_peer, wait }
 import ./fake_controller { FakeController }
-import ./scenes {
-  activate, add_provider, finished, move, put_port, reconfigure, remove, run_job, set_up_network,
-  with_server,
-}
+import ./job_helpers { activate, finished, move, reconfigure, remove, run_job }
+import ./scenes { add_provider, put_port, set_up_network, with_server }
 
 with scenarios, Peers = FakeController()
 

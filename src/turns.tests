@@ -1,7 +1,8 @@
 // How several providers share the controller. main.tests has the cases with one backlog.
 import server/scenarios { FakeResponse, Peers, TestClient, becomes_true, kill, start, wait }
 import ./fake_controller { FakeController }
-import ./scenes { activate, add_provider, put_port, set_up_network, with_server }
+import ./job_helpers { activate }
+import ./scenes { add_provider, put_port, set_up_network, with_server }
 
 with scenarios, Peers = FakeController(delay: 5s)
 

@@ -2,10 +2,8 @@ import server/scenarios {
   Peers, TestClient, checkpoint, consistently, day, kill, last_as_reply, set_peer, start, wait,
 }
 import ./fake_controller { FakeController, Line }
-import ./scenes {
-  activate, add_provider, finished, log_in, move, put_port, reconfigure, remove, run_job,
-  set_up_network, with_server,
-}
+import ./job_helpers { activate, finished, move, reconfigure, remove, run_job }
+import ./scenes { add_provider, log_in, put_port, set_up_network, with_server }
 
 with scenarios, Peers = FakeController()
 
