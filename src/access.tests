@@ -3,7 +3,7 @@ import json
 import server/access_test { Customer }
 import server/request_search
 import server/scenarios { FakeResponse, PeerRequest, Peers }
-import ./job_helpers { activate, cancel, move, reconfigure, remove, run_job, take_over }
+import ./job_helpers { activate, cancel, move, reconfigure, remove, run_job, submit, take_over }
 import ./offer_helpers { offer }
 import ./scenes {
   add_provider, add_staff, log_in, make_key, restart_as, script_with, set_up_network,
@@ -51,7 +51,7 @@ fn set_up_provider(name: Str) -> Customer {
 
   // It cancels one of two jobs that wait behind a command which gets no answer.
   for id in ["stuck", "waiting", "mistake"] {
-    _ = script.put("/jobs/{name}-{id}", activate("STUCK{name}", "p2"))
+    submit(script, "{name}-{id}", activate("STUCK{name}", "p2"))
   }
 
   expect cancel(script, "{name}-mistake").status() == 200

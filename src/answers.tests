@@ -3,7 +3,7 @@ import server/scenarios { FakeResponse, Peers, wait }
 import ./fake_controller { FakeController }
 import ./job_helpers { run_job, status_of, submit, take_over }
 import ./offer_helpers { handovers, withdraw }
-import ./scenes { one_offer, with_cast }
+import ./scenes { one_offer, usage, with_cast }
 
 with scenarios, Peers = FakeController(capacity_mbps: 100_000)
 
@@ -26,8 +26,7 @@ test "a rejection ends its job, whatever its reason is" {
     job = run_job(cast.beta, "t", take_over("A1", "fast"))
     expect job.text_at("failure.code") == "rejected" and job.text_at("failure.message") == message
 
-    usage = cast.operator.get("/ports/p1/usage")
-    expect usage.int_at("committed_mbps") == 100 and usage.int_at("reserved_mbps") == 0
+    expect usage(cast.operator, "p1") == (100, 0)
     expect withdraw(cast.acme, "A1").status() == 204
   })
 }

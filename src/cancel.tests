@@ -6,7 +6,7 @@ import ./job_helpers {
   reconfigure, remove, status_of, statuses, submit, take_over,
 }
 import ./offer_helpers { offer }
-import ./scenes { make_key, one_terminal, script_with, with_cast }
+import ./scenes { make_key, one_terminal, script_with, usage, with_cast }
 
 with scenarios, Peers = FakeController(delay: 5s)
 
@@ -100,8 +100,7 @@ test "jobs that were cancelled while they waited for a place stay so after a kil
     expect held.all(serial => status_of(acme, serial) == "succeeded")
     expect queued.all(serial => is_cancelled(acme.get("/jobs/{serial}")))
     expect Peers.log[1..].sorted() == held.map(serial => "activate {serial}")
-    usage = cast.operator.get("/ports/p1/usage")
-    expect usage.int_at("committed_mbps") == 300 and usage.int_at("reserved_mbps") == 0
+    expect usage(cast.operator, "p1") == (300, 0)
   })
 }
 

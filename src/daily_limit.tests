@@ -4,7 +4,7 @@ import server/scenarios {
   Peers, TestClient, checkpoint, kill, move_clock, power_loss, program_is_running, start, wait,
 }
 import ./fake_controller { FakeController }
-import ./job_helpers { activate, finished, move, remove, run_job }
+import ./job_helpers { activate, finished, move, remove, run_job, submit }
 import ./scenes { add_provider, make_key, script_with, set_up_network, with_server }
 
 with scenarios, Peers = FakeController()
@@ -27,7 +27,7 @@ test "every accepted job counts until midnight, even through a kill, and nothing
     expect acme.put("/jobs/j1", remove("A1")).status() == 409
     expect acme.put("/jobs/j4", activate("A4", "p9")).status() == 422
     expect acme.put("/jobs/j4", "[]").status() == 400
-    expect beta.put("/jobs/j1", activate("B1")).status() == 202
+    submit(beta, "j1", activate("B1"))
 
     kill()
     start([])
@@ -40,7 +40,7 @@ test "every accepted job counts until midnight, even through a kill, and nothing
     expect acme.put("/jobs/j4", activate("A4")).header("retry-after") == "1"
 
     move_clock(midnight - now())
-    expect acme.put("/jobs/j4", activate("A4")).status() == 202
+    submit(acme, "j4", activate("A4"))
   })
 }
 

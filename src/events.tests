@@ -1,6 +1,6 @@
 import server/scenarios { Peers, TestClient, kill, set_peer, start }
 import ./fake_controller { FakeController }
-import ./job_helpers { activate, finished, remove, run_job, take_over }
+import ./job_helpers { activate, finished, last_event, remove, run_job, submit, take_over }
 import ./offer_helpers { handovers, offer }
 import ./scenes {
   add_provider, add_staff, full_splitter, log_in, make_key, script_with, set_up_network, with_cast,
@@ -25,7 +25,7 @@ test "staff are told of each status of each of their own jobs, as it comes" {
     expect live.read_for(1s).size == 1 and other.read_for(1s).size == 1
 
     set_peer("controller", :slow(2s))
-    _ = acme.put("/jobs/good", activate("A2"))
+    submit(acme, "good", activate("A2"))
     expect not live.read_for(1s).is_empty() and news(acme, 0) == ["good queued", "good running"]
     expect live.read_for(1.2s).size == 1 and news(acme, 2) == ["good succeeded"]
 
@@ -42,13 +42,13 @@ test "staff are told of each status of each of their own jobs, as it comes" {
 test "the old provider is woken by one event for a hand-over, as the job succeeds" {
   with_cast(full_splitter, cast => {
     _ = run_job(cast.acme, "j", remove("A1"))
-    seen = cast.acme.get("/events").int_at("latest")
+    seen = last_event(cast.acme)
     (live, other) = (cast.acme.stream("/events/live"), cast.gamma.stream("/events/live"))
     expect live.read_for(1s).size == 1 and other.read_for(1s).size == 1
 
     _ = offer(cast.acme, "A3", "beta")
     set_peer("controller", :slow(2s))
-    _ = cast.beta.put("/jobs/t", take_over("A3", "fast"))
+    submit(cast.beta, "t", take_over("A3", "fast"))
     expect live.read_for(1.5s).is_empty()
     expect live.read_for(1s).size == 1 and other.read_for(1s).is_empty()
 
@@ -67,14 +67,14 @@ test "the old provider is woken by one event for a hand-over, as the job succeed
 test "a watcher catches up after a restart, however much it has missed" {
   with_server(() => {
     acme = add_provider(set_up_network(), "acme")
-    for i in 0..60 { _ = acme.put("/jobs/j{i}", remove("A1")) }
+    for i in 0..60 { submit(acme, "j{i}", remove("A1")) }
     _ = finished(acme, "j59")
     kill()
     start([])
 
     missed = news(acme, 1) + news(acme, 101)
     expect missed.size == 119 and not missed.has("j0 queued") and missed[118] == "j59 succeeded"
-    expect acme.get("/events").int_at("latest") == 120
+    expect last_event(acme) == 120
     for after in ["121", "-1", "x"] { expect acme.get("/events?after={after}").status() == 400 }
   })
 }

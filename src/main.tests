@@ -3,7 +3,7 @@
 import tasks
 import server/scenarios { Peers, TestClient, becomes_true, kill, set_peer, start, wait }
 import ./fake_controller { FakeController }
-import ./job_helpers { activate, finished, move, run_job }
+import ./job_helpers { activate, finished, move, run_job, status_of, submit }
 import ./scenes { add_provider, put_port, set_up_network, with_server }
 
 with scenarios, Peers = FakeController()
@@ -97,7 +97,7 @@ fn with_backlog(operator: TestClient) -> TestClient {
   _ = put_port(operator, "big", splitter_ports: 128)
   _ = operator.put("/profiles/tiny", `{"mbps":1}`)
   acme = add_provider(operator, "acme")
-  for i in 0..100 { _ = acme.put("/jobs/j{i}", activate("A{i}", "big", "tiny")) }
+  for i in 0..100 { submit(acme, "j{i}", activate("A{i}", "big", "tiny")) }
   acme
 }
 
@@ -108,9 +108,9 @@ test "one provider's bulk migration doesn't stall another's single install" {
     set_peer("controller", :slow(5s))
     acme = with_backlog(operator)
 
-    _ = beta.put("/jobs/j", activate("B1"))
+    submit(beta, "j", activate("B1"))
     wait(6s)
-    expect beta.get("/jobs/j").text_at("status") == "succeeded" and Peers.log.size < 20
+    expect status_of(beta, "j") == "succeeded" and Peers.log.size < 20
     expect becomes_true(3m, () => Peers.log.size == 101)
     expect finished(acme, "j99").text_at("status") == "succeeded"
   })
@@ -122,7 +122,7 @@ test "nor does it after an outage and a restart" {
     beta = add_provider(operator, "beta")
     set_peer("controller", :down)
     _ = with_backlog(operator)
-    _ = beta.put("/jobs/j", activate("B1"))
+    submit(beta, "j", activate("B1"))
     wait(5m)
     kill()
     set_peer("controller", :slow(5s))
@@ -130,7 +130,7 @@ test "nor does it after an outage and a restart" {
 
     // It may have up to 30 s left to wait for its next try. The backlog takes two minutes.
     wait(40s)
-    expect beta.get("/jobs/j").text_at("status") == "succeeded" and Peers.log.size < 40
+    expect status_of(beta, "j") == "succeeded" and Peers.log.size < 40
   })
 }
 
@@ -138,13 +138,13 @@ test "commands that the controller never answers don't stall other jobs" {
   with_server(() => {
     operator = set_up_network()
     (acme, beta) = (add_provider(operator, "acme"), add_provider(operator, "beta"))
-    for i in 0..10 { _ = acme.put("/jobs/j{i}", activate("STUCK{i}", "p2")) }
+    for i in 0..10 { submit(acme, "j{i}", activate("STUCK{i}", "p2")) }
     wait(5m)
 
     for i, provider in [acme, beta] {
-      _ = provider.put("/jobs/next", activate("B{i}"))
+      submit(provider, "next", activate("B{i}"))
       wait(2s)
-      expect provider.get("/jobs/next").text_at("status") == "succeeded"
+      expect status_of(provider, "next") == "succeeded"
     }
   })
 }

@@ -1,6 +1,6 @@
 import server/scenarios { Peers, day, power_loss, set_peer, start, wait }
 import ./fake_controller { FakeController }
-import ./job_helpers { activate, finished, move, reconfigure, remove, run_job }
+import ./job_helpers { activate, finished, move, reconfigure, remove, run_job, submit }
 import ./offer_helpers { offer, offers_of, withdraw }
 import ./scenes { full_splitter, log_in, make_key, put_port, script_with, set_clock, with_cast }
 
@@ -39,7 +39,7 @@ test "only a terminal's provider may offer it or withdraw the offer, and only to
     }
 
     set_peer("controller", :down)
-    _ = cast.acme.put("/jobs/j", activate("A4", "p2"))
+    submit(cast.acme, "j", activate("A4", "p2"))
     wait(1s)
     expect offer(cast.acme, "A4", "beta").status() == 404
     expect offers_of(cast.beta) == ["A3 p1 acme beta"]
@@ -70,7 +70,7 @@ test "an offer ends when a move or a removal is applied, and outlasts any other 
     expect offers_of(cast.beta) == ["A3 p1 acme beta"]
 
     set_peer("controller", :slow(2s))
-    _ = cast.acme.put("/jobs/last", each(move("A3", "p2"), remove("A3")))
+    submit(cast.acme, "last", each(move("A3", "p2"), remove("A3")))
     wait(1s)
     expect offer(cast.acme, "A3", "gamma").text_at("port") == "p1"
     _ = finished(cast.acme, "last")

@@ -3,7 +3,7 @@
 import server/scenarios { Peers, TestClient, anonymous, set_peer, wait }
 import server/two_worlds
 import ./fake_controller { FakeController }
-import ./job_helpers { activate, cancel, move, reconfigure, remove, run_job, take_over }
+import ./job_helpers { activate, cancel, move, reconfigure, remove, run_job, submit, take_over }
 import ./offer_helpers { offer, withdraw }
 import ./scenes {
   add_provider, add_staff, make_key, put_port, script_with, set_up_network, with_server,
@@ -33,7 +33,7 @@ fn add_neighbor(operator: TestClient, name: Str) -> TestClient {
   _ = run_job(provider, "good", activate("{name}1"))
   _ = offer(provider, "{name}1", "acme")
   _ = run_job(provider, "bad", activate("BAD{name}"))
-  for id in ["stuck", "behind"] { _ = provider.put("/jobs/{id}", activate("STUCK{name}")) }
+  for id in ["stuck", "behind"] { submit(provider, id, activate("STUCK{name}")) }
   provider
 }
 
@@ -67,7 +67,7 @@ test "no list, count or refusal shows that another provider has jobs, terminals 
     _ = add_provider(operator, "gamma")
     _ = worlds.secretly(owner: acme, outsiders: [neighbor, script, anonymous()], () => {
       _ = run_job(acme, "rejected", activate("BAD1", "p2"))
-      for id in ["running", "queued"] { _ = acme.put("/jobs/{id}", activate("STUCK1", "p2")) }
+      for id in ["running", "queued"] { submit(acme, id, activate("STUCK1", "p2")) }
       _ = run_job(acme, "install", activate("SECRET1", "p2"))
       offer(acme, "SECRET1", "gamma")
     })

@@ -162,14 +162,15 @@ pub fn set_up_cast(layout: Layout) -> Cast {
 
 pub fn with_cast(layout: Layout, scene: fn(Cast)) { with_server(() => scene(set_up_cast(layout))) }
 
-// Returns p1's committed and reserved capacity, and whose A3 is there.
-pub fn Cast.usage(self) -> (Int, Int, Text) {
-  reply = @operator.get("/ports/p1/usage")
-  last = reply.int_at("slots.size") - 1
-  expect reply.text_at("slots.{last}.serial") == "A3"
-  (
-    reply.int_at("committed_mbps"),
-    reply.int_at("reserved_mbps"),
-    reply.text_at("slots.{last}.provider"),
-  )
+// Returns a port's committed and reserved capacity.
+pub fn usage(operator: TestClient, port: Str) -> (Int, Int) {
+  reply = operator.get("/ports/{port}/usage")
+  (reply.int_at("committed_mbps"), reply.int_at("reserved_mbps"))
+}
+
+// Returns the serial that has the port's highest ID in use, and its provider, as in "A3 beta".
+pub fn last_slot(operator: TestClient, port: Str) -> Text {
+  reply = operator.get("/ports/{port}/usage")
+  slot = "slots.{reply.int_at("slots.size") - 1}"
+  "{reply.text_at("{slot}.serial")} {reply.text_at("{slot}.provider")}"
 }

@@ -5,7 +5,7 @@ import server/scenarios { Peers, power_loss, start, wait }
 import ./fake_controller { FakeController }
 import ./job_helpers { finished, reconfigure, remove, take_over }
 import ./offer_helpers { handovers, offer, offers_of, withdraw }
-import ./scenes { Cast, full_splitter, with_cast }
+import ./scenes { Cast, full_splitter, last_slot, usage, with_cast }
 
 with scenarios, Peers = FakeController(delay: 200ms)
 
@@ -47,7 +47,8 @@ test "whatever fails, a take-over ends as the controller says, and the old provi
 
     expect Peers.log[3..] == ["take_over A3"]
     expect_owner(cast, if is_rejected { "acme" } else { "beta" })
-    expect cast.usage() == if is_rejected { (300, 0, "acme") } else { (400, 0, "beta") }
+    expect usage(cast.operator, "p1") == if is_rejected { (300, 0) } else { (400, 0) }
+    expect last_slot(cast.operator, "p1") == if is_rejected { "A3 acme" } else { "A3 beta" }
     expect offers_of(cast.beta).size == if is_rejected { 1 } else { 0 }
   })
 }
@@ -128,7 +129,9 @@ test "of three take-overs at once, those that fit succeed, and each is told of" 
     won = takers.filter(
       ((taker, serial, _)) => finished(taker, serial).text_at("status") == "succeeded"
     )
-    expect won.size == 2 and cast.usage() == (400, 0, "beta")
+    expect won.size == 2
+    expect usage(cast.operator, "p1") == (400, 0)
+    expect last_slot(cast.operator, "p1") == "A3 beta"
     expect handovers(cast.acme).sorted() == won.map(((taker, serial, _)) => "{serial} {taker.name}")
   })
 }

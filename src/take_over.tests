@@ -1,9 +1,11 @@
 // Switches from start to end, on a full splitter.
 import server/scenarios { Peers, checkpoint, kill, last_as_reply, set_peer, start, wait }
 import ./fake_controller { FakeController }
-import ./job_helpers { activate, finished, move, outcome, reconfigure, remove, run_job, take_over }
+import ./job_helpers {
+  activate, finished, move, outcome, reconfigure, remove, run_job, submit, take_over,
+}
 import ./offer_helpers { handovers, offer, offers_of, withdraw }
-import ./scenes { full_splitter, log_in, set_clock, with_cast }
+import ./scenes { full_splitter, last_slot, log_in, set_clock, usage, with_cast }
 
 with scenarios, Peers = FakeController()
 
@@ -21,7 +23,9 @@ test "a terminal that's taken over keeps its ID and splitter port, though lower 
     expect command.text_at("provider") == "beta" and command.text_at("from_provider") == "acme"
     expect command.json_at("to") == line and command.text_at("from.profile") == "home"
 
-    expect cast.usage() == (300, 0, "beta") and cast.acme.get("/terminals/A3").status() == 404
+    expect usage(cast.operator, "p1") == (300, 0)
+    expect last_slot(cast.operator, "p1") == "A3 beta"
+    expect cast.acme.get("/terminals/A3").status() == 404
     expect cast.beta.get("/terminals").text_at("items.0.serial") == "A3"
     expect cast.acme.get("/terminals").int_at("items.size") == 1
     expect offers_of(cast.acme).is_empty() and offers_of(cast.beta).is_empty()
@@ -35,7 +39,8 @@ test "the new profile has to fit in place of the old, and needs no free splitter
     unknown = cast.beta.put("/jobs/t2", take_over("A3", "gold"))
     expect unknown.status() == 422 and unknown.text_at("error") == "not_offered"
     expect outcome(cast.beta, "t2", take_over("A3", "fast")) == "changed"
-    expect cast.usage() == (400, 0, "beta")
+    expect usage(cast.operator, "p1") == (400, 0)
+    expect last_slot(cast.operator, "p1") == "A3 beta"
   })
 }
 
@@ -59,9 +64,11 @@ test "while a take-over runs the terminal is the old provider's, and a rejection
     _ = offer(acme, "A3", "beta")
     set_peer("controller", :stall)
     since = checkpoint()
-    _ = beta.put("/jobs/t", take_over("A3", "fast"))
+    submit(beta, "t", take_over("A3", "fast"))
     wait(1s)
-    expect cast.usage() == (300, 100, "acme") and beta.get("/terminals/A3").status() == 404
+    expect usage(cast.operator, "p1") == (300, 100)
+    expect last_slot(cast.operator, "p1") == "A3 acme"
+    expect beta.get("/terminals/A3").status() == 404
     slot = cast.operator.get("/ports/p1/usage")
     expect slot.int_at("slots.2.committed_mbps") == 100
       and slot.int_at("slots.2.reserved_mbps") == 100
@@ -88,8 +95,9 @@ test "while a take-over runs the terminal is the old provider's, and a rejection
     start([])
     expect finished(beta, "t").text_at("failure.code") == "rejected"
     expect since.outgoing_calls("POST") is [first, second] and first.body == second.body
-    expect cast.usage() == (300, 0, "acme")
-      and acme.get("/terminals/A3").text_at("profile") == "home"
+    expect usage(cast.operator, "p1") == (300, 0)
+    expect last_slot(cast.operator, "p1") == "A3 acme"
+    expect acme.get("/terminals/A3").text_at("profile") == "home"
     expect offers_of(beta) == ["A3 p1 acme beta"] and handovers(acme).is_empty()
   })
 }
@@ -98,21 +106,24 @@ test "a take-over can't start during the old provider's job, and a downgrade fre
   with_cast(full_splitter, cast => {
     _ = offer(cast.acme, "A3", "beta")
     set_peer("controller", :slow(5s))
-    _ = cast.acme.put("/jobs/up", reconfigure("A3", "fast"))
+    submit(cast.acme, "up", reconfigure("A3", "fast"))
     wait(1s)
     for profile in ["slow", "max"] {
       expect outcome(cast.beta, profile, take_over("A3", profile)) == "terminal_busy"
     }
 
     _ = finished(cast.acme, "up")
-    expect cast.usage() == (400, 0, "acme")
+    expect usage(cast.operator, "p1") == (400, 0)
+    expect last_slot(cast.operator, "p1") == "A3 acme"
 
-    _ = cast.beta.put("/jobs/t", take_over("A3", "slow"))
+    submit(cast.beta, "t", take_over("A3", "slow"))
     wait(1s)
     expect outcome(cast.gamma, "g", activate("G1", "p1", "slow")) == "no_capacity"
-    expect cast.usage() == (400, 0, "acme")
+    expect usage(cast.operator, "p1") == (400, 0)
+    expect last_slot(cast.operator, "p1") == "A3 acme"
     _ = finished(cast.beta, "t")
-    expect cast.usage() == (250, 0, "beta")
+    expect usage(cast.operator, "p1") == (250, 0)
+    expect last_slot(cast.operator, "p1") == "A3 beta"
   })
 }
 
@@ -131,7 +142,9 @@ test "a terminal can be handed back, and neither an old job nor an old offer tak
     again = beta.put("/jobs/t1", take_over("A3"))
     expect again.status() == 200 and again.body == first.body
     expect outcome(beta, "t4", take_over("A3")) == "no_offer"
-    expect Peers.log[3..] == ["take_over A3", "take_over A3"] and cast.usage() == (300, 0, "acme")
+    expect Peers.log[3..] == ["take_over A3", "take_over A3"]
+    expect usage(cast.operator, "p1") == (300, 0)
+    expect last_slot(cast.operator, "p1") == "A3 acme"
     expect handovers(acme) == ["A3 beta"] and handovers(beta) == ["A3 acme"]
   })
 }
@@ -171,7 +184,7 @@ test "an offer expires after 30 days, but not for a take-over that has started" 
     set_peer("controller", :slow(6s))
 
     set_clock("2027-03-31T11:59:59Z")
-    _ = beta.put("/jobs/t2", take_over("A2"))
+    submit(beta, "t2", take_over("A2"))
     wait(900ms)
     expect offers_of(beta).size == 2
 

@@ -1,15 +1,9 @@
 import server/scenarios { Peers, TestClient, set_peer, wait }
 import ./fake_controller { FakeController }
-import ./job_helpers { activate, finished, move, reconfigure, remove, run_job }
-import ./scenes { add_provider, put_port, set_up_network, with_server }
+import ./job_helpers { activate, finished, move, reconfigure, remove, run_job, submit }
+import ./scenes { add_provider, put_port, set_up_network, usage, with_server }
 
 with scenarios, Peers = FakeController()
-
-// Returns a port's committed and reserved capacity.
-fn usage(operator: TestClient, port: Str) -> (Int, Int) {
-  reply = operator.get("/ports/{port}/usage")
-  (reply.int_at("committed_mbps"), reply.int_at("reserved_mbps"))
-}
 
 test "a provider sees its own terminals, and can take one that another has removed" {
   with_server(() => {
@@ -40,7 +34,7 @@ test "a terminal stays where it is until its move is applied" {
     expect usage(operator, "p1") == (100, 0) and usage(operator, "dark") == (0, 0)
 
     set_peer("controller", :slow(2s))
-    _ = acme.put("/jobs/j3", move("A1", "p2"))
+    submit(acme, "j3", move("A1", "p2"))
     wait(1s)
     expect acme.get("/terminals/A1").text_at("port") == "p1"
     expect usage(operator, "p1") == (100, 0) and usage(operator, "p2") == (0, 100)
@@ -59,8 +53,8 @@ test "an upgrade takes its capacity first, and a downgrade frees it last" {
     _ = run_job(acme, "j1", activate("A1", "p1", "pro"))
     set_peer("controller", :slow(2s))
 
-    _ = acme.put("/jobs/up", reconfigure("A1", "max"))
-    _ = acme.put("/jobs/down", reconfigure("A1", "home"))
+    submit(acme, "up", reconfigure("A1", "max"))
+    submit(acme, "down", reconfigure("A1", "home"))
     wait(1s)
     expect usage(operator, "p1") == (600, 400)
     wait(2s)

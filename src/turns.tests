@@ -1,7 +1,7 @@
 // How several providers share the controller. main.tests has the cases with one backlog.
 import server/scenarios { FakeResponse, Peers, TestClient, becomes_true, kill, start, wait }
 import ./fake_controller { FakeController }
-import ./job_helpers { activate }
+import ./job_helpers { activate, status_of, submit }
 import ./scenes { add_provider, put_port, set_up_network, with_server }
 
 with scenarios, Peers = FakeController(delay: 5s)
@@ -19,7 +19,7 @@ fn add_backlogs(
   providers = List.filled_by(count, n => add_provider(operator, "bulk{n}"))
   for n, provider in providers {
     for i in 0..size {
-      expect provider.put("/jobs/j{i}", activate("{prefix}{n}X{i}", "big", "tiny")).status() == 202
+      submit(provider, "j{i}", activate("{prefix}{n}X{i}", "big", "tiny"))
     }
   }
 
@@ -30,8 +30,8 @@ fn installed(provider: TestClient) -> Int { provider.get("/terminals").int_at("i
 
 fn time_to_install(provider: TestClient, serial: Str) -> Duration {
   began = Clock.monotonic()
-  _ = provider.put("/jobs/{serial}", activate(serial))
-  expect becomes_true(5m, () => provider.get("/jobs/{serial}").text_at("status") == "succeeded")
+  submit(provider, serial, activate(serial))
+  expect becomes_true(5m, () => status_of(provider, serial) == "succeeded")
   Clock.monotonic() - began
 }
 
@@ -119,15 +119,15 @@ test "whatever one command gets in place of an answer, it's asked again and hold
     operator = set_up_network()
     (acme, beta) = (add_provider(operator, "acme"), add_provider(operator, "beta"))
     Peers.respond_to_stuck(FakeResponse { status, headers })
-    _ = acme.put("/jobs/stuck", activate("STUCK1"))
+    submit(acme, "stuck", activate("STUCK1"))
     for i, provider in [beta, acme, beta] {
       wait(10s)
       expect time_to_install(provider, "B{i}") < 6s
     }
 
-    expect acme.get("/jobs/stuck").text_at("status") == "running"
+    expect status_of(acme, "stuck") == "running"
     Peers.respond_to_stuck(FakeResponse { body: `{"result":"applied"}` })
     wait(31s)
-    expect acme.get("/jobs/stuck").text_at("status") == "succeeded"
+    expect status_of(acme, "stuck") == "succeeded"
   })
 }

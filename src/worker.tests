@@ -2,7 +2,7 @@ import server/scenarios {
   Peers, TestClient, checkpoint, consistently, day, kill, last_as_reply, set_peer, start, wait,
 }
 import ./fake_controller { FakeController, Line }
-import ./job_helpers { activate, finished, move, reconfigure, remove, run_job }
+import ./job_helpers { activate, finished, move, reconfigure, remove, run_job, status_of, submit }
 import ./scenes { add_provider, log_in, put_port, set_up_network, with_server }
 
 with scenarios, Peers = FakeController()
@@ -12,7 +12,7 @@ test "one serial's jobs reach the controller in the order that they were submitt
     acme = add_provider(set_up_network(), "acme")
     set_peer("controller", :slow(1s))
     bodies = [activate("A1"), reconfigure("A1", "pro"), move("A1", "p2")]
-    for i, body in bodies { expect acme.put("/jobs/j{i}", body).status() == 202 }
+    for i, body in bodies { submit(acme, "j{i}", body) }
 
     expect finished(acme, "j2").text_at("status") == "succeeded"
     expect Peers.lines.get("A1")
@@ -131,9 +131,9 @@ test "a job keeps its reservation for as long as the controller gives no answer"
       "controller",
       each(:down, :stall, :drop, :status(500), :status(401), :status(200), :late(2s)),
     )
-    _ = acme.put("/jobs/j1", activate("A1", "p1", "max"))
+    submit(acme, "j1", activate("A1", "p1", "max"))
     wait(day * 4, jumps: 4)
-    expect acme.get("/jobs/j1").text_at("status") == "running"
+    expect status_of(acme, "j1") == "running"
     expect failure_of(acme, "j2", activate("A2")) == "no_capacity"
 
     set_peer("controller", :ok)
@@ -151,10 +151,10 @@ test "the controller has 10 s to answer, and is then asked again" {
     expect since.outgoing_calls("POST").size == 1
 
     set_peer("controller", :stall)
-    _ = acme.put("/jobs/j2", activate("A2"))
+    submit(acme, "j2", activate("A2"))
     wait(1s)
     set_peer("controller", :ok)
     wait(11s)
-    expect acme.get("/jobs/j2").text_at("status") == "succeeded"
+    expect status_of(acme, "j2") == "succeeded"
   })
 }
