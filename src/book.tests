@@ -6,7 +6,7 @@ import server/saved_state_disk
 import server/scenarios { FakeResponse, Peers, kill, peer_address, start, wait }
 import ./backlog { Runs }
 import ./fake_controller { FakeController }
-import ./job_helpers { activate, cancel, move, remove, status_of, submit, take_over }
+import ./job_helpers { cancel, move, remove, status_of, submit, submit_installs, take_over }
 import ./main
 import ./network { Profile }
 import ./ports { Limits }
@@ -173,8 +173,8 @@ test "an earlier release's backlog runs, once each, and holds up no command that
     beta = set_up_cast(one_offer).beta
     Peers.respond_next("A1", List.filled(3, FakeResponse { status: 503, delay_ms: 1_000 }))
     submit(beta, "t", take_over("A1", "fast"))
-    for i in 0..200 { submit(beta, "j{i}", activate("B{i}", "p2")) }
-    expect cancel(beta, "j100").status() == 200
+    submit_installs(beta, "B", 200)
+    expect cancel(beta, "B100").status() == 200
 
     // The later starts come while the first is still moving those runs to the backlog.
     for _ in 0..each(1, 3) {

@@ -29,6 +29,14 @@ pub fn submit(provider: TestClient, id: Str, body: Str) {
   expect provider.put("/jobs/{id}", body).status() == 202
 }
 
+// Submits activations on p2 and p3 of `scenes.large_ports`. Each job's id is its serial, which is
+// `prefix` and a number.
+pub fn submit_installs(provider: TestClient, prefix: Str, count: Int) {
+  for i in 0..count {
+    submit(provider, "{prefix}{i}", activate("{prefix}{i}", "p{2 + i % 2}"))
+  }
+}
+
 // Submits a job, and waits until it's running.
 pub fn hold(provider: TestClient, id: Str, body: Str) {
   submit(provider, id, body)

@@ -3,8 +3,8 @@
 import tasks
 import server/scenarios { Peers, TestClient, becomes_true, kill, set_peer, start, wait }
 import ./fake_controller { FakeController }
-import ./job_helpers { activate, finished, move, run_job, status_of, submit }
-import ./scenes { add_provider, put_port, set_up_network, with_server }
+import ./job_helpers { activate, finished, move, run_job }
+import ./scenes { add_provider, set_up_network, with_server }
 
 with scenarios, Peers = FakeController()
 
@@ -88,63 +88,6 @@ test "whatever fails, accepted jobs are kept, and end as the controller says" {
       expect terminal.text_at("port") == line.port and terminal.int_at("onu_id") == line.onu_id
       usage = operator.get("/ports/{line.port}/usage")
       expect usage.int_at("slots.size") == 1 and usage.int_at("reserved_mbps") == 0
-    }
-  })
-}
-
-// Returns a provider that has just queued a hundred installs.
-fn with_backlog(operator: TestClient) -> TestClient {
-  _ = put_port(operator, "big", splitter_ports: 128)
-  _ = operator.put("/profiles/tiny", `{"mbps":1}`)
-  acme = add_provider(operator, "acme")
-  for i in 0..100 { submit(acme, "j{i}", activate("A{i}", "big", "tiny")) }
-  acme
-}
-
-test "one provider's bulk migration doesn't stall another's single install" {
-  with_server(() => {
-    operator = set_up_network()
-    beta = add_provider(operator, "beta")
-    set_peer("controller", :slow(5s))
-    acme = with_backlog(operator)
-
-    submit(beta, "j", activate("B1"))
-    wait(6s)
-    expect status_of(beta, "j") == "succeeded" and Peers.log.size < 20
-    expect becomes_true(3m, () => Peers.log.size == 101)
-    expect finished(acme, "j99").text_at("status") == "succeeded"
-  })
-}
-
-test "nor does it after an outage and a restart" {
-  with_server(() => {
-    operator = set_up_network()
-    beta = add_provider(operator, "beta")
-    set_peer("controller", :down)
-    _ = with_backlog(operator)
-    submit(beta, "j", activate("B1"))
-    wait(5m)
-    kill()
-    set_peer("controller", :slow(5s))
-    start([])
-
-    // It may have up to 30 s left to wait for its next try. The backlog takes two minutes.
-    wait(40s)
-    expect status_of(beta, "j") == "succeeded" and Peers.log.size < 40
-  })
-}
-
-test "commands that the controller never answers don't stall other jobs" {
-  with_server(() => {
-    operator = set_up_network()
-    (acme, beta) = (add_provider(operator, "acme"), add_provider(operator, "beta"))
-    for i in 0..10 { submit(acme, "j{i}", activate("STUCK{i}", "p2")) }
-    wait(5m)
-
-    for i, provider in [acme, beta] {
-      submit(provider, "next", activate("B{i}"))
-      wait(2s)
-      expect status_of(provider, "next") == "succeeded"
     }
   })
 }

@@ -1,7 +1,7 @@
-// When a command that got no answer is sent again, and what that leaves for other jobs.
+// When a command that got no answer is sent again. turns.tests has what that leaves for other jobs.
 import server/scenarios { FakeResponse, Peers, TestClient, becomes_true, kill, start, wait }
 import ./fake_controller { FakeController, Try }
-import ./job_helpers { activate, reconfigure, status_of, submit, take_over }
+import ./job_helpers { reconfigure, status_of, submit, submit_installs, take_over }
 import ./offer_helpers { handovers }
 import ./scenes { one_offer, with_cast }
 
@@ -11,13 +11,6 @@ fn busy() -> FakeResponse { FakeResponse { status: 503 } }
 
 fn late() -> FakeResponse {
   FakeResponse { body: `{"result":"applied"}`, delay_ms: 12_000 }
-}
-
-// Each job's id is its serial, which is `prefix` and a number.
-fn submit_installs(provider: TestClient, prefix: Str, count: Int) {
-  for i in 0..count {
-    submit(provider, "{prefix}{i}", activate("{prefix}{i}", "p{2 + i % 2}"))
-  }
 }
 
 fn tries_of(serial: Str) -> List<Try> { Peers.tries.filter(it => it.serial == serial) }
@@ -61,42 +54,6 @@ test "so is one that gets three 503s, with a kill after the second" {
     expect becomes_true(45s, () => status_of(cast.beta, "t") == "succeeded")
     expect take_over_tries() is [first, _, _, last] and last.ends - first.began < 44s
     expect_all_succeed(cast.beta, 401)
-  })
-}
-
-test "while many of a provider's commands keep failing, its other jobs get turns" {
-  (prefix, count) = each(("STUCK", 40), ("HUNG", 8))
-  with_cast(one_offer, cast => {
-    Peers.set_delay(0s)
-    Peers.respond_to_stuck(busy())
-    for i in 0..count { submit(cast.acme, "j{i}", activate("{prefix}{i}", "p2")) }
-    wait(30s)
-
-    submit(cast.acme, "next", activate("A2", "p3"))
-    submit(cast.beta, "next", activate("B1", "p3"))
-    wait(5s)
-    expect status_of(cast.beta, "next") == "succeeded"
-    wait(55s)
-    expect status_of(cast.acme, "next") == "succeeded"
-  })
-}
-
-test "a backlog gets through beside twenty commands that hang" {
-  with_cast(one_offer, cast => {
-    submit_installs(cast.beta, "HUNG", 20)
-    submit_installs(cast.beta, "B", 100)
-    wait(6m)
-    expect cast.beta.get("/terminals").int_at("items.size") == 100
-  })
-}
-
-test "an install doesn't wait for all of its own provider's backlog, once that's a minute old" {
-  with_cast(one_offer, cast => {
-    submit_installs(cast.beta, "B", 400)
-    wait(61s)
-    submit(cast.beta, "urgent", activate("C1"))
-    wait(4s)
-    expect status_of(cast.beta, "urgent") == "succeeded" and Peers.log.size < 300
   })
 }
 
