@@ -40,7 +40,7 @@ test "a command that was applied ends its job, whatever else the reply says" {
   })
 }
 
-test "after any other reply, the job keeps running and its command is sent again" {
+test "after a reply that is no answer, the job keeps running and its command is sent again" {
   (status, body) =
     each((200, `{"result":"maybe"}`), (200, `{"result":"applied"`), (500, `{"result":"applied"}`))
   with_cast(one_offer, cast => {

@@ -87,7 +87,7 @@ test "just the result decides how a job ends, and a reply that's cut short is no
   expect answer_in(body[..Int(cut) % body.size]) fails _
 }
 
-test "nor is a reply that could only be guessed at" {
+test "a reply that could only be guessed at is no answer" {
   body = each(
     `{"result":"applied","result":"rejected"}`,
     `{"result":"rejected","result":"applied"}`,

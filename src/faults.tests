@@ -1,13 +1,62 @@
-// Two jobs wait in one serial's line while something fails. Each test runs many times, with a
-// crash, a power loss, a bad disk or a lost call at another point.
+// Jobs under faults. Each test runs many times, with a crash, a power loss, a bad disk or a lost
+// call at another point.
 import json
+import tasks
 import server/scenarios { Peers, TestClient, power_loss, start, wait }
 import ./fake_controller { FakeController, Line }
-import ./job_helpers { activate, finished, move, reconfigure, remove, run_job, statuses }
-import ./scenes { add_provider, put_port, set_up_network, with_server }
+import ./job_helpers {
+  activate, expect_all_succeed, finished, move, reconfigure, remove, run_job, statuses, submit,
+  submit_installs,
+}
+import ./scenes { add_provider, one_offer, put_port, set_up_network, with_cast, with_server }
 
-// It's slow enough that the second job arrives while the first is running.
+// It's slow enough that the second job of a line arrives while the first is running.
 with scenarios, Peers = FakeController(delay: 200ms)
+
+test "whatever fails, accepted jobs are kept, and end as the controller says" {
+  set_time_limit(5m)
+  with_server(() => {
+    Peers.set_delay(0s)
+    operator = set_up_network()
+    acme = add_provider(operator, "acme")
+    _ = run_job(acme, "first", activate("A1"))
+    bodies = [move("A1", "p2"), activate("BAD1"), activate("A2")]
+    replies = simulate(() => {
+      sent = tasks.map_index(3, i => acme.put("/jobs/j{i}", bodies[i]))
+      wait(1s)
+      sent
+    })
+
+    // A script that got no reply sends its job again.
+    for i, reply in replies {
+      status = acme.put("/jobs/j{i}", bodies[i]).status()
+      expect status == 200 or (status == 202 and reply.end is not :status(202))
+    }
+
+    ends = List.filled_by(3, i => finished(acme, "j{i}").text_at("status"))
+    expect ends == ["succeeded", "failed", "succeeded"]
+    expect Peers.log.sorted() == ["activate A1", "activate A2", "activate BAD1", "move A1"]
+
+    for serial, line in Peers.lines {
+      terminal = acme.get("/terminals/{serial}")
+      expect terminal.text_at("port") == line.port and terminal.int_at("onu_id") == line.onu_id
+      usage = operator.get("/ports/{line.port}/usage")
+      expect usage.int_at("slots.size") == 1 and usage.int_at("reserved_mbps") == 0
+    }
+  })
+}
+
+test "whatever fails, each job of a backlog is sent under one id, and ends"
+    with Peers = FakeController(delay: 1s, capacity_mbps: 100_000) {
+  set_time_limit(5m)
+  with_cast(one_offer, cast => {
+    submit_installs(cast.beta, "B", 6)
+    submit(cast.beta, "behind", reconfigure("B0", "fast"))
+    simulate(() => wait(1.5s))
+    expect_all_succeed(cast.beta, 7)
+    expect Peers.log.size == 8
+  })
+}
 
 // A job, and how it has to end.
 data Planned { action: Text, body: Text, end: Text }

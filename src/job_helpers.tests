@@ -61,6 +61,17 @@ pub fn outcome(provider: TestClient, id: Str, body: Str) -> Text {
   if job.json_at("changed") == "true" { "changed" } else { "unchanged" }
 }
 
+// Waits for all of the provider's jobs to end, and expects that this many have succeeded.
+pub fn expect_all_succeed(provider: TestClient, count: Int) {
+  expect becomes_true(30m, () => {
+    ["queued", "running"].all(
+      it => provider.get("/jobs?status={it}&limit=1").int_at("items.size") == 0
+    )
+  })
+
+  expect provider.get("/jobs?status=succeeded&limit=1000").int_at("items.size") == count
+}
+
 pub fn cancel(provider: TestClient, id: Str) -> Reply { provider.post("/jobs/{id}/cancel", "") }
 
 pub fn is_cancelled(reply: Reply) -> Bool {

@@ -200,7 +200,10 @@ fn compare_with_model(steps: [Step]) {
 
 test "the network agrees with a plain list" (steps: List<Step>) { compare_with_model(steps) }
 
-test "it also agrees when a port starts out full" (port: TestPort, steps: List<Step>) {
+test "the network agrees with a plain list when a port starts out full" (
+  port: TestPort,
+  steps: List<Step>,
+) {
   filling: List<Step> = [
     :begin(:acme, :a, :activate(port, :slow)),
     :commit(:a),
@@ -211,7 +214,7 @@ test "it also agrees when a port starts out full" (port: TestPort, steps: List<S
 }
 
 // Each terminal is on offer to beta, who may already be taking the first over.
-test "it also agrees when switches are under way" (
+test "the network agrees with a plain list when switches are under way" (
   port: TestPort,
   profile: TestProfile,
   is_begun: Bool,

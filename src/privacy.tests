@@ -149,7 +149,7 @@ test "a switch doesn't show the new provider the old one's profile or job ids" {
   })
 }
 
-test "nor does it show the old provider the new one's" {
+test "a switch doesn't show the old provider the new one's profile or job ids" {
   set_time_limit(5m)
   two_worlds.run(
     with_server,

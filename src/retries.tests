@@ -1,7 +1,7 @@
 // When a command that got no answer is sent again. turns.tests has what that leaves for other jobs.
 import server/scenarios { FakeResponse, Peers, TestClient, becomes_true, kill, start, wait }
 import ./fake_controller { FakeController, Try }
-import ./job_helpers { reconfigure, status_of, submit, submit_installs, take_over }
+import ./job_helpers { expect_all_succeed, status_of, submit, submit_installs, take_over }
 import ./offer_helpers { handovers }
 import ./scenes { one_offer, with_cast }
 
@@ -18,16 +18,6 @@ fn tries_of(serial: Str) -> List<Try> { Peers.tries.filter(it => it.serial == se
 // A1's first command was its activation.
 fn take_over_tries() -> List<Try> { copy tries_of("A1")[1..] }
 
-fn expect_all_succeed(provider: TestClient, count: Int) {
-  expect becomes_true(30m, () => {
-    ["queued", "running"].all(
-      it => provider.get("/jobs?status={it}&limit=1").int_at("items.size") == 0
-    )
-  })
-
-  expect provider.get("/jobs?status=succeeded&limit=1000").int_at("items.size") == count
-}
-
 test "a take-over that's answered late is sent again ahead of 400 activations" {
   with_cast(one_offer, cast => {
     Peers.respond_next("A1", [late()])
@@ -42,7 +32,7 @@ test "a take-over that's answered late is sent again ahead of 400 activations" {
   })
 }
 
-test "so is one that gets three 503s, with a kill after the second" {
+test "a take-over that gets three 503s is sent again ahead of 400 activations, even after a kill" {
   with_cast(one_offer, cast => {
     Peers.respond_next("A1", List.filled(3, FakeResponse { ..busy(), delay_ms: 1_000 }))
     submit(cast.beta, "t", take_over("A1", "fast"))
@@ -107,16 +97,5 @@ test "whatever its backlog, a provider with a few failing commands has each sent
     }
 
     expect Peers.most_for_one_provider <= 4
-  })
-}
-
-test "whatever fails, each job of a backlog is sent under one id, and ends" {
-  set_time_limit(5m)
-  with_cast(one_offer, cast => {
-    submit_installs(cast.beta, "B", 6)
-    submit(cast.beta, "behind", reconfigure("B0", "fast"))
-    simulate(() => wait(1.5s))
-    expect_all_succeed(cast.beta, 7)
-    expect Peers.log.size == 8
   })
 }

@@ -1,9 +1,8 @@
-// The whole server under races, faults and load. The fake controller checks each command as it
-// comes.
+// Jobs that are sent at the same time. Each test runs many times, with its tasks in another order.
 import tasks
-import server/scenarios { Peers, TestClient, becomes_true, kill, set_peer, start, wait }
+import server/scenarios { Peers, TestClient, wait }
 import ./fake_controller { FakeController }
-import ./job_helpers { activate, finished, move, run_job }
+import ./job_helpers { activate, finished }
 import ./scenes { add_provider, set_up_network, with_server }
 
 with scenarios, Peers = FakeController()
@@ -55,39 +54,5 @@ test "a job that's sent twice at once is accepted once" {
 
     _ = finished(acme, "j")
     expect statuses.sorted() == [200, 202] and Peers.log == ["activate A1"]
-  })
-}
-
-// This runs many times, each with a crash, a power loss, a bad disk or a lost call at another
-// point.
-test "whatever fails, accepted jobs are kept, and end as the controller says" {
-  set_time_limit(5m)
-  with_server(() => {
-    operator = set_up_network()
-    acme = add_provider(operator, "acme")
-    _ = run_job(acme, "first", activate("A1"))
-    bodies = [move("A1", "p2"), activate("BAD1"), activate("A2")]
-    replies = simulate(() => {
-      sent = tasks.map_index(3, i => acme.put("/jobs/j{i}", bodies[i]))
-      wait(1s)
-      sent
-    })
-
-    // A script that got no reply sends its job again.
-    for i, reply in replies {
-      status = acme.put("/jobs/j{i}", bodies[i]).status()
-      expect status == 200 or (status == 202 and reply.end is not :status(202))
-    }
-
-    ends = List.filled_by(3, i => finished(acme, "j{i}").text_at("status"))
-    expect ends == ["succeeded", "failed", "succeeded"]
-    expect Peers.log.sorted() == ["activate A1", "activate A2", "activate BAD1", "move A1"]
-
-    for serial, line in Peers.lines {
-      terminal = acme.get("/terminals/{serial}")
-      expect terminal.text_at("port") == line.port and terminal.int_at("onu_id") == line.onu_id
-      usage = operator.get("/ports/{line.port}/usage")
-      expect usage.int_at("slots.size") == 1 and usage.int_at("reserved_mbps") == 0
-    }
   })
 }
