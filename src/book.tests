@@ -1,17 +1,10 @@
 import bytes { Bytes }
 import json
 import server/jobs { Queue }
-import server/rules
-import server/saved_state_disk
-import server/scenarios { FakeResponse, Peers, kill, peer_address, start, wait }
 import ./backlog { Runs }
-import ./fake_controller { FakeController }
-import ./job_helpers { cancel, move, remove, status_of, submit, submit_installs, take_over }
-import ./main
+import ./job_helpers { move, remove }
 import ./network { Profile }
 import ./ports { Limits }
-import ./scenes { one_offer, set_up_cast }
-import ./state { database }
 
 fn removal() -> Order { json.decode<Order>(`{"action":"remove","serial":"A1"}`) }
 
@@ -141,52 +134,10 @@ test "a job that was saved under a long spelling keeps it, and can still be repe
   expect book.submit(edit tx, ("acme", "1"), other) is :id_taken
 }
 
-// Leaves every job with a run that the backlog has no record of, as the release before it did. With
-// so many said to be running, there's room for all that are waiting.
-fn Book.dissolve_backlog(edit self, edit tx: Tx) {
-  while @backlog.called.all().limit(1).keys().pop() is some(key) {
-    @backlog.pass(edit tx, key, running: 1_000_000)
+// For upgrades.tests. Leaves every job with a run that the backlog has no record of, as the release
+// before it did. With so many said to be running, there's room for all that are waiting.
+pub fn dissolve_backlog(edit book: Book, edit tx: Tx) {
+  while book.backlog.called.all().limit(1).keys().pop() is some(key) {
+    book.backlog.pass(edit tx, key, running: 1_000_000)
   }
-}
-
-fn upgraded() -> u8 {
-  {
-    with saved_state.Store = saved_state_disk.open(database) {
-      database.change(rules.no_caller(), (state, tx) => state.book.dissolve_backlog(edit tx))
-    }
-  } catch e {
-    panic("the backlog wasn't dissolved: {e}")
-  }
-
-  main.main()
-}
-
-test "an earlier release's backlog runs, once each, and holds up no command that's sent again"
-    with scenarios, Peers = FakeController(delay: 1s, capacity_mbps: 100_000) {
-  settings: [Str] = [
-    "OPERATOR_NAME=operator",
-    "OPERATOR_PASSWORD=operator password",
-    "CONTROLLER_URL={peer_address("controller")}",
-    "CONTROLLER_TOKEN=controller-token",
-  ]
-  scenarios.run(upgraded, settings: settings, () => {
-    beta = set_up_cast(one_offer).beta
-    Peers.respond_next("A1", List.filled(3, FakeResponse { status: 503, delay_ms: 1_000 }))
-    submit(beta, "t", take_over("A1", "fast"))
-    submit_installs(beta, "B", 200)
-    expect cancel(beta, "B100").status() == 200
-
-    // The later starts come while the first is still moving those runs to the backlog.
-    for _ in 0..each(1, 3) {
-      kill()
-      start([])
-      wait(100ms)
-    }
-
-    wait(15s)
-    expect status_of(beta, "t") == "succeeded" and Peers.log.size < 100
-    wait(1m)
-    expect beta.get("/terminals?limit=1000").int_at("items.size") == 200
-    expect Peers.log.size == 201
-  })
 }

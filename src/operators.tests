@@ -3,9 +3,6 @@ import server/scenarios {
   Reply, TestClient, anonymous, checkpoint, fill_in_path, move_clock, power_loss, served_routes,
   start, wait,
 }
-import server/saved_state
-import server/saved_state_disk
-import ./main
 import ./scenes { add_provider, add_staff, log_in, make_key, restart_as, script_with, with_server }
 
 with scenarios
@@ -16,7 +13,7 @@ fn try_login(name: Str) -> Reply {
 
 fn id_of(name: Str) -> Text { try_login(name).text_at("id") }
 
-fn listed(caller: TestClient) -> List<Text> {
+pub fn listed(caller: TestClient) -> List<Text> {
   list = caller.get("/operators")
   List.filled_by(list.int_at("items.size"), i => list.text_at("items.{i}.name"))
 }
@@ -77,19 +74,19 @@ test "a restart warns about the operator's name only once that operator has been
   })
 }
 
-data Operator { id: Text, client: TestClient, is_removed: Bool = false }
+pub data Operator { id: Text, client: TestClient, is_removed: Bool = false }
 
-fn logged_in(name: Str) -> Operator { Operator { id: id_of(name), client: log_in(name) } }
+pub fn logged_in(name: Str) -> Operator { Operator { id: id_of(name), client: log_in(name) } }
 
-fn added(name: Str) -> Operator {
+pub fn added(name: Str) -> Operator {
   restart_as(name)
   logged_in(name)
 }
 
-fn Operator.remove(self, other: Operator) -> Reply { @client.delete("/operators/{other.id}") }
+pub fn Operator.remove(self, other: Operator) -> Reply { @client.delete("/operators/{other.id}") }
 
 // It tries every route by itself, including any that's added later.
-fn expect_shut_out(operator: Operator) {
+pub fn expect_shut_out(operator: Operator) {
   expect try_login(operator.client.name).status() == 401
   for (method, pattern) in served_routes() {
     if pattern is "/login" | "/healthz" { continue }
@@ -184,43 +181,6 @@ test "the list has pages, which skip a provider's staff and outlast a removal" {
     expect third.remove(second).status() == 204
     rest = third.client.get("/operators?limit=1&from={page.text_at("next")}")
     expect rest.text_at("items.0.name") == "third" and rest.json_at("next") == "null"
-  })
-}
-
-// Adds two operators as earlier releases did, and then runs the service.
-fn upgraded() -> u8 {
-  {
-    with saved_state.Store = saved_state_disk.open(database) {
-      members.add_admin_from_env("FIRST_NAME", "FIRST_PASSWORD", database, 1)
-      members.add_admin_from_env("SECOND_NAME", "SECOND_PASSWORD", database, 1)
-    }
-  } catch e {
-    panic("they weren't added: {e}")
-  }
-
-  main.main()
-}
-
-test "operators from an earlier release can't remove each other, but a new one can remove them" {
-  settings: [Str] = [
-    "FIRST_NAME=ann",
-    "FIRST_PASSWORD=ann password",
-    "SECOND_NAME=bo",
-    "SECOND_PASSWORD=bo password",
-    "OPERATOR_NAME=bo",
-    "OPERATOR_PASSWORD=bo password",
-    "CONTROLLER_URL={scenarios.peer_address("controller")}",
-    "CONTROLLER_TOKEN=controller-token",
-  ]
-  scenarios.run(upgraded, settings: settings, () => {
-    (ann, bo) = (logged_in("ann"), logged_in("bo"))
-    expect ann.remove(bo).status() == 403 and bo.remove(ann).status() == 403
-
-    third = added("third")
-    expect listed(ann.client) == ["ann", "bo", "third"] and bo.remove(third).status() == 403
-    expect third.remove(ann).status() == 204 and third.remove(bo).status() == 204
-    restart_as("bo")
-    expect_shut_out(bo)
   })
 }
 

@@ -12,14 +12,16 @@ import ./offer_helpers { offer }
 pub fn with_server(scene: fn()) { with_first_operator("operator", scene) }
 
 pub fn with_first_operator(name: Str, scene: fn()) {
-  url = peer_address("controller")
-  settings: [Str] = [
-    "OPERATOR_NAME={name}",
-    "OPERATOR_PASSWORD={name} password",
-    "CONTROLLER_URL={url}",
+  scenarios.run(main.main, settings: settings_for(name).map(it => it[..]), scene)
+}
+
+pub fn settings_for(operator: Str) -> List<Text> {
+  [
+    "OPERATOR_NAME={operator}",
+    "OPERATOR_PASSWORD={operator} password",
+    "CONTROLLER_URL={peer_address("controller")}",
     "CONTROLLER_TOKEN=controller-token",
   ]
-  scenarios.run(main.main, settings: settings, scene)
 }
 
 // Restarts the service with this operator's name and password.
