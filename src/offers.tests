@@ -1,8 +1,13 @@
 import server/scenarios { Peers, day, power_loss, set_peer, start, wait }
 import ./fake_controller { FakeController }
-import ./job_helpers { activate, finished, move, reconfigure, remove, run_job, submit }
+import ./job_helpers {
+  activate, finished, move, outcome, reconfigure, remove, run_job, submit, take_over,
+}
 import ./offer_helpers { offer, offers_of, withdraw }
-import ./scenes { full_splitter, log_in, make_key, put_port, script_with, set_clock, with_cast }
+import ./scenes {
+  add_staff, full_splitter, log_in, make_key, put_port, script_with, set_clock, tight_ports,
+  with_cast,
+}
 
 with scenarios, Peers = FakeController()
 
@@ -75,6 +80,37 @@ test "an offer ends when a move or a removal is applied, and outlasts any other 
     expect offer(cast.acme, "A3", "gamma").text_at("port") == "p1"
     _ = finished(cast.acme, "last")
     expect offers_of(cast.acme).is_empty() and offers_of(cast.gamma).is_empty()
+  })
+}
+
+test "a move that finds no splitter port leaves the terminal and its offer as they were" {
+  with_cast(tight_ports, cast => {
+    _ = run_job(cast.beta, "b", activate("B1", "p2"))
+    _ = offer(cast.acme, "A1", "beta")
+    expect outcome(cast.acme, "j", move("A1", "p2")) == "no_splitter_port"
+    expect Peers.log == ["activate A1", "activate B1"]
+
+    terminal = cast.acme.get("/terminals/A1")
+    expect terminal.text_at("port") == "p1"
+    expect terminal.int_at("onu_id") == 0 and terminal.int_at("splitter_port") == 1
+    for party in [cast.acme, cast.beta] { expect offers_of(party) == ["A1 p1 acme beta"] }
+  })
+}
+
+test "a key outlasts its maker's password, and an offer outlasts the key that made it" {
+  with_cast(tight_ports, cast => {
+    ann_id = add_staff(cast.operator, "acme", "ann").text_at("id")
+    ann = log_in("ann")
+    script = script_with(make_key(ann))
+    expect offer(script, "A1", "beta").status() == 200
+
+    change = `{"password":"ann password","new_password":"only I know"}`
+    expect ann.post("/password", change).status() == 200
+    expect script.get("/provider").status() == 200
+
+    expect cast.operator.delete("/providers/acme/staff/{ann_id}").status() == 204
+    expect script.get("/provider").status() == 401
+    expect outcome(cast.beta, "t", take_over("A1", "home")) == "changed"
   })
 }
 

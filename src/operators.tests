@@ -74,6 +74,20 @@ test "a restart warns about the operator's name only once that operator has been
   })
 }
 
+test "a restart doesn't change an operator's password, or add one whose password is too weak" {
+  with_server(() => {
+    start(["OPERATOR_PASSWORD=a new password"])
+    expect try_login("operator").status() == 200
+    expect anonymous().post("/login", "name=operator&password=a+new+password", :form).status()
+      == 401
+
+    since = checkpoint()
+    start(["OPERATOR_NAME=second", "OPERATOR_PASSWORD=x"])
+    expect since.was_logged("WARNING: the admin can't be added")
+    expect listed(log_in("operator")) == ["operator"]
+  })
+}
+
 pub data Operator { id: Text, client: TestClient, is_removed: Bool = false }
 
 pub fn logged_in(name: Str) -> Operator { Operator { id: id_of(name), client: log_in(name) } }

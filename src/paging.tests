@@ -1,8 +1,8 @@
-import server/scenarios { Peers, Reply, TestClient, anonymous, fill_in_path, served_routes }
+import server/scenarios { Peers, Reply, TestClient, anonymous, fill_in_path, served_routes, wait }
 import ./fake_controller { FakeController }
-import ./job_helpers { activate, run_job }
+import ./job_helpers { activate, move, remove, run_job }
 import ./offer_helpers { offer }
-import ./scenes { Cast, add_staff, make_key, one_offer, restart_as, with_cast }
+import ./scenes { Cast, add_staff, make_key, one_offer, restart_as, tight_ports, with_cast }
 
 with scenarios, Peers = FakeController(capacity_mbps: 100_000)
 
@@ -87,6 +87,59 @@ test "every list acts on the parameters that it takes" {
       rest = if path == "/events" { "after=1" } else { "from={first.text_at("next")}" }
       expect caller.get("{path}?{rest}").json_at("items.0") == all.json_at("items.1")
     }
+  })
+}
+
+test "a page has 1 to 1,000 items" {
+  with_cast(tight_ports, cast => {
+    for path in ["/jobs", "/events", "/terminals", "/keys"] {
+      for limit in [0, 1_001] {
+        expect is_refused_for(cast.acme.get("{path}?limit={limit}"), "limit")
+      }
+
+      expect cast.acme.get("{path}?limit=1000").status() == 200
+    }
+  })
+}
+
+// Returns the ids on each page of a list, following `next` until it's null.
+fn pages_of(caller: TestClient, list: Str) -> List<List<Text>> {
+  var pages = List<List<Text>>(), page = caller.get(list)
+  loop {
+    pages.push(ids_on(page))
+    if page.json_at("next") == "null" { return pages }
+    page = caller.get("{list}&from={page.text_at("next")}")
+  }
+}
+
+fn ids_on(page: Reply) -> List<Text> {
+  List.filled_by(page.int_at("items.size"), i => page.text_at("items.{i}.id"))
+}
+
+test "jobs are paged by the bytes of their ids, with or without a status" {
+  with_cast(tight_ports, cast => {
+    for id in ["j2", "j10", "J3"] { _ = run_job(cast.acme, id, remove("Z1")) }
+    _ = run_job(cast.acme, "bad", move("Z1", "p2"))
+
+    expect pages_of(cast.acme, "/jobs?limit=2") == [["J3", "a"], ["bad", "j10"], ["j2"]]
+    expect pages_of(cast.acme, "/jobs?limit=2&status=succeeded") == [["J3", "a"], ["j10", "j2"]]
+    expect pages_of(cast.acme, "/jobs?status=") == [["J3", "a", "bad", "j10", "j2"]]
+  })
+}
+
+test "keys are paged oldest first, and a page's `next` outlasts its last key" {
+  with_cast(tight_ports, cast => {
+    ids = List.filled_by(4, _ => {
+      wait(5ms)
+      make_key(cast.acme).text_at("id")
+    })
+
+    first = cast.acme.get("/keys?limit=2")
+    expect ids_on(first) == ids[..2]
+    expect cast.acme.delete("/keys/{ids[1]}").status() == 204
+
+    second = cast.acme.get("/keys?limit=2&from={first.text_at("next")}")
+    expect ids_on(second) == ids[2..] and second.json_at("next") == "null"
   })
 }
 

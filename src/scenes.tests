@@ -114,6 +114,15 @@ pub const full_splitter = Layout {
   terminals: 3,
 }
 
+// Port p1 has capacity for one more terminal, and p2 has just one splitter port.
+pub const tight_ports = Layout {
+  ports: [
+    PortPlan { name: "p1", splitter_ports: 8, capacity_mbps: 200 },
+    PortPlan { name: "p2", splitter_ports: 1, capacity_mbps: 1_000 },
+  ],
+  terminals: 1,
+}
+
 // The fake controller has to be given this capacity too.
 pub const large_ports = Layout {
   ports: ["p1", "p2", "p3"].map(name => {
@@ -126,6 +135,7 @@ pub const one_offer = Layout { ..large_ports, terminals: 1, offers_a1_to_beta: t
 const profiles: [(Str, Int)] = [
   ("slow", 50),
   ("home", 100),
+  ("office", 100),
   ("fast", 200),
   ("pro", 600),
   ("max", 1_000),

@@ -1,7 +1,11 @@
 import server/scenarios { Peers, TestClient, set_peer, wait }
 import ./fake_controller { FakeController }
-import ./job_helpers { activate, finished, move, reconfigure, remove, run_job, submit }
-import ./scenes { add_provider, put_port, set_up_network, usage, with_server }
+import ./job_helpers {
+  activate, finished, hold, move, reconfigure, remove, run_job, status_of, submit,
+}
+import ./scenes {
+  add_provider, put_port, set_up_network, tight_ports, usage, with_cast, with_server,
+}
 
 with scenarios, Peers = FakeController()
 
@@ -61,6 +65,21 @@ test "an upgrade takes its capacity first, and a downgrade frees it last" {
     expect usage(operator, "p1") == (1_000, 0)
     _ = finished(acme, "down")
     expect usage(operator, "p1") == (100, 0)
+  })
+}
+
+test "a change to a profile of the same speed reserves nothing, and so fits a full port" {
+  with_cast(tight_ports, cast => {
+    _ = run_job(cast.beta, "b", activate("B1"))
+    set_peer("controller", :slow(2s))
+    hold(cast.acme, "j", reconfigure("A1", "office"))
+    wait(1s)
+    expect usage(cast.operator, "p1") == (200, 0) and status_of(cast.acme, "j") == "running"
+
+    job = finished(cast.acme, "j")
+    expect job.text_at("status") == "succeeded" and job.json_at("changed") == "true"
+    expect job.int_at("service.onu_id") == 0 and job.int_at("service.splitter_port") == 1
+    expect Peers.log == ["activate A1", "activate B1", "reconfigure A1"]
   })
 }
 
