@@ -8,7 +8,7 @@ import system
 import server/jobs
 import server/saved_state { Tx }
 import server/store
-import ./book { JobKey }
+import ./job { JobKey }
 
 // A run's owner is its provider, so providers take turns. A job has just one run, whose key is its
 // command's id. A cancelled job keeps its turn, and its run does nothing.

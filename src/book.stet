@@ -3,60 +3,15 @@ import server/saved_state { Tx }
 import server/store
 import ./audit { is_sound }
 import ./backlog { Backlog }
+import ./event_log { EventLog, Handover }
+import ./job { Job, JobIndexes, JobKey, Stage, Status, Success }
 import ./job_audit { is_first, jobs_are_sound }
-import ./network { Change, Network, Refusal, Service }
+import ./network { Change, Network }
 import ./orders { Order }
 import ./promises {
   carries_out, is_already_so, is_anothers, is_offered, is_true_reason, own_service,
 }
 import ./quotas { Quota }
-
-// A provider chooses its jobs' ids, so two providers may use the same one.
-pub type JobKey = (Text, Text)
-
-// `service` is what the terminal had when the job ended.
-pub data Success { changed: Bool, service: Service? }
-pub type Failure = refused(Refusal) | rejected_by_controller(reason: Text) | cancelled
-pub type Status = queued | running | succeeded(Success) | failed(Failure)
-
-// A status without its details.
-pub type Stage = queued | running | succeeded | failed
-
-pub table Status.stage(self) -> Stage {
-  :queued       => :queued
-  :running      => :running
-  :succeeded(_) => :succeeded
-  :failed(_)    => :failed
-}
-
-pub fn Status.is_final(self) -> Bool { self is :succeeded(_) | :failed(_) }
-
-// `turn` is the job's place in its serial's line. Cancelling a job leaves a gap in the turns.
-pub data Job { order: Order, turn: Int, status: Status, submitted_at: Moment, updated_at: Moment }
-
-// `stage` has the provider and the name of the job's stage.
-pub data JobIndexes { stage: store.Index<(Text, Text)> }
-
-pub JobIndexes is store.Indexes<JobKey, Job> {
-  fn add_keys(edit self, key: JobKey, job: Job) { @stage.add((key.0, job.status.stage().name)) }
-}
-
-// Tells a provider that another has taken its terminal over, and nothing of that one's job.
-pub data Handover { serial: Text, to: Text, at: Moment }
-
-// `job` is the job as it was just after its status changed.
-pub type News = job(id: Text, job: Job) | handed_over(Handover)
-
-pub data Event { news: News }
-
-pub Event is store.Row {
-  version = 2
-  fn upgrade(take old: EventV1) -> Event { Event { news: :job(old.id, old.job) } }
-}
-
-// An event as it was saved when all were about jobs.
-data EventV1 { id: Text, job: Job }
-pub EventV1 is store.Row
 
 pub type Book {
   // Jobs are kept for good, since that's how a repeat is recognized.
@@ -64,8 +19,7 @@ pub type Book {
   // The ids of the unfinished jobs, by provider, serial and turn. Each provider has its own line
   // for a serial, so that none can hold up another by naming its serials.
   pub readonly lines: store.Table<(Text, Text, Int), Text> = store.Table(),
-  // Each provider's events are numbered from 1.
-  pub readonly events: store.Table<(Text, Int), Event, store.OnDisk> = store.Table(),
+  pub readonly events: EventLog = EventLog(),
   // How many jobs were accepted, by provider and `day_of`. Past days are kept, since the clock may
   // be set back into one.
   pub readonly daily_counts: store.Table<(Text, Moment), Int> = store.Table(),
@@ -73,7 +27,11 @@ pub type Book {
   pub readonly backlog: Backlog = Backlog(),
 }
 
-pub Book is store.Tables { may edit }
+// These parts' tables were once the book's own, and are still saved as if they were.
+pub Book is store.Tables {
+  may edit
+  events as store.flat
+}
 
 pub fn Book.new() -> Book {
   claim every key: JobKey { result.jobs.row(key) is none }
@@ -206,9 +164,9 @@ pub fn Book.cancel(edit self, edit tx: Tx, key: JobKey) -> Cancellation {
   // Its provider gets one event, and nobody else gets any.
   claim if was_queued and result is :cancelled(job) {
     any number: Int {
-      @events.differs_only_at(old @events, (key.0, number))
-        and (old @events).row((key.0, number)) is none
-        and @events.row((key.0, number))?.news == some(:job(key.1, job))
+      @events.by_number.differs_only_at(old @events.by_number, (key.0, number))
+        and (old @events.by_number).row((key.0, number)) is none
+        and @events.by_number.row((key.0, number))?.news == some(:job(key.1, job))
     }
   }
 
@@ -395,7 +353,11 @@ pub fn Book.settle(edit self, edit network: Network, edit tx: Tx, key: JobKey, a
   status: Status = match answer {
     :applied => {
       if reservation.change.from_provider is some(from) {
-        @tell(from, :handed_over(Handover { serial: reservation.serial, to: key.0, at: tx.now }))
+        @events.tell(from, :handed_over(Handover {
+          serial: reservation.serial,
+          to: key.0,
+          at: tx.now,
+        }))
       }
 
       :succeeded(Success { changed: true, service: network.commit(reservation) })
@@ -488,22 +450,5 @@ fn Book.set_status(edit self, edit tx: Tx, key: JobKey, job: Job, status: Status
 fn Book.save(edit self, key: JobKey, job: Job) {
   (provider, id) = key
   @jobs.put(key, job)
-  @tell(provider, :job(id, job))
-}
-
-fn Book.tell(edit self, provider: Str, take news: News) {
-  @events.insert((provider, @last_event(provider) + 1), Event { news })
-}
-
-// Returns 0 if the provider has had no events.
-pub fn Book.last_event(self, provider: Str) -> Int {
-  claim every number: Int {
-    if @events.row((provider, number)) is not none {
-      number <= result and @events.row((provider, result)) is not none
-    }
-  }
-
-  claim result == 0 or @events.row((provider, result)) is not none
-
-  @events.all().under(provider).reversed().limit(1).keys().pop()?.1 else 0
+  @events.tell(provider, :job(id, job))
 }

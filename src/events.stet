@@ -8,7 +8,7 @@ import server/store
 import server/updates
 import server/verbs { Verbs }
 import ./access { Provider }
-import ./book { Event }
+import ./event_log { Event }
 import ./paging { PageSize, read_query }
 import ./state { database }
 import ./views { JobView, job_view }
@@ -28,10 +28,11 @@ data Feed is Json { items: List<EventView>, latest: Int }
 fn list(provider: Provider, request: Request, query: Later<Wanted>) -> Feed {
   wanted = read_query(request, query)
   database.read(request, state => {
-    latest = state.book.last_event(provider.name)
+    latest = state.book.events.latest(provider.name)
     error.check(0 <= wanted.after <= latest, "No event has that number.", code: "unknown_event")
 
-    rows = state.book.events.all().under(provider.name).after((provider.name, wanted.after))
+    rows =
+      state.book.events.by_number.all().under(provider.name).after((provider.name, wanted.after))
     items =
       rows.limit(wanted.limit).to_list().map((((_, number), event)) => event_view(number, event))
 
@@ -51,7 +52,7 @@ fn event_view(number: Int, event: Event) -> EventView {
 
 fn watch(provider: Provider, edit out: http.Stream, request: Request) {
   updates.notify_on_change(request, provider.caller.id, edit out, () => {
-    latest = store.read_state(database.state(), state => state.book.last_event(provider.name))
+    latest = store.read_state(database.state(), state => state.book.events.latest(provider.name))
     if provider.still_has_access() { some(latest) } else { none }
   })
 }

@@ -1,6 +1,7 @@
 // What it means for the jobs to agree with the pending changes. Like audit.stet, it's kept apart
 // from the modules that edit them, so that one slip can't change both.
-import ./book { Book, Job, JobKey }
+import ./book { Book }
+import ./job { Job, JobKey }
 import ./network { Network }
 import ./promises { carries_out }
 

@@ -4,7 +4,8 @@ import settings
 import server/http { Later, Request, Response }
 import server/verbs { Verbs }
 import ./access { Provider }
-import ./book { Stage, day_of }
+import ./book { day_of }
+import ./job { Stage }
 import ./names { Name }
 import ./orders { Order }
 import ./paging { Listing, PageSize, listing, read_query }

@@ -1,7 +1,8 @@
 // These tests break each rule in `State.rules` on purpose. The routes never do, so nothing else
 // would notice if a rule were weakened or removed.
 import json
-import ./book { Answer, JobKey }
+import ./book { Answer }
+import ./job { JobKey }
 import ./job_helpers { activate, remove, take_over }
 import ./network { Profile }
 import ./orders { Order, Target }

@@ -33,8 +33,8 @@ pub fn keep_their_places(before: Network, after: Network) -> Bool {
 // The old provider's next event tells of the switch.
 pub fn are_told(old_book: Book, before: Network, book: Book, after: Network) -> Bool {
   all_switches(before, after, (serial, was, now) => {
-    next = (was.provider, old_book.last_event(was.provider) + 1)
-    book.events.get(next)?.news is some(:handed_over(told))
+    next = (was.provider, old_book.events.latest(was.provider) + 1)
+    book.events.by_number.get(next)?.news is some(:handed_over(told))
       and told.serial == serial
       and told.to == now.provider
   })
@@ -48,14 +48,15 @@ pub spec fn are_all_that_is_told(
   after: Network,
 ) -> Bool {
   every provider: Text, number: Int {
-    if old_book.events.row((provider, number)) is none
-        and book.events.row((provider, number))?.news is some(:handed_over(told)) {
+    if old_book.events.by_number.row((provider, number)) is none
+        and book.events.by_number.row((provider, number))?.news is some(:handed_over(told)) {
       before.terminals.row(told.serial)?.provider == some(provider)
         and after.terminals.row(told.serial)?.provider == some(told.to)
         and told.to != provider
         and every other: Int {
           other == number
-            or book.events.row((provider, other)) == old_book.events.row((provider, other))
+            or book.events.by_number.row((provider, other))
+              == old_book.events.by_number.row((provider, other))
         }
     }
   }
@@ -63,7 +64,8 @@ pub spec fn are_all_that_is_told(
 
 pub spec fn events_are_kept(old_book: Book, book: Book) -> Bool {
   every key: (Text, Int) {
-    old_book.events.row(key) is none or book.events.row(key) == old_book.events.row(key)
+    old_book.events.by_number.row(key) is none
+      or book.events.by_number.row(key) == old_book.events.by_number.row(key)
   }
 }
 

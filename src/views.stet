@@ -2,7 +2,7 @@
 // sent by accident.
 import format { Flat }
 import json { Json }
-import ./book { Failure, Job }
+import ./job { Failure, Job }
 import ./network { Service }
 import ./orders { Order }
 
