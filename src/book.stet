@@ -6,45 +6,36 @@ import ./backlog { Backlog }
 import ./event_log { EventLog, Handover }
 import ./job { Job, JobIndexes, JobKey, Stage, Status, Success }
 import ./job_audit { is_first, jobs_are_sound }
+import ./lines { Joined, Lines }
 import ./network { Change, Network }
 import ./orders { Order }
 import ./promises {
   carries_out, is_already_so, is_anothers, is_offered, is_true_reason, own_service,
 }
-import ./quotas { Quota }
+import ./quotas { DailyCounts, Quota, day_of }
 
 pub type Book {
   // Jobs are kept for good, since that's how a repeat is recognized.
   pub readonly jobs: store.Table<JobKey, Job, store.OnDisk, JobIndexes> = store.Table(),
-  // The ids of the unfinished jobs, by provider, serial and turn. Each provider has its own line
-  // for a serial, so that none can hold up another by naming its serials.
-  pub readonly lines: store.Table<(Text, Text, Int), Text> = store.Table(),
+  pub readonly lines: Lines = Lines(),
   pub readonly events: EventLog = EventLog(),
-  // How many jobs were accepted, by provider and `day_of`. Past days are kept, since the clock may
-  // be set back into one.
-  pub readonly daily_counts: store.Table<(Text, Moment), Int> = store.Table(),
-  // The first job of each line waits here for its run.
+  pub readonly daily_counts: DailyCounts = DailyCounts(),
   pub readonly backlog: Backlog = Backlog(),
 }
 
 // These parts' tables were once the book's own, and are still saved as if they were.
 pub Book is store.Tables {
   may edit
+  lines as store.flat
   events as store.flat
+  daily_counts as store.flat
 }
 
 pub fn Book.new() -> Book {
   claim every key: JobKey { result.jobs.row(key) is none }
-  claim every place: (Text, Text, Int) { result.lines.row(place) is none }
+  claim every place: (Text, Text, Int) { result.lines.ids.row(place) is none }
 
   Book {}
-}
-
-// Returns the midnight, in UTC, at which that day began.
-pub fn day_of(at: Moment) -> Moment { at.round_down(24h) }
-
-pub fn Book.accepted_on(self, provider: Str, day: Moment) -> Int {
-  @daily_counts.get((provider, day)) else 0
 }
 
 pub type Submission = accepted(Job) | repeat(Job) | id_taken | daily_limit | too_many
@@ -62,9 +53,9 @@ pub fn Book.submit(
 
   // Only the provider's own jobs decide whether this one is accepted, and no other job changes.
   spec earlier = (old @jobs).row(key)
-  spec is_full = (old @lines).count_in(:under(key.0)) >= quota.unfinished
+  spec is_full = (old @lines.ids).count_in(:under(key.0)) >= quota.unfinished
   spec today = (key.0, day_of(old tx.now))
-  spec used = (old @daily_counts).row(today) else 0
+  spec used = (old @daily_counts.by_day).row(today) else 0
   claim @jobs.differs_only_at(old @jobs, key)
   claim match result {
     :accepted(job) => earlier is none
@@ -80,13 +71,16 @@ pub fn Book.submit(
   }
 
   // A job counts once, for its own provider and day, and only if it's accepted.
-  claim @daily_counts.differs_only_at(old @daily_counts, today)
-  claim (@daily_counts.row(today) else 0) == if result is :accepted(_) { used + 1 } else { used }
+  claim @daily_counts.by_day.differs_only_at(old @daily_counts.by_day, today)
+  claim (@daily_counts.by_day.row(today) else 0)
+    == if result is :accepted(_) { used + 1 } else { used }
 
   // A job joins the back of its line.
   claim if result is :accepted(job) {
-    every turn: Int {
-      if (old @lines).row((key.0, order.serial.text, turn)) is not none { turn < job.turn }
+    every position: Int {
+      if (old @lines.ids).row((key.0, order.serial.text, position)) is not none {
+        position < job.position
+      }
     }
   }
 
@@ -106,29 +100,14 @@ pub fn Book.submit(
   }
 
   (provider, id) = key
-  day = day_of(tx.now)
-  count = @accepted_on(provider, day)
-  if count >= quota.per_day { return :daily_limit }
-  if @lines.count_under(provider) >= quota.unfinished { return :too_many }
-  @daily_counts.put((provider, day), count + 1)
+  if @daily_counts.on(provider, tx.now) >= quota.per_day { return :daily_limit }
+  if @lines.count_for(provider) >= quota.unfinished { return :too_many }
+  @daily_counts.add_one(provider, tx.now)
 
-  serial = order.serial.text
-  last = @lines.all().under((provider, serial)).reversed().limit(1).keys().pop()
-  turn = if last is some((_, _, last_turn)) { last_turn + 1 } else { 0 }
-  prove if last is some(found) { found.0 == provider and found.1 == serial }
-  prove if last is some(found) { @lines.row((provider, serial, found.2)) is not none }
-  prove if last is none {
-    every any_turn: Int { @lines.row((provider, serial, any_turn)) is none }
-  }
-
-  job = Job { order, turn, status: :queued, submitted_at: tx.now, updated_at: tx.now }
-  @lines.insert((provider, serial, turn), id)
+  Joined { position, is_at_front } = @lines.join(provider, order.serial.text, id)
+  job = Job { order, position, status: :queued, submitted_at: tx.now, updated_at: tx.now }
   @save(key, job)
-  prove if last is some(found) {
-    found.2 < turn and @lines.row((provider, serial, found.2)) is not none
-  }
-
-  if last is none { @enqueue(edit tx, key) }
+  if is_at_front { @enqueue(edit tx, key) }
   :accepted(job)
 }
 
@@ -154,11 +133,11 @@ pub fn Book.cancel(edit self, edit tx: Tx, key: JobKey) -> Cancellation {
 
   claim if not was_queued { identical(self, old self) and identical(tx, old tx) }
 
-  // It leaves its line and stays counted. Every other job is as it was, and keeps its turn.
+  // It leaves its line and stays counted. Every other job is as it was, and keeps its position.
   claim @jobs.differs_only_at(old @jobs, key) and identical(@daily_counts, old @daily_counts)
   claim if was_queued and earlier is some(job) {
-    place = (key.0, job.order.serial.text, job.turn)
-    @lines.differs_only_at(old @lines, place) and @lines.row(place) is none
+    place = (key.0, job.order.serial.text, job.position)
+    @lines.ids.differs_only_at(old @lines.ids, place) and @lines.ids.row(place) is none
   }
 
   // Its provider gets one event, and nobody else gets any.
@@ -261,7 +240,7 @@ pub fn Book.start(edit self, edit network: Network, edit tx: Tx, key: JobKey) ->
 
   job = @jobs.get(key) else panic("a job is never removed")
   (provider, serial) = (key.0, job.order.serial.text)
-  if job.status is :queued and @front_of(provider, serial)?.0 != some(job.turn) {
+  if job.status is :queued and @lines.front_of(provider, serial)?.0 != some(job.position) {
     panic("only the first job of a line has a run")
   }
 
@@ -374,24 +353,9 @@ pub fn Book.settle(edit self, edit network: Network, edit tx: Tx, key: JobKey, a
 // Also takes the job out of its line, and if it was at the front, lets the next one run.
 fn Book.finish(edit self, edit tx: Tx, key: JobKey, job: Job, status: Status) {
   @set_status(edit tx, key, job, status)
-  (provider, serial) = (key.0, job.order.serial.text)
-  @lines.remove((provider, serial, job.turn))
-  if @front_of(provider, serial) is some((turn, id)) and turn > job.turn {
-    @enqueue(edit tx, (provider, id))
+  if @lines.leave(key.0, job.order.serial.text, job.position) is some(next) {
+    @enqueue(edit tx, (key.0, next))
   }
-}
-
-// Returns the turn and the id of a line's first job.
-fn Book.front_of(self, provider: Str, serial: Str) -> (Int, Text)? {
-  claim if result is some((turn, id)) { @lines.row((provider, serial, turn)) == some(id) }
-  claim every other: Int {
-    if @lines.row((provider, serial, other)) is not none {
-      result is some((turn, _)) and turn <= other
-    }
-  }
-
-  ((_, _, turn), id) = try @lines.all().under((provider, serial)).limit(1).to_list().pop()
-  (turn, id)
 }
 
 fn Book.enqueue(edit self, edit tx: Tx, key: JobKey) {
@@ -425,19 +389,20 @@ fn Book.count_running(self, provider: Str) -> Int {
 
 // Whether the job is first in its line, and has another behind it.
 spec fn leads_others(book: Book, key: JobKey) -> Bool {
-  book.jobs.row(key) is some(job) and is_first(book, key.0, job) and any turn: Int {
-    turn > job.turn and book.lines.row((key.0, job.order.serial.text, turn)) is not none
+  book.jobs.row(key) is some(job) and is_first(book, key.0, job) and any position: Int {
+    position > job.position
+      and book.lines.ids.row((key.0, job.order.serial.text, position)) is not none
   }
 }
 
 // Whether `next` is behind the job in its line, with none between them.
 spec fn is_next(book: Book, key: JobKey, next: JobKey) -> Bool {
-  book.jobs.row(key) is some(job) and next.0 == key.0 and any turn: Int {
-    turn > job.turn
-      and book.lines.row((key.0, job.order.serial.text, turn)) == some(next.1)
+  book.jobs.row(key) is some(job) and next.0 == key.0 and any position: Int {
+    position > job.position
+      and book.lines.ids.row((key.0, job.order.serial.text, position)) == some(next.1)
       and every between: Int {
-        if job.turn < between < turn {
-          book.lines.row((key.0, job.order.serial.text, between)) is none
+        if job.position < between < position {
+          book.lines.ids.row((key.0, job.order.serial.text, between)) is none
         }
       }
   }

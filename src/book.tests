@@ -26,7 +26,7 @@ test "the daily limit is the answer if both limits apply, and neither refusal co
   expect book.submit(edit tx, ("acme", "1"), removal(), both) is :accepted(_)
   expect book.submit(edit tx, ("acme", "2"), removal(), both) is :daily_limit
   expect book.submit(edit tx, ("acme", "2"), removal(), Quota { unfinished: 1 }) is :too_many
-  expect book.accepted_on("acme", Moment.epoch()) == 1
+  expect book.daily_counts.on("acme", Moment.epoch()) == 1
 }
 
 fn activation() -> Order {
@@ -50,7 +50,7 @@ test "a serial's next job is queued to run only when the one before has ended" {
 
   book.settle(edit network, edit tx, ("acme", "1"), :applied)
   expect Runs {}.count_for(tx, "acme") == 2  // Nothing here removes the first.
-  expect book.lines.all().values() == ["2"]
+  expect book.lines.ids.all().values() == ["2"]
 }
 
 test "a job that asks for what's already so ends without a command" {
@@ -59,7 +59,7 @@ test "a job that asks for what's already so ends without a command" {
   expect book.start(edit network, edit tx, ("acme", "1")) is none
   expect book.jobs.get(("acme", "1"))?.status
     == some(:succeeded(Success { changed: false, service: none }))
-  expect book.lines.size() == 0
+  expect book.lines.ids.size() == 0
 }
 
 // Returns a book in which acme has this many removals of A1 in line, with ids from "0".
@@ -94,16 +94,16 @@ test "a line goes on past cancelled jobs, and only its front job gets a run" {
 
   // The run that the cancelled job already had does nothing.
   expect book.start(edit network, edit tx, ("acme", "3")) is none
-  expect take_runs(edit tx).is_empty() and book.lines.all().values() == ["4"]
+  expect take_runs(edit tx).is_empty() and book.lines.ids.all().values() == ["4"]
 }
 
-test "cancelling a job again leaves alone the one that has since taken its turn" {
+test "cancelling a job again leaves alone the one that has since taken its position" {
   var tx = saved_state.fake_tx("", Moment.epoch())
   var book = with_line(edit tx, 2)
   first = book.cancel(edit tx, ("acme", "1"))
-  expect book.submit(edit tx, ("acme", "2"), removal()) is :accepted(job) and job.turn == 1
+  expect book.submit(edit tx, ("acme", "2"), removal()) is :accepted(job) and job.position == 1
   expect book.cancel(edit tx, ("acme", "1")) == first
-  expect book.lines.all().values() == ["0", "2"] and take_runs(edit tx) == ["0"]
+  expect book.lines.ids.all().values() == ["0", "2"] and take_runs(edit tx) == ["0"]
 }
 
 test "a cancelled job still counts for its day, but not as unfinished" {
@@ -112,7 +112,7 @@ test "a cancelled job still counts for its day, but not as unfinished" {
   quota = Quota { unfinished: 2 }
   expect book.submit(edit tx, ("acme", "2"), removal(), quota) is :too_many
   expect book.cancel(edit tx, ("acme", each("0", "1"))) is :cancelled(_)
-  expect book.accepted_on("acme", Moment.epoch()) == 2
+  expect book.daily_counts.on("acme", Moment.epoch()) == 2
   expect book.submit(edit tx, ("acme", "2"), removal(), quota) is :accepted(_)
 }
 

@@ -23,8 +23,15 @@ pub table Status.stage(self) -> Stage {
 
 pub fn Status.is_final(self) -> Bool { self is :succeeded(_) | :failed(_) }
 
-// `turn` is the job's place in its serial's line. Cancelling a job leaves a gap in the turns.
-pub data Job { order: Order, turn: Int, status: Status, submitted_at: Moment, updated_at: Moment }
+pub data Job {
+  order: Order,
+  position: Int,  // in its line
+  status: Status,
+  submitted_at: Moment,
+  updated_at: Moment,
+}
+
+pub Job is store.Row { position as "turn" }
 
 // `stage` has the provider and the name of the job's stage.
 pub data JobIndexes { stage: store.Index<(Text, Text)> }

@@ -19,13 +19,13 @@ pub spec fn jobs_are_sound(book: Book, network: Network) -> Bool {
 
 // A line has only its own provider's unfinished jobs for its serial.
 spec fn lines_are_sound(book: Book) -> Bool {
-  every provider: Text, serial: Text, turn: Int {
-    if book.lines.row((provider, serial, turn)) is some(id) {
+  every provider: Text, serial: Text, position: Int {
+    if book.lines.ids.row((provider, serial, position)) is some(id) {
       book.jobs.row((provider, id)) is some(job)
         and job.status is :queued | :running
         and job.order.serial.text == serial
-        and job.turn == turn
-        and turn >= 0
+        and job.position == position
+        and position >= 0
     }
   }
 }
@@ -33,7 +33,8 @@ spec fn lines_are_sound(book: Book) -> Bool {
 // An unfinished job is in its line, and a running one is at the front with its change pending.
 spec fn job_is_sound(book: Book, network: Network, key: JobKey, job: Job) -> Bool {
   (serial, action) = (job.order.serial.text, job.order.action.value)
-  is_waiting = book.lines.row((key.0, serial, job.turn)) == some(key.1) and network.knows(action)
+  is_waiting =
+    book.lines.ids.row((key.0, serial, job.position)) == some(key.1) and network.knows(action)
   match job.status {
     :succeeded(_) | :failed(_) => true
     :queued => is_waiting
@@ -46,9 +47,9 @@ spec fn job_is_sound(book: Book, network: Network, key: JobKey, job: Job) -> Boo
 }
 
 pub spec fn is_first(book: Book, provider: Text, job: Job) -> Bool {
-  every turn: Int {
-    if turn < job.turn {
-      book.lines.row((provider, job.order.serial.text, turn)) is none
+  every position: Int {
+    if position < job.position {
+      book.lines.ids.row((provider, job.order.serial.text, position)) is none
     }
   }
 }
@@ -94,7 +95,7 @@ fn is_running(book: Book, provider: Str, serial: Str) -> Bool {
 }
 
 fn first_in_line(book: Book, provider: Str, serial: Str) -> Text? {
-  book.lines.all().under((provider, serial)).limit(1).values().pop()
+  book.lines.ids.all().under((provider, serial)).limit(1).values().pop()
 }
 
 // Every reservation belongs to one running job, which is its provider's and asked for that change.

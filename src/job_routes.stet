@@ -4,12 +4,11 @@ import settings
 import server/http { Later, Request, Response }
 import server/verbs { Verbs }
 import ./access { Provider }
-import ./book { day_of }
 import ./job { Stage }
 import ./names { Name }
 import ./orders { Order }
 import ./paging { Listing, PageSize, listing, read_query }
-import ./quotas { Quota }
+import ./quotas { Quota, day_of }
 import ./state { State, database }
 import ./views { JobView, job_view }
 

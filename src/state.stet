@@ -2,7 +2,7 @@
 import server/saved_state { Tx }
 import server/store
 import ./audit
-import ./book { Book, day_of }
+import ./book { Book }
 import ./job_audit { jobs_are_sound }
 import ./network { Network }
 import ./switch_audit
@@ -79,16 +79,16 @@ pub State is saved_state.Stored {
 
     are_counted = jobs.all_changes(before.book.jobs, ((provider, _), old_job, new_job) => {
       job = new_job else return true
-      day = day_of(job.submitted_at)
       old_job is not none
-        or after.book.accepted_on(provider, day) > before.book.accepted_on(provider, day)
+        or after.book.daily_counts.on(provider, job.submitted_at)
+          > before.book.daily_counts.on(provider, job.submitted_at)
     })
 
     kept_are_counted = tx.keeps_rule("every new job is counted", are_counted)
     proved require kept_are_counted
 
-    counts = after.book.daily_counts
-    counts_rise = counts.all_changes(before.book.daily_counts, (_, old_count, new_count) => {
+    counts = after.book.daily_counts.by_day
+    counts_rise = counts.all_changes(before.book.daily_counts.by_day, (_, old_count, new_count) => {
       (new_count else 0) >= (old_count else 0)
     })
 
