@@ -8,5 +8,5 @@ limits src/main.stet
   // `including` lets an operator link a subfolder to another disk, which they name in MORE_DATA.
   may edit ($DATA or data) including $MORE_DATA
   only src/worker may use src/controller.Controller.send
-  only src/worker may use src/book.Book.start, src/book.Book.settle
+  only src/worker may use src/book.Book.begin_try, src/book.Book.settle, src/book.Book.replace_legacy_run
   nobody may use saved_state.Tx.skip_proof

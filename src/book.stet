@@ -4,7 +4,7 @@ import server/store
 import ./audit { is_sound }
 import ./backlog { Backlog }
 import ./event_log { EventLog, Handover }
-import ./job { Job, JobIndexes, JobKey, Stage, Status, Success }
+import ./job { Job, JobKey, Jobs, Status, Success }
 import ./job_audit { is_first, jobs_are_sound }
 import ./lines { Joined, Lines }
 import ./network { Change, Network }
@@ -15,8 +15,7 @@ import ./promises {
 import ./quotas { DailyCounts, Quota, day_of }
 
 pub type Book {
-  // Jobs are kept for good, since that's how a repeat is recognized.
-  pub readonly jobs: store.Table<JobKey, Job, store.OnDisk, JobIndexes> = store.Table(),
+  pub readonly jobs: Jobs = store.Table(),
   pub readonly lines: Lines = Lines(),
   pub readonly events: EventLog = EventLog(),
   pub readonly daily_counts: DailyCounts = DailyCounts(),
@@ -85,9 +84,9 @@ pub fn Book.submit(
   }
 
   // It joins its provider's backlog at once, just if nothing is ahead of it.
-  claim before Book.enqueue(_, _, queued) { queued == key }
-  claim Book.enqueue.calls.size <= 1
-  claim (Book.enqueue called) == (result is :accepted(job) and is_first(self, key.0, job))
+  claim before Backlog.add(_, _, added, _) { added == key }
+  claim Backlog.add.calls.size <= 1
+  claim (Backlog.add called) == (result is :accepted(job) and is_first(self, key.0, job))
 
   claim every network: Network {
     if jobs_are_sound(old self, network) and network.knows(order.action.value) {
@@ -107,7 +106,7 @@ pub fn Book.submit(
   Joined { position, is_at_front } = @lines.join(provider, order.serial.text, id)
   job = Job { order, position, status: :queued, submitted_at: tx.now, updated_at: tx.now }
   @save(key, job)
-  if is_at_front { @enqueue(edit tx, key) }
+  if is_at_front { @backlog.add(edit tx, key, @jobs) }
   :accepted(job)
 }
 
@@ -150,9 +149,9 @@ pub fn Book.cancel(edit self, edit tx: Tx, key: JobKey) -> Cancellation {
   }
 
   // If it was at the front, the next in line joins the backlog at once. Otherwise no job does.
-  claim before Book.enqueue(_, _, queued) { is_next(old self, key, queued) }
-  claim Book.enqueue.calls.size <= 1
-  claim (Book.enqueue called) == (was_queued and leads_others(old self, key))
+  claim before Backlog.add(_, _, added, _) { is_next(old self, key, added) }
+  claim Backlog.add.calls.size <= 1
+  claim (Backlog.add called) == (was_queued and leads_others(old self, key))
 
   job = @jobs.get(key) else return :unknown
   match job.status {
@@ -169,9 +168,36 @@ pub fn Book.cancel(edit self, edit tx: Tx, key: JobKey) -> Cancellation {
 pub data Command { order: Order, change: Change }
 pub type Answer = applied | rejected(reason: Text)
 
+// What there is to do in one try of a job's run.
+pub type Work = send(Command) | nothing_to_send | legacy_run
+
+// Every try of a job's run begins here. A legacy run starts nothing, and is to be replaced.
+pub fn Book.begin_try(edit self, edit network: Network, edit tx: Tx, key: JobKey) -> Work {
+  claim before Book.start(_, _, _, begun) { begun == key }
+  claim match result {
+    :send(command) => Book.start returned some(command)
+    :nothing_to_send => Book.start returned none
+    :legacy_run => Backlog.is_legacy_run(key: key) returned true and Book.start never called
+  }
+
+  if @backlog.is_legacy_run(key, @jobs) { return :legacy_run }
+  started = @start(edit network, edit tx, key)
+  @backlog.note_try(edit tx, key, @jobs)
+  if started is some(command) { :send(command) } else { :nothing_to_send }
+}
+
+// Gives a job a place in the backlog as its legacy run is removed, unless it has been cancelled
+// since that was tried.
+pub fn Book.replace_legacy_run(edit self, edit tx: Tx, key: JobKey) {
+  claim (Backlog.add(key: key) called)
+    == ((old @jobs).row(key)?.status is some(:queued) and (old @backlog).untried.row(key) is none)
+
+  if @backlog.is_legacy_run(key, @jobs) { @backlog.add(edit tx, key, @jobs) }
+}
+
 // Returns the job's command, or none if it has ended without needing one. A run can be tried many
 // times, so for a job that's already running, this returns the same command again.
-pub fn Book.start(edit self, edit network: Network, edit tx: Tx, key: JobKey) -> Command? {
+fn Book.start(edit self, edit network: Network, edit tx: Tx, key: JobKey) -> Command? {
   claim if is_sound(old network) { is_sound(network) }
   claim if jobs_are_sound(old self, old network) { jobs_are_sound(self, network) }
   claim identical(network.terminals, old network.terminals)
@@ -222,8 +248,8 @@ pub fn Book.start(edit self, edit network: Network, edit tx: Tx, key: JobKey) ->
   }
 
   // A job that ends here hands its place to the next in line.
-  claim before Book.enqueue(_, _, queued) { is_next(old self, key, queued) }
-  claim (Book.enqueue called)
+  claim before Backlog.add(_, _, added, _) { is_next(old self, key, added) }
+  claim (Backlog.add called)
     == (leads_others(old self, key)
       and result is none
       and (old @jobs).row(key)?.status is some(:queued))
@@ -322,8 +348,8 @@ pub fn Book.settle(edit self, edit network: Network, edit tx: Tx, key: JobKey, a
   }
 
   // However it ends, it hands its place to the next in line.
-  claim before Book.enqueue(_, _, queued) { is_next(old self, key, queued) }
-  claim (Book.enqueue called) == leads_others(old self, key)
+  claim before Backlog.add(_, _, added, _) { is_next(old self, key, added) }
+  claim (Backlog.add called) == leads_others(old self, key)
 
   job = @jobs.get(key) else panic("a job is never removed")
   if job.status is not :running { panic("only a running job gets an answer") }
@@ -354,37 +380,8 @@ pub fn Book.settle(edit self, edit network: Network, edit tx: Tx, key: JobKey, a
 fn Book.finish(edit self, edit tx: Tx, key: JobKey, job: Job, status: Status) {
   @set_status(edit tx, key, job, status)
   if @lines.leave(key.0, job.order.serial.text, job.position) is some(next) {
-    @enqueue(edit tx, (key.0, next))
+    @backlog.add(edit tx, (key.0, next), @jobs)
   }
-}
-
-fn Book.enqueue(edit self, edit tx: Tx, key: JobKey) {
-  claim Backlog.add(key: key) called
-
-  @backlog.add(edit tx, key, @count_running(key.0))
-}
-
-// Call this after `start`, in the same change.
-pub fn Book.end_turn(edit self, edit tx: Tx, key: JobKey) {
-  if @backlog.called.has(key) { @backlog.pass(edit tx, key, @count_running(key.0)) }
-}
-
-// Whether a run for this job has come without the backlog. An earlier release gave every line's
-// first job a run at once, and those would hold up a command that's to be sent again.
-pub fn Book.is_out_of_turn(self, key: JobKey) -> Bool {
-  not @backlog.called.has(key) and @jobs.get(key)?.status is some(:queued)
-}
-
-// Call this in the change that removes the job's run, so that it never has two.
-pub fn Book.requeue_if_out_of_turn(edit self, edit tx: Tx, key: JobKey) {
-  claim (Book.enqueue(key: key) called)
-    == ((old @jobs).row(key)?.status is some(:queued) and (old @backlog).called.row(key) is none)
-
-  if @is_out_of_turn(key) { @enqueue(edit tx, key) }
-}
-
-fn Book.count_running(self, provider: Str) -> Int {
-  @jobs.count_by(it => it.stage, (provider, Stage.running.name))
 }
 
 // Whether the job is first in its line, and has another behind it.

@@ -134,10 +134,7 @@ test "a job that was saved under a long spelling keeps it, and can still be repe
   expect book.submit(edit tx, ("acme", "1"), other) is :id_taken
 }
 
-// For upgrades.tests. Leaves every job with a run that the backlog has no record of, as the release
-// before it did. With so many said to be running, there's room for all that are waiting.
+// For upgrades.tests, since only this module may edit a book's backlog.
 pub fn dissolve_backlog(edit book: Book, edit tx: Tx) {
-  while book.backlog.called.all().limit(1).keys().pop() is some(key) {
-    book.backlog.pass(edit tx, key, running: 1_000_000)
-  }
+  backlog.dissolve(edit book.backlog, edit tx)
 }

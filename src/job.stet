@@ -39,3 +39,6 @@ pub data JobIndexes { stage: store.Index<(Text, Text)> }
 pub JobIndexes is store.Indexes<JobKey, Job> {
   fn add_keys(edit self, key: JobKey, job: Job) { @stage.add((key.0, job.status.stage().name)) }
 }
+
+// Jobs are kept for good, since that's how a repeat is recognized.
+pub type Jobs = store.Table<JobKey, Job, store.OnDisk, JobIndexes>

@@ -62,7 +62,7 @@ fn with_queued(keys: [JobKey], serial: Str = "A") -> State {
 
 fn started(before: State, job: JobKey) -> State {
   var state = copy before, tx = saved_state.fake_tx("", Moment.epoch())
-  expect state.book.start(edit state.network, edit tx, job) is not none
+  expect state.book.begin_try(edit state.network, edit tx, job) is :send(_)
   state
 }
 

@@ -14,7 +14,7 @@ import ./state { database }
 
 with scenarios, Peers = FakeController(delay: 1s, capacity_mbps: 100_000)
 
-type OldData = runs_without_backlog | operators_of_one_role
+type OldData = legacy_runs | operators_of_one_role
 
 // Before each start, this makes the data as an earlier release would have left it.
 fn with_upgraded_server(old_data: OldData, settings: [Text], scene: fn()) {
@@ -31,7 +31,7 @@ fn with_upgraded_server(old_data: OldData, settings: [Text], scene: fn()) {
 fn write_old_data(old_data: OldData) {
   with saved_state.Store = saved_state_disk.open(database) {
     match old_data {
-      :runs_without_backlog => database.change(
+      :legacy_runs => database.change(
         rules.no_caller(),
         (state, tx) => dissolve_backlog(edit state.book, edit tx),
       )
@@ -44,7 +44,7 @@ fn write_old_data(old_data: OldData) {
 }
 
 test "an earlier release's backlog runs, once each, and holds up no command that's sent again" {
-  with_upgraded_server(:runs_without_backlog, settings_for("operator"), () => {
+  with_upgraded_server(:legacy_runs, settings_for("operator"), () => {
     beta = set_up_cast(one_offer).beta
     Peers.respond_next("A1", List.filled(3, FakeResponse { status: 503, delay_ms: 1_000 }))
     submit(beta, "t", take_over("A1", "fast"))

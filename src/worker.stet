@@ -1,4 +1,5 @@
-// Runs the jobs: reserve, tell the controller, and then commit or release.
+// Runs the jobs: reserve, tell the controller, and then commit or release. The top of backlog.stet
+// says how a job gets here.
 //
 // The queue is server/jobs, which saves each run in the change that causes it. server/work_queue
 // gives providers turns too, but would lose accepted jobs at a restart.
@@ -21,57 +22,58 @@ const options = jobs.Options {
 }
 
 pub fn run() {
-  Runs {}.run(database, :one_peer, try_run, save_answer, options)
+  Runs {}.run(database, :one_peer, try_run, save_outcome, options)
 }
 
-// Returns none if the job has ended without the controller, or is out of turn. The reservation is
-// on disk before the command leaves, so a try after a crash sends the same command, under the same
-// id.
-fn try_run(run: jobs.Job<Run>) -> Answer? {
+// How a run ends. A try that gets no answer fails instead, and the queue tries the run again.
+type Outcome = answered(Answer) | nothing_to_send | legacy_run
+
+// The reservation is on disk before the command leaves, so a try after a crash sends the same
+// command, under the same id.
+fn try_run(run: jobs.Job<Run>) -> Outcome {
   claim Controller.send.calls.size <= 1
-  claim before Book.start(_, _, _, begun) { begun == (run.value.provider, run.value.id) }
+  claim before Book.begin_try(_, _, _, begun) { begun == (run.value.provider, run.value.id) }
   claim before Controller.send(_, id, sent) {
-    id == run.idempotency_key and Book.start returned some(sent)
+    id == run.idempotency_key and Book.begin_try returned :send(sent)
   }
 
   // The answer is the controller's own, and none is thrown away.
   claim if succeeds {
     match result {
-      some(answer) => last Controller.send returned given and given == answer
-      none => Controller.send never called
+      :answered(answer) => last Controller.send returned given and given == answer
+      :nothing_to_send | :legacy_run => Controller.send never called
     }
   }
 
-  // A run is never dropped while its job still needs the controller. If the run is out of turn,
-  // `save_answer` puts the job in the backlog.
-  claim if succeeds and result is none {
-    Book.start returned none or Book.is_out_of_turn returned true
-  }
+  // Only a legacy run is dropped while its job still needs the controller.
+  claim if succeeds and result is :nothing_to_send { Book.begin_try returned :nothing_to_send }
+  claim if succeeds and result is :legacy_run { Book.begin_try returned :legacy_run }
 
   key = (run.value.provider, run.value.id)
-  command = try database.change(rules.no_caller(), (state, tx) => {
-    if state.book.is_out_of_turn(key) { return none }
-    started = state.book.start(edit state.network, edit tx, key)
-    state.book.end_turn(edit tx, key)
-    started
+  work = database.change(rules.no_caller(), (state, tx) => {
+    state.book.begin_try(edit state.network, edit tx, key)
   })
 
-  settings.Given<Controller>.get().send(run.idempotency_key, command)
+  match work {
+    :send(command) => :answered(settings.Given<Controller>.get().send(run.idempotency_key, command))
+    :nothing_to_send => :nothing_to_send
+    :legacy_run => :legacy_run
+  }
 }
 
-fn save_answer(edit state: State, edit tx: Tx, run: Run, answer: Answer?) {
-  claim (Book.settle called) == (answer is not none)
-  claim before Book.settle(_, _, _, key, given) {
-    key == (run.provider, run.id) and answer == some(given)
+// The queue calls this in the change that removes the run, so a job never has two.
+fn save_outcome(edit state: State, edit tx: Tx, run: Run, outcome: Outcome) {
+  claim (Book.settle called) == (outcome is :answered(_))
+  claim before Book.settle(_, _, _, settled, given) {
+    settled == (run.provider, run.id) and outcome == :answered(given)
   }
 
-  claim if answer is none {
-    Book.requeue_if_out_of_turn(key: (run.provider, run.id)) called
-  }
+  claim if outcome is :legacy_run { Book.replace_legacy_run(key: (run.provider, run.id)) called }
 
-  if answer is some(given) {
-    state.book.settle(edit state.network, edit tx, (run.provider, run.id), given)
-  } else {
-    state.book.requeue_if_out_of_turn(edit tx, (run.provider, run.id))
+  key = (run.provider, run.id)
+  match outcome {
+    :answered(answer) => state.book.settle(edit state.network, edit tx, key, answer)
+    :nothing_to_send => {}
+    :legacy_run => state.book.replace_legacy_run(edit tx, key)
   }
 }
