@@ -1,5 +1,6 @@
-// What it means for the ports to agree with the terminals and the pending changes. A `Port` keeps
-// its own slots apart and within its limits, and this carries that over to the terminals.
+// What it means for the ports to agree with the terminals and the pending changes, and how those
+// may change. A `Port` keeps its own slots apart and within its limits, and this carries that over
+// to the terminals.
 //
 // It shares no code with network.stet, so that one slip can't change both.
 import ./network { Change, Network, Offer, Service, Terminal }
@@ -79,6 +80,28 @@ fn accounts_for(port: Str, held: Slot?, live: Service?, reserved: Service?) -> B
 
 fn part_on(port: Str, service: Service?) -> Slot? {
   if service?.port == some(port) { service?.slot } else { none }
+}
+
+// `all_old_rows` asks about each row that was edited or removed, and this allows none of them. So a
+// profile can only be added.
+pub fn profiles_are_fixed(before: Network, after: Network) -> Bool {
+  after.profiles.all_old_rows(before.profiles, _ => false)
+}
+
+// A pending change may only begin or end, so the one that a job commits is the one that each of its
+// tries sent.
+pub fn pending_are_fixed(before: Network, after: Network) -> Bool {
+  after.pending.all_changes(before.pending, (_, was, now) => was is none or now is none)
+}
+
+// A terminal changes only as its pending change says, and that ends as it does.
+pub fn only_by_commit(before: Network, after: Network) -> Bool {
+  after.terminals.all_changes(before.terminals, (serial, _, terminal) => {
+    before.pending.get(serial) is some(change)
+      and not after.pending.has(serial)
+      and terminal?.service == change.to
+      and (terminal is not some(owned) or owned.provider == change.provider)
+  })
 }
 
 // Tests that the ports agree with each row that a change edited, as the server runs.

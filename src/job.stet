@@ -21,8 +21,6 @@ pub table Status.stage(self) -> Stage {
   :failed(_)    => :failed
 }
 
-pub fn Status.is_final(self) -> Bool { self is :succeeded(_) | :failed(_) }
-
 pub data Job {
   order: Order,
   position: Int,  // in its line

@@ -1,5 +1,6 @@
-// What it means for the jobs to agree with the pending changes. Like audit.stet, it's kept apart
-// from the modules that edit them, so that one slip can't change both.
+// What it means for the jobs to agree with the pending changes, and how jobs and their counts may
+// change. Like audit.stet, it's kept apart from the modules that edit them, so that one slip can't
+// change both.
 import ./book { Book }
 import ./job { Job, JobKey }
 import ./network { Network }
@@ -64,6 +65,35 @@ pub spec fn only_queued_are_cancelled(old_book: Book, book: Book) -> Bool {
       old_book.jobs.row(key)?.status is some(:queued | :failed(:cancelled))
     }
   }
+}
+
+pub fn finished_are_fixed(old_book: Book, book: Book) -> Bool {
+  book.jobs.all_old_rows(old_book.jobs, job => job.status is :queued | :running)
+}
+
+// No job is removed or given another order, and none that has started is queued again.
+pub fn jobs_go_on(old_book: Book, book: Book) -> Bool {
+  book.jobs.all_changes(old_book.jobs, (_, was, now) => {
+    earlier = was else return true
+    now is some(job)
+      and job.order == earlier.order
+      and (earlier.status is :queued or job.status is not :queued)
+  })
+}
+
+pub fn new_jobs_are_counted(old_book: Book, book: Book) -> Bool {
+  book.jobs.all_changes(old_book.jobs, ((provider, _), was, now) => {
+    job = now else return true
+    was is not none
+      or book.daily_counts.on(provider, job.submitted_at)
+        > old_book.daily_counts.on(provider, job.submitted_at)
+  })
+}
+
+pub fn counts_never_fall(old_book: Book, book: Book) -> Bool {
+  book.daily_counts.by_day.all_changes(old_book.daily_counts.by_day, (_, was, now) => {
+    (now else 0) >= (was else 0)
+  })
 }
 
 // Tests, as the server runs, that each job and pending change that was edited has its counterpart.

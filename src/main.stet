@@ -1,28 +1,31 @@
 // A service through which retail providers activate terminals on one operator's optical network.
-// NOTES.md lists what must always hold, and this is where each of its rules is kept:
-// - One ID and splitter port for each serial, in range and not shared, and no port oversold: the
-//   claims on `ports.Port`, which audit.stet carries over to the terminals. `orders.Serial` gives
-//   each serial one spelling.
-// - A repeated job does nothing: `Book.submit`, `Book.start` and the rule that a finished job never
-//   changes.
-// - A failed job's reservation is released: `network.Reservation` has to be finished, and
-//   `Book.settle` saves that with the status. job_audit.stet ties each one to its running job.
-// - Providers are kept apart, and take turns: `access.Provider`, privacy.stet and worker.stet.
-// - No accepted job is lost: its run is saved with it, and retried until the controller answers.
-//   The claims on `Book.start` and `Book.settle` say how it ends, in the terms of promises.stet.
-// - No provider passes its daily limit: the claims on `Book.submit`, and the rule that every new
-//   job is counted.
-// - A removed operator can do nothing, and one is always left: the roles in operators.stet.
-// - A terminal changes provider only by a standing offer, which is used once, and keeps its place,
-//   and the old provider is told once: the rules in switch_audit.stet, which state.stet applies.
-// - A switch shows neither provider the other's profile or job ids: `network.Offer` and
-//   `book.Handover` hold none. `no_capacity` can still show the old profile's speed.
-// - A cancellation is never undone, and its job is never sent: the rules that only a queued job is
-//   cancelled, and that a finished job never changes.
-// - Cancelling drops, holds up and reorders no other job: the claims on `Book.cancel`.
-// - The wait for a command's next try doesn't grow with a backlog: `room` in backlog.stet.
-// - A job ends on the controller's answer, and never on a guess: `read_answer` in controller.stet.
-// - A list never looks filtered when it isn't: `paging.read_query`.
+//
+// NOTES.md numbers the rules that must always hold, and this is where each is kept. A name in
+// quotes is one of `State.rules` in state.stet.
+//  1. One ID and splitter port for each serial: `audit.is_sound`. `orders.Serial` gives each serial
+//     one spelling.
+//  2. Those are in range and not shared: the claims on `ports.Port`, which audit.stet carries over
+//     to the terminals.
+//  3. A repeated job does nothing: `Book.submit`, `Book.start` and "a finished job never changes".
+//  4. No port is oversold: the claims on `ports.Port`, and "a profile never changes".
+//  5. A failed job's reservation is released: `network.Reservation` has to be finished, and
+//     `Book.settle` saves that with the status. job_audit.stet ties each one to its running job.
+//  6. Providers are kept apart: `access.Provider` and privacy.stet. `network.Offer` and
+//     `event_log.Handover` hold no profile and no job id.
+//  7. No accepted job is lost, or ends on a guess: it's saved in its line, and backlog.stet says how
+//     it gets its run. worker.stet tries that until `controller.read_answer` finds an answer.
+//     The claims on `Book.start` and `Book.settle` say how it ends, in the terms of promises.stet.
+//  8. No provider passes its daily limit: the claims on `Book.submit`, and `count_rules`.
+//  9. A removed operator can do nothing, and one is always left: the roles in operators.stet.
+// 10. A terminal changes provider only by a standing offer, which is used once: `switch_rules`.
+// 11. It has one provider throughout, and keeps its place: "a terminal only gets what was pending",
+//     and `switch_rules`.
+// 12. The old provider is told once: `Book.settle` and `switch_rules`.
+// 13. No other provider's backlog stalls an install: `backlog.Runs` and the options in worker.stet.
+// 14. A cancellation is never undone, and its job is never sent: `job_rules`.
+// 15. Cancelling drops, holds up and reorders no other job: the claims on `Book.cancel`.
+// 16. The wait for a command's next try doesn't grow with a backlog: `room_for` in backlog.stet.
+// 17. A list never looks filtered when it isn't: `paging.read_query`.
 
 import client
 import cores
