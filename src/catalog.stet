@@ -7,7 +7,7 @@ import server/verbs { Verbs }
 import ./access
 import ./names { Name }
 import ./network { Profile }
-import ./paging { Listing, Wanted, listing, read_query }
+import ./paging { Listing, PageQuery, read_query }
 import ./ports { Limits, Mbps }
 import ./state { database }
 
@@ -20,34 +20,34 @@ pub fn add_routes(edit router: http.Router<Text>) {
   })
 }
 
-data NewProfile is Json { mbps: Mbps }
+data ProfileDefinition is Json { mbps: Mbps }
 data ProfileView is Json { name: Text, mbps: Int }
 
 fn define_profile(
   operator: Staff<Text>,
   request: Request,
   name: Name,
-  new: NewProfile,
+  definition: ProfileDefinition,
 ) -> Response {
   database.write(request, operator, (state, _) => {
-    if not state.network.define_profile(name, Profile { mbps: new.mbps }) {
+    if not state.network.define_profile(name, Profile { mbps: definition.mbps }) {
       fail error.conflict("A profile can't be changed. Add another.", code: "profile_exists")
     }
 
-    http.json_of(200, ProfileView { name, mbps: new.mbps })
+    http.json_of(200, ProfileView { name, mbps: definition.mbps })
   })
 }
 
 fn list_profiles(
   _: SignedIn<Text>,
   request: Request,
-  query: Later<Wanted>,
+  query: Later<PageQuery>,
 ) -> Listing<ProfileView> {
-  wanted = read_query(request, query)
+  page = read_query(request, query)
   database.read(request, state => {
-    listing(state.network.profiles.all().page(wanted.from, wanted.limit, (name, profile) => {
+    page.of_rows(state.network.profiles.all(), (name, profile) => {
       ProfileView { name, mbps: profile.mbps }
-    }))
+    })
   })
 }
 
@@ -64,11 +64,11 @@ fn define_port(operator: Staff<Text>, request: Request, name: Name, limits: Limi
   })
 }
 
-fn list_ports(_: SignedIn<Text>, request: Request, query: Later<Wanted>) -> Listing<PortView> {
-  wanted = read_query(request, query)
+fn list_ports(_: SignedIn<Text>, request: Request, query: Later<PageQuery>) -> Listing<PortView> {
+  page = read_query(request, query)
   database.read(request, state => {
-    listing(state.network.ports.all().page(wanted.from, wanted.limit, (name, port) => {
+    page.of_rows(state.network.ports.all(), (name, port) => {
       PortView { name, limits: format.Flat(port.limits) }
-    }))
+    })
   })
 }

@@ -9,7 +9,7 @@ import server/updates
 import server/verbs { Verbs }
 import ./access { Provider }
 import ./event_log { Event }
-import ./paging { PageSize, read_query }
+import ./paging { PageSize, default_page_size, read_query }
 import ./state { database }
 import ./views { JobView, job_view }
 
@@ -20,12 +20,12 @@ pub fn add_routes(edit router: http.Router<Text>) {
   })
 }
 
-data Wanted is http.Query { after: Int = 0, limit: PageSize = 100 }
+data FeedQuery is http.Query { after: Int = 0, limit: PageSize = default_page_size }
 data HandoverView is Json { serial: Text, to: Text, at: Moment }
 data EventView is Json { number: Int, job: JobView? = none, handed_over: HandoverView? = none }
 data Feed is Json { items: List<EventView>, latest: Int }
 
-fn list(provider: Provider, request: Request, query: Later<Wanted>) -> Feed {
+fn list(provider: Provider, request: Request, query: Later<FeedQuery>) -> Feed {
   wanted = read_query(request, query)
   database.read(request, state => {
     latest = state.book.events.latest(provider.name)

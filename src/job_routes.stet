@@ -1,13 +1,14 @@
 // The routes with which a provider submits jobs, polls them and cancels them.
 import error
+import format { Flat }
 import settings
 import server/http { Later, Request, Response }
 import server/verbs { Verbs }
 import ./access { Provider }
-import ./job { Stage }
+import ./job { Job, JobKey, Stage }
 import ./names { Name }
 import ./orders { Order }
-import ./paging { Listing, PageSize, listing, read_query }
+import ./paging { Listing, PageQuery, read_query }
 import ./quotas { Quota, day_of }
 import ./state { State, database }
 import ./views { JobView, job_view }
@@ -61,18 +62,18 @@ pub fn own_job(state: State, provider: Str, id: Str) -> JobView {
   job_view(id, error.found(state.book.jobs.get((provider, id))))
 }
 
-data Search is http.Query { status: Stage?, from: Text = "", limit: PageSize = 100 }
+data JobQuery is http.Query { status: Stage?, page: Flat<PageQuery> }
 
-fn list(provider: Provider, request: Request, query: Later<Search>) -> Listing<JobView> {
-  search = read_query(request, query)
+fn list(provider: Provider, request: Request, query: Later<JobQuery>) -> Listing<JobView> {
+  wanted = read_query(request, query)
+  (page, name) = (wanted.page.value, provider.name)
   database.read(request, state => {
     jobs = state.book.jobs
-    if search.status is some(stage) {
-      rows = jobs.all_with_key(it => it.stage, (provider.name, stage.name))
-      listing(rows.page(search.from, search.limit, ((_, id), job) => job_view(id, job)))
-    } else {
-      rows = jobs.all().under(provider.name)
-      listing(rows.page(search.from, search.limit, ((_, id), job) => job_view(id, job)))
+    match wanted.status {
+      some(stage) => page.of_rows(jobs.all_with_key(it => it.stage, (name, stage.name)), job_item)
+      none => page.of_rows(jobs.all().under(name), job_item)
     }
   })
 }
+
+fn job_item(key: JobKey, job: Job) -> JobView? { job_view(key.1, job) }

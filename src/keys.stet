@@ -5,10 +5,9 @@ import server/api_keys
 import server/http { Later, Request, Response }
 import server/members
 import server/saved_state { Tx }
-import server/store
 import server/verbs { Verbs }
 import ./access { Provider }
-import ./paging { Listing, Wanted, listing, read_query }
+import ./paging { Listing, PageQuery, read_query }
 import ./state { database }
 
 pub fn add_routes(edit router: http.Router<Text>) {
@@ -33,20 +32,10 @@ fn create(provider: Provider, request: Request, new: NewKey) -> Response {
   )
 }
 
-fn list(provider: Provider, request: Request, query: Later<Wanted>) -> Listing<api_keys.Key> {
-  wanted = read_query(request, query)
-  listing(find_keys(provider.name).all().page(wanted.from, wanted.limit, (_, key) => key))
-}
-
-// Returns them oldest first, in a table so that they're paged as other lists are. The library
-// limits a provider to 100.
-fn find_keys(provider: Str) -> store.Table<(Moment, Text), api_keys.Key> {
-  var found = store.Table<(Moment, Text), api_keys.Key>()
-  for key in api_keys.list(database.members(), :team(provider)) {
-    found.insert((key.created_at, key.id), key)
-  }
-
-  found
+fn list(provider: Provider, request: Request, query: Later<PageQuery>) -> Listing<api_keys.Key> {
+  page = read_query(request, query)
+  keys = api_keys.list(database.members(), :team(provider.name))  // There are at most 100.
+  page.of_list(keys, key => (key.created_at, key.id), key => key)
 }
 
 fn revoke(provider: Provider, request: Request, id: Str) -> Response {

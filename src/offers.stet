@@ -7,7 +7,7 @@ import server/verbs { Verbs }
 import ./access { Provider }
 import ./network { Offer }
 import ./orders { Serial }
-import ./paging { Listing, Wanted, listing, read_query }
+import ./paging { Listing, PageQuery, read_query }
 import ./state { database }
 
 pub fn add_routes(edit router: http.Router<Text>) {
@@ -62,14 +62,14 @@ fn terminal_busy() -> error.Error {
   error.conflict("This terminal is being taken over.", code: "terminal_busy")
 }
 
-fn list(provider: Provider, request: Request, query: Later<Wanted>) -> Listing<OfferView> {
-  wanted = read_query(request, query)
+fn list(provider: Provider, request: Request, query: Later<PageQuery>) -> Listing<OfferView> {
+  page = read_query(request, query)
   now = Clock.now()
   database.read(request, state => {
     rows = state.network.offers.all_with_key(it => it.party, provider.name)
-    listing(rows.page<OfferView>(wanted.from, wanted.limit, (serial, offer) => {
+    page.of_rows(rows, (serial, offer) => {
       stands = not offer.has_expired(now) or state.network.is_being_taken_over(serial)
       if stands { offer_view(serial, offer) } else { none }
-    }))
+    })
   })
 }

@@ -5,9 +5,8 @@ import error
 import json { Json }
 import server/http { Later, Request, Response, Staff }
 import server/members { Member }
-import server/store
 import server/verbs { Verbs }
-import ./paging { Listing, Wanted, listing, read_query }
+import ./paging { Listing, PageQuery, read_query }
 import ./state { database }
 
 // The library calls those who have at least this role `Staff`. Here they're the operators, and a
@@ -25,29 +24,21 @@ pub fn add_from_settings() {
   named = database.members().by_name((Env.get("OPERATOR_NAME") else "").trim())
   if named is some(member) and is_operator(member) { return }
 
-  role = find_operators().all().values().map(operator => operator.role + 1).max() else lowest_role
+  role = find_operators().map(operator => operator.role + 1).max() else lowest_role
   members.add_admin_from_env("OPERATOR_NAME", "OPERATOR_PASSWORD", database, role)
 }
 
 fn is_operator(member: Member) -> Bool { member.role >= lowest_role }
 
-// Returns them by id. It's a table, though not a saved one, so that it's paged as other lists are.
-fn find_operators() -> store.Table<Text, Member> {
-  var found = store.Table<Text, Member>()
-  for member in database.members().list().items {
-    if is_operator(member) { found.insert(member.id, member) }
-  }
-
-  found
+fn find_operators() -> List<Member> {
+  database.members().list().items.filter(member => is_operator(member))
 }
 
 data OperatorView is Json { id: Text, name: Text }
 
-fn list(_: Staff<Text>, request: Request, query: Later<Wanted>) -> Listing<OperatorView> {
-  wanted = read_query(request, query)
-  listing(find_operators()
-    .all()
-    .page(wanted.from, wanted.limit, (id, operator) => OperatorView { id, name: operator.name }))
+fn list(_: Staff<Text>, request: Request, query: Later<PageQuery>) -> Listing<OperatorView> {
+  page = read_query(request, query)
+  page.of_list(find_operators(), it => it.id, it => OperatorView { id: it.id, name: it.name })
 }
 
 fn remove(caller: Staff<Text>, request: Request, id: Str) -> Response {

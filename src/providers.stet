@@ -7,7 +7,7 @@ import server/verbs { Verbs }
 import ./access { Provider }
 import ./keys
 import ./names { Name }
-import ./paging { Listing, Wanted, listing, read_query }
+import ./paging { Listing, PageQuery, read_query }
 import ./state { Employee, ProviderRow, database }
 
 pub fn add_routes(edit router: http.Router<Text>) {
@@ -33,11 +33,14 @@ fn add_provider(operator: Staff<Text>, request: Request, new: NewProvider) -> Re
   })
 }
 
-fn list_providers(_: Staff<Text>, request: Request, query: Later<Wanted>) -> Listing<ProviderView> {
-  wanted = read_query(request, query)
+fn list_providers(
+  _: Staff<Text>,
+  request: Request,
+  query: Later<PageQuery>,
+) -> Listing<ProviderView> {
+  page = read_query(request, query)
   database.read(request, state => {
-    listing(state.providers.all()
-      .page(wanted.from, wanted.limit, (name, _) => ProviderView { name }))
+    page.of_rows(state.providers.all(), (name, _) => ProviderView { name })
   })
 }
 
@@ -58,13 +61,13 @@ fn list_staff(
   _: Staff<Text>,
   request: Request,
   name: Name,
-  query: Later<Wanted>,
+  query: Later<PageQuery>,
 ) -> Listing<StaffView> {
-  wanted = read_query(request, query)
+  page = read_query(request, query)
   database.read(request, state => {
     _ = error.found(state.providers.get(name))
     rows = state.staff.all_with_key(it => it.provider, name)
-    listing(rows.page(wanted.from, wanted.limit, (id, row) => StaffView { id, name: row.name }))
+    page.of_rows(rows, (id, row) => StaffView { id, name: row.name })
   })
 }
 

@@ -8,7 +8,7 @@ import ./access { Provider }
 import ./names { Name }
 import ./network
 import ./orders { Serial }
-import ./paging { Listing, Wanted, listing, read_query }
+import ./paging { Listing, PageQuery, read_query }
 import ./state { State, database }
 import ./views { ServiceView, service_view }
 
@@ -31,13 +31,13 @@ pub fn own_terminal(state: State, provider: Str, serial: Serial) -> TerminalView
   TerminalView { serial: serial.text, service: Flat(service_view(service)) }
 }
 
-fn list(provider: Provider, request: Request, query: Later<Wanted>) -> Listing<TerminalView> {
-  wanted = read_query(request, query)
+fn list(provider: Provider, request: Request, query: Later<PageQuery>) -> Listing<TerminalView> {
+  page = read_query(request, query)
   database.read(request, state => {
     rows = state.network.terminals.all_with_key(it => it.provider, provider.name)
-    listing(rows.page(wanted.from, wanted.limit, (serial, terminal) => {
+    page.of_rows(rows, (serial, terminal) => {
       TerminalView { serial, service: Flat(service_view(terminal.service)) }
-    }))
+    })
   })
 }
 
