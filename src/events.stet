@@ -8,10 +8,9 @@ import server/store
 import server/updates
 import server/verbs { Verbs }
 import ./access { Provider }
-import ./event_log { Event }
 import ./paging { PageSize, default_page_size, read_query }
 import ./state { database }
-import ./views { JobView, job_view }
+import ./views { EventView, event_view }
 
 pub fn add_routes(edit router: http.Router<Text>) {
   router.with(access.keys_too, group => {
@@ -21,8 +20,6 @@ pub fn add_routes(edit router: http.Router<Text>) {
 }
 
 data FeedQuery is http.Query { after: Int = 0, limit: PageSize = default_page_size }
-data HandoverView is Json { serial: Text, to: Text, at: Moment }
-data EventView is Json { number: Int, job: JobView? = none, handed_over: HandoverView? = none }
 data Feed is Json { items: List<EventView>, latest: Int }
 
 fn list(provider: Provider, request: Request, query: Later<FeedQuery>) -> Feed {
@@ -38,16 +35,6 @@ fn list(provider: Provider, request: Request, query: Later<FeedQuery>) -> Feed {
 
     Feed { items, latest }
   })
-}
-
-fn event_view(number: Int, event: Event) -> EventView {
-  match event.news {
-    :job(id, job) => EventView { number, job: job_view(id, job) }
-    :handed_over(terminal) => EventView {
-      number,
-      handed_over: HandoverView { serial: terminal.serial, to: terminal.to, at: terminal.at },
-    }
-  }
 }
 
 fn watch(provider: Provider, edit out: http.Stream, request: Request) {

@@ -5,10 +5,10 @@ import json { Json }
 import server/http { Later, Request, Response }
 import server/verbs { Verbs }
 import ./access { Provider }
-import ./network { Offer }
 import ./orders { Serial }
 import ./paging { Listing, PageQuery, read_query }
 import ./state { database }
+import ./views { OfferView, offer_view }
 
 pub fn add_routes(edit router: http.Router<Text>) {
   router.with(access.keys_too, group => {
@@ -20,17 +20,6 @@ pub fn add_routes(edit router: http.Router<Text>) {
 
 // `to` isn't a Name, so that any text that names no provider gets the same refusal.
 data NewOffer is Json { to: Text }
-data OfferView is Json { serial: Text, port: Text, from: Text, to: Text, expires_at: Moment }
-
-fn offer_view(serial: Str, offer: Offer) -> OfferView {
-  OfferView {
-    serial,
-    port: offer.port,
-    from: offer.from,
-    to: offer.to,
-    expires_at: offer.expires_at,
-  }
-}
 
 fn make_offer(provider: Provider, request: Request, serial: Serial, new: NewOffer) -> Response {
   database.write(request, provider.caller, (state, tx) => {

@@ -1,6 +1,5 @@
 // The routes that show what's in service: a provider's own terminals, and for the operator, a port.
 import error
-import format { Flat }
 import json { Json }
 import server/http { Later, Request, Staff }
 import server/verbs { Verbs }
@@ -10,7 +9,7 @@ import ./network
 import ./orders { Serial }
 import ./paging { Listing, PageQuery, read_query }
 import ./state { State, database }
-import ./views { ServiceView, service_view }
+import ./views { TerminalView, terminal_view }
 
 pub fn add_routes(edit router: http.Router<Text>) {
   router.read("GET /ports/:name/usage", show_usage)
@@ -20,24 +19,20 @@ pub fn add_routes(edit router: http.Router<Text>) {
   })
 }
 
-pub data TerminalView is Json { serial: Text, service: Flat<ServiceView> }
-
 fn show(provider: Provider, request: Request, serial: Serial) -> TerminalView {
   database.read(request, state => own_terminal(state, provider.name, serial))
 }
 
 pub fn own_terminal(state: State, provider: Str, serial: Serial) -> TerminalView {
   service = error.found(state.network.service_of(provider, serial.text))
-  TerminalView { serial: serial.text, service: Flat(service_view(service)) }
+  terminal_view(serial.text, service)
 }
 
 fn list(provider: Provider, request: Request, query: Later<PageQuery>) -> Listing<TerminalView> {
   page = read_query(request, query)
   database.read(request, state => {
     rows = state.network.terminals.all_with_key(it => it.provider, provider.name)
-    page.of_rows(rows, (serial, terminal) => {
-      TerminalView { serial, service: Flat(service_view(terminal.service)) }
-    })
+    page.of_rows(rows, (serial, terminal) => terminal_view(serial, terminal.service))
   })
 }
 

@@ -1,9 +1,10 @@
-// What providers are shown. These types are apart from the stored ones, so that a new field isn't
-// sent by accident.
+// What a provider is shown of its terminals, jobs, offers and events. These types are apart from
+// the stored ones, so that a new field isn't sent by accident.
 import format { Flat }
 import json { Json }
+import ./event_log { Event }
 import ./job { Failure, Job }
-import ./network { Service }
+import ./network { Offer, Service }
 import ./orders { Order }
 
 pub data ServiceView is Json {
@@ -14,7 +15,7 @@ pub data ServiceView is Json {
   mbps: Int,
 }
 
-pub fn service_view(service: Service) -> ServiceView {
+fn service_view(service: Service) -> ServiceView {
   ServiceView {
     port: service.port,
     onu_id: service.slot.onu_id,
@@ -22,6 +23,12 @@ pub fn service_view(service: Service) -> ServiceView {
     profile: service.profile,
     mbps: service.slot.mbps,
   }
+}
+
+pub data TerminalView is Json { serial: Text, service: Flat<ServiceView> }
+
+pub fn terminal_view(serial: Str, service: Service) -> TerminalView {
+  TerminalView { serial, service: Flat(service_view(service)) }
 }
 
 pub data JobView is Json {
@@ -74,5 +81,30 @@ fn explain(failure: Failure) -> (Str, Str) {
     :refused(:shortage(:no_splitter_port)) => ("no_splitter_port", "The splitter is full.")
     :rejected_by_controller(reason) => ("rejected", reason)
     :cancelled => ("cancelled", "It was cancelled before it started.")
+  }
+}
+
+pub data OfferView is Json { serial: Text, port: Text, from: Text, to: Text, expires_at: Moment }
+
+pub fn offer_view(serial: Str, offer: Offer) -> OfferView {
+  OfferView {
+    serial,
+    port: offer.port,
+    from: offer.from,
+    to: offer.to,
+    expires_at: offer.expires_at,
+  }
+}
+
+pub data HandoverView is Json { serial: Text, to: Text, at: Moment }
+pub data EventView is Json { number: Int, job: JobView? = none, handed_over: HandoverView? = none }
+
+pub fn event_view(number: Int, event: Event) -> EventView {
+  match event.news {
+    :job(id, job) => EventView { number, job: job_view(id, job) }
+    :handed_over(terminal) => EventView {
+      number,
+      handed_over: HandoverView { serial: terminal.serial, to: terminal.to, at: terminal.at },
+    }
   }
 }
