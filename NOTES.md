@@ -19,18 +19,18 @@ None.
 8. No provider has more jobs accepted in a UTC day than the limit, even if they're sent at once, and
    no provider's jobs use up another's allowance.
 9. A removed operator can do nothing, and no removal leaves the service without an operator.
-10. A terminal changes provider only by its provider's standing offer to the one who takes it, and an
-    offer is used once at most.
+10. A terminal changes provider only by its provider's standing offer to the one who takes it, and
+    an offer is used once at most.
 11. Through a switch, however it ends, the terminal has exactly one provider and keeps its ID and
     splitter port.
 12. The old provider is told exactly once of each terminal that it hands over, even through a crash.
 13. No other provider can stall my install with a backlog.
-14. A cancellation that was confirmed is never undone, even by a crash, and the controller never gets
-    that job's command.
+14. A cancellation that was confirmed is never undone, even by a crash, and the controller never
+    gets that job's command.
 15. Cancelling one job never drops, holds up or reorders another, except that a job that's cancelled
-    at the front of its line still takes one of its provider's turns. That sends nothing, and is over
-    in under a millisecond. So after 100,000 such cancellations while the controller is stuck, that
-    provider's next job may wait up to a minute once it's back.
+    at the front of its line still takes one of its provider's turns. That sends nothing, and is
+    over in under a millisecond. So after 100,000 such cancellations while the controller is stuck,
+    that provider's next job may wait up to a minute once it's back.
 16. The wait for a command's next try doesn't grow with my backlog. Once it's due, it waits for a
     place at the controller, and at most four of my new jobs go ahead of it. The exception is when
     many of my commands keep failing. Then they share my turns with my other jobs, so they're tried
@@ -38,80 +38,60 @@ None.
 17. A list never looks filtered when it isn't.
 
 ## Other rules that a user would notice
-- A repeat is the same job id, for good. So an old activation that's sent again after a removal
-  doesn't bring the terminal back. A job under a new id that asks for what's already so also changes
-  and sends nothing.
-- A move's job reserves the new place while the serial keeps the old, and they're exchanged in one
-  step. So a move that fails leaves the subscriber in service. Meanwhile the operator sees the serial
-  in both ports' usage, as reserved on the new one.
-- No answer from the controller isn't a failure, since it may have carried the command out. The job
-  keeps its reservation and asks again until it's told, and nobody can cancel it meanwhile.
-- A job can be cancelled just while it's `queued`. It then counts toward the daily limit and keeps
-  its id, like any failed job, and is no longer unfinished. Cancelling isn't itself counted.
-- Queued jobs keep starting while the controller is down, a few a second, and then can't be cancelled.
-- The jobs behind a cancelled one run against the terminal as it is, so a reconfiguration behind a
-  cancelled activation fails with `not_active`.
-- A shared port may show how full it is, by the ID and splitter port that a job gets and by its
-  refusals, but never whose terminals are on it. Only an offer tells that, of its one terminal.
-- Capacity is one figure in Mbit/s, as a profile is. Upstream and downstream aren't counted apart.
-- Nothing imports or compares the controller's terminals.
-- One provider's jobs for one serial run in the order that they were accepted, even after one fails
-  or is cancelled. Jobs for different serials may run in any order, so wait for a removal before
-  using what it frees. A migration by removal and activation, in place of moves, may leave many
-  subscribers off for minutes, and for good if a removal runs and its activation is cancelled.
-- Up to eight commands are with the controller at once, at most four of them one provider's. When
-  all eight places are taken, a job waits for its provider's turn. A command that gets no answer in
-  10 s gives up its place, and is sent again after 1 s, doubling up to 30 s. The controller's
-  `Retry-After` is ignored, since it may be about just one line card.
-- A provider's jobs start roughly oldest first. Once the oldest has waited a minute, every other one
-  is the newest, so that an install needn't wait for all of a migration.
-- A job gets the lowest free ID and splitter port. A reconfiguration or a take-over keeps both.
+README.md gives the rest, and says what a job, a line and a backlog are.
+
+**Ports and terminals**
+- A port has up to 256 splitter ports, numbered from 1, and IDs within 0 to 65,535. A capacity or a
+  profile is one figure, from 1 to 1,000,000 Mbit/s. Upstream and downstream aren't counted apart.
+- A port's limits can change if all that's on it still fits. No port, profile or provider is ever
+  deleted.
 - What's reserved counts as used. A job that finds no room fails at once, and doesn't wait for a
   reservation that might be released. A downgrade frees its capacity only once it's applied.
-- Activating a terminal that's in service with another port or profile fails. Use a move or a
-  reconfiguration.
-- Another provider's terminal looks like none at all, except that activating it fails with
-  `serial_taken`. So removing it succeeds, with nothing changed. That's so even if it's on offer to
-  the caller, for every job but a take-over.
-- An offer expires by the server's clock, so one that has expired stands again if the clock is set
-  back. It belongs to its provider, and outlasts the key or the person that made it.
-- An offer stays listed while its take-over runs, even past its expiry. A take-over that's only
-  queued holds nothing, so the offer can still be withdrawn or replaced. Cancelling it leaves the
-  offer as it was, and gives the old provider no event.
-- Take-overs that keep being rejected may keep a terminal busy until its offer expires.
-- An offer may be made while the provider's own job runs on the terminal, and ends if that's a move
-  or a removal which is then applied. A move to the port that it's already on doesn't end one.
-- An offer to a bad provider gets 422, not 409, during a take-over. Offers don't count toward any
-  limit on jobs, and making, ending or failing to use one gives the other provider no event.
-- A serial is 1 to 64 letters and digits, in either case. Sixteen hex digits whose first eight spell
-  four capital letters or digits are the same serial as those four characters and the last eight
-  digits. The short form is the one that's shown and sent.
-- What's stored is never renamed. A job that was saved under a long spelling is still shown and sent
-  with it, and sending that job again, in either spelling, is a repeat.
+- During a move, the operator sees the serial in both ports' usage, as reserved on the new one.
+- Activating a terminal that's in service with another port or profile fails with `already_active`.
+- A shared port may show how full it is, by the ID and splitter port that a job gets and by its
+  refusals, but never whose terminals are on it.
+- Activating another provider's terminal fails with `serial_taken`, and removing it succeeds, with
+  nothing changed. That's so even if it's on offer to the caller.
+
+**Names and serials**
 - The name of a job, a port, a profile or a provider is 1 to 100 letters, digits, dots, hyphens and
   underscores, and starts with a letter or a digit. Case matters.
-- A port has up to 256 splitter ports, numbered from 1, and IDs within 0 to 65,535. A capacity or a
-  profile is 1 to 1,000,000 Mbit/s.
-- A port's limits can change if all that's on it still fits. A profile can't change. No port, profile
-  or provider is ever deleted.
-- A provider may have 100,000 unfinished jobs, and then gets 429. Finished jobs and their events are
-  kept on disk for good.
+- A serial is 1 to 64 letters and digits, in either case. Sixteen hex digits whose first eight spell
+  four capital letters or digits are the same serial as those four characters and the last eight
+  digits. The short form is the one that's shown and sent, except for a job that was saved under the
+  long one. Sending that job again, in either spelling, is a repeat.
+
+**Running jobs**
+- Up to eight commands are with the controller at once, at most four of them one provider's. When
+  all eight places are taken, a job waits for its provider's turn.
+- A command that gets no answer gives up its place, and is sent again after 1 s, doubling up to
+  30 s. The controller's `Retry-After` is ignored, since it may be about just one line card.
+- A provider's backlog starts roughly oldest first. Once the oldest job has waited a minute, every
+  other one is the newest, so that an install needn't wait for all of a migration.
+- The controller's reason for a rejection is cut to 1,000 bytes.
 - A job counts for the day on the server's clock, and a day that comes again keeps its count. A new
   `MAX_JOBS_PER_DAY` applies to what's been counted today. Jobs that a release without the limit
   accepted don't count.
+
+**Offers**
+- An offer expires by the server's clock, so one that has expired stands again if the clock is set
+  back. It belongs to its provider, and outlasts the key or the person that made it.
+- A take-over that's only queued holds nothing, so its offer can still be withdrawn or replaced.
+- An offer may be made while the provider's own job runs on the terminal, and ends if that's a move
+  or a removal which is then applied. A move to the port that it's already on doesn't end one.
+- An offer to a bad provider gets 422, not 409, during a take-over.
+- Offers don't count toward any limit on jobs, and making, ending or failing to use one gives the
+  other provider no event.
+
+**Accounts and keys**
 - A key belongs to its provider, which may have 100. It ends when it's revoked, or when the person
   who made it is removed, and not when they change their password.
-- An open event stream ends with its key or its account, and within 30 s of a logout.
+- An open event stream ends within 30 s of a logout.
 - The operator chooses a staff member's first password, and so can act for any provider. Someone
   who forgets theirs is removed and added again.
-- A new `OPERATOR_PASSWORD` doesn't change the operator's password. Each `OPERATOR_NAME` is used only
-  once. The name of a removed operator or of a provider's staff, or a password that's too weak, adds
-  nobody, and the service starts with a warning if it has other accounts. A working operator's name
-  gives no warning.
-- Which operator came later doesn't depend on the clock. It shows as a higher `role` in their login's
-  reply, so an operator's is 1 or more.
-- `GET /healthz` says `ok` even while nothing can be saved.
-- A copy of a killed service's data that was cut short starts without its last changes, which may
-  include cancellations.
-- The controller's reason for a rejection is cut to 1,000 bytes, and is passed on even for a
-  take-over.
+- A new `OPERATOR_PASSWORD` doesn't change the operator's password. The name of a removed operator
+  or of a provider's staff, or a password that's too weak, adds nobody, and the service starts with
+  a warning if it has other accounts. A working operator's name gives no warning.
+- Which operator came later doesn't depend on the clock. It shows as a higher `role` in their
+  login's reply, so an operator's is 1 or more.
