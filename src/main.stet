@@ -12,8 +12,8 @@
 //     `Book.settle` saves that with the status. job_audit.stet ties each one to its running job.
 //  6. Providers are kept apart: `access.Provider` and privacy.stet. `network.Offer` and
 //     `event_log.Handover` hold no profile and no job id.
-//  7. No accepted job is lost, or ends on a guess: it's saved in its line, and backlog.stet says how
-//     it gets its run. worker.stet tries that until `controller.read_answer` finds an answer.
+//  7. No accepted job is lost, or ends on a guess: it's saved in its line, and backlog.stet says
+//     how it gets its run. worker.stet tries that until `controller.read_answer` finds an answer.
 //     The claims on `Book.start` and `Book.settle` say how it ends, in the terms of promises.stet.
 //  8. No provider passes its daily limit: the claims on `Book.submit`, and `count_rules`.
 //  9. A removed operator can do nothing, and one is always left: the roles in operators.stet.
