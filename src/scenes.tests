@@ -85,9 +85,19 @@ pub data PortPlan {
   last_onu_id: Int = 127,
 }
 
-// What a scene starts with.
+pub table ProfilePlan | mbps: Int {
+  slow                | 50
+  home                | 100
+  office              | 100
+  fast                | 200
+  pro                 | 600
+  max                 | 1_000
+}
+
+// What a scene starts with. Keep it small, since a longer scene is tried with fewer faults.
 pub data Layout {
   ports: List<PortPlan>,
+  profiles: List<ProfilePlan>,
   // Acme has activated this many of A1, A2 and A3 on p1 with "home", as jobs "a", "b" and "c".
   terminals: Int = 0,
   offers_a1_to_beta: Bool = false,
@@ -101,16 +111,19 @@ const two_ports = Layout {
     first_onu_id: 1,
     last_onu_id: 128,
   }),
+  profiles: [:home, :pro, :max],
 }
 
 pub const one_terminal = Layout {
   ports: ["p1", "p2"].map(name => PortPlan { name, splitter_ports: 8, capacity_mbps: 1_000 }),
+  profiles: [:slow, :home, :fast],
   terminals: 1,
 }
 
 // The terminals have IDs 0 to 2 and splitter ports 1 to 3, and leave 100 Mbit/s free on p1.
 pub const full_splitter = Layout {
   ports: ["p1", "p2"].map(name => PortPlan { name, splitter_ports: 3, capacity_mbps: 400 }),
+  profiles: [:slow, :home, :fast, :max],
   terminals: 3,
 }
 
@@ -120,6 +133,7 @@ pub const tight_ports = Layout {
     PortPlan { name: "p1", splitter_ports: 8, capacity_mbps: 200 },
     PortPlan { name: "p2", splitter_ports: 1, capacity_mbps: 1_000 },
   ],
+  profiles: [:home, :office],
   terminals: 1,
 }
 
@@ -128,20 +142,12 @@ pub const large_ports = Layout {
   ports: ["p1", "p2", "p3"].map(name => {
     PortPlan { name, splitter_ports: 256, capacity_mbps: 100_000, last_onu_id: 255 }
   }),
+  profiles: [:home, :fast],
 }
 
 pub const one_offer = Layout { ..large_ports, terminals: 1, offers_a1_to_beta: true }
 
-const profiles: [(Str, Int)] = [
-  ("slow", 50),
-  ("home", 100),
-  ("office", 100),
-  ("fast", 200),
-  ("pro", 600),
-  ("max", 1_000),
-]
-
-// Defines the profiles and the layout's ports, and returns the operator.
+// Defines the layout's ports and profiles, and returns the operator.
 pub fn set_up_network(layout: Layout = two_ports) -> TestClient {
   operator = log_in("operator")
   for port in layout.ports {
@@ -152,9 +158,9 @@ pub fn set_up_network(layout: Layout = two_ports) -> TestClient {
     expect defined.status() == 200
   }
 
-  for (name, mbps) in profiles {
-    expect operator.put("/profiles/{name}", json.object().put("mbps", mbps).finish()).status()
-      == 200
+  for profile in layout.profiles {
+    body = json.object().put("mbps", profile.mbps).finish()
+    expect operator.put("/profiles/{profile.name}", body).status() == 200
   }
 
   operator
@@ -166,8 +172,8 @@ pub data Cast { operator: TestClient, acme: TestClient, beta: TestClient, gamma:
 pub fn set_up_cast(layout: Layout) -> Cast {
   operator = set_up_network(layout)
   acme = add_provider(operator, "acme")
-  (beta, gamma) = (add_provider(operator, "beta"), add_provider(operator, "gamma"))
   for i in 0..layout.terminals { _ = run_job(acme, ["a", "b", "c"][i], activate("A{i + 1}")) }
+  (beta, gamma) = (add_provider(operator, "beta"), add_provider(operator, "gamma"))
   if layout.offers_a1_to_beta { expect offer(acme, "A1", "beta").status() == 200 }
   Cast { operator, acme, beta, gamma }
 }
